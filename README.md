@@ -1,0 +1,2 @@
+# tow
+Follows a chain of hinged trailers behind a leading path.
