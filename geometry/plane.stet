@@ -1,0 +1,22 @@
+// Points and angles in the plane. Angles are in radians, and count from the x axis toward the y
+// axis.
+import math { pi, tau }
+import vectors { Vec2, vec2 }
+
+pub type Point = Vec2<F64>
+
+// Returns the vector of length 1 at this angle.
+pub fn direction_at(angle: F64) -> Point { vec2(angle.cos(), angle.sin()) }
+
+// Returns the angle from `from` to `to`, which is between -pi and pi.
+pub fn angle_between(from: Point, to: Point) -> F64 { from.cross(to).atan2(from.dot(to)) }
+
+// Removes whole turns from an angle. One that's already between -pi and pi is returned exactly.
+pub fn without_whole_turns(angle: F64) -> F64 {
+  if angle.abs() <= pi { angle } else { (angle + pi).floor_mod(tau) - pi }
+}
+
+expect angle_between(vec2(2.0, 0.0), vec2(0.0, 3.0)) == pi / 2.0
+expect angle_between(vec2(1.0, 3.0), vec2(2.0, 6.0)) == 0.0
+expect without_whole_turns(-1e-30) == -1e-30
+expect without_whole_turns(1.5 * pi).is_near(-0.5 * pi, 1e-15)
