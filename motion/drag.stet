@@ -1,0 +1,55 @@
+// How a chain bends when its leader moves straight ahead.
+//
+// A unit whose hitch moves in a straight line follows a tractrix, which has an exact formula.
+// That's stable for a move of any length. Only the first hitch really moves in a line, so the
+// others are taken to move along their chords, and `stride` cancels most of the error in that.
+//
+// Everything is worked out in each unit's own frame. So where the hitch angles are 0 there's
+// nothing to round, and a straight chain stays exactly straight whichever way it points.
+
+import vectors { vec2 }
+import /geometry/plane { Point, direction_at }
+import ./chain { Unit }
+
+// The hitch angles in the middle of a move, and at its end.
+pub data Stride { halfway: List<F64>, end: List<F64> }
+
+// Moves the leader straight ahead by `distance`.
+pub fn stride(units: [Unit], hitch_angles: [F64], distance: F64) -> Stride {
+  halfway = drag(units, hitch_angles, distance / 2.0)
+  in_two = drag(units, halfway, distance / 2.0)
+  in_one = drag(units, hitch_angles, distance)
+
+  // Two half moves have a quarter of the error of a whole one, which shows how large that error is
+  // (Richardson extrapolation).
+  end = List.filled_by(units.size, index => in_two[index] + (in_two[index] - in_one[index]) / 3.0)
+  Stride { halfway, end }
+}
+
+fn drag(units: [Unit], hitch_angles: [F64], distance: F64) -> List<F64> {
+  var dragged = List<F64>()
+  dragged.reserve(units.size)
+
+  // How far the next hitch moves, in the frame that the unit ahead of it started in.
+  var hitch_move = vec2(distance, 0.0), turn_ahead = 0.0
+  for index, unit in units {
+    pull = hitch_move.rotate(direction_at(hitch_angles[index]))
+    turn = tractrix_turn(pull, unit.axle_distance)
+    dragged.push(hitch_angles[index] + (turn_ahead - turn))
+
+    swing = direction_at(turn) - vec2(1.0, 0.0)
+    hitch_move = pull - swing * (unit.axle_distance + unit.hitch_offset)
+    turn_ahead = turn
+  }
+
+  dragged
+}
+
+// Returns how far a unit turns when its hitch moves in a straight line by `pull`, in its own frame.
+// This is the rule that tan(angle / 2) shrinks by a factor of e for each axle distance, in a form
+// that's accurate for short moves too.
+fn tractrix_turn(pull: Point, axle_distance: F64) -> F64 {
+  distance = pull.length()
+  progress = (distance / (2.0 * axle_distance)).tanh()
+  2.0 * (progress * pull.y).atan2(distance + progress * pull.x)
+}
