@@ -19,6 +19,13 @@ pub data Unit {
   start_angle: F64 = 0.0,
 }
 
+// Returns how far the unit's hitches and outline reach from the middle of its axle.
+pub fn Unit.radius(self) -> F64 {
+  var radius = max(@axle_distance, @hitch_offset.abs())
+  for corner in @outline { radius = max(radius, corner.length()) }
+  radius
+}
+
 // Where one unit stands.
 pub data Pose {
   // The hitch that pulls it.

@@ -1,17 +1,7 @@
 // The leader's path, as straight legs.
 
-import /geometry/plane { Point, direction_at }
+import /geometry/plane { Point }
 import /geometry/segment { Segment }
-
-// Returns points along a circle from one angle to another, with both ends, for use in a path. The
-// arc turns left if `to` is the greater.
-pub fn arc(center: Point, radius: F64, from: F64, to: F64, pieces: Int) -> List<Point> {
-  require pieces >= 1
-
-  List.filled_by(pieces + 1, index => {
-    center + direction_at(from + (to - from) * (F64(index) / F64(pieces))) * radius
-  })
-}
 
 // Joins the points into legs, and ignores any detail that's smaller than `rounding`.
 //

@@ -1,5 +1,5 @@
-import math { pi }
 import vectors { vec2 }
+import /geometry/plane { direction_at }
 
 fn leg_ends(points: [Point]) -> List<Point> { legs_through(points, 1e-12).map(leg => leg.end) }
 
@@ -29,14 +29,6 @@ test "a path that doubles back keeps its turning point" {
 }
 
 test "a curve isn't flattened, however close together its points are" {
-  legs = legs_through(arc(vec2(0.0, 0.0), 1.0, 0.0, 1.0, 100_000), 1e-6)
+  legs = legs_through(List.filled_by(100_000, index => direction_at(F64(index) * 1e-5)), 1e-6)
   expect legs.all(leg => leg.start.mix(leg.end, 0.5).length() >= 1.0 - 2e-6)
-}
-
-test "an arc has both its ends, and may turn either way" {
-  side = each(1.0, -1.0)
-  points = arc(vec2(1.0, 1.0), 2.0, 0.0, side * pi, 2)
-  expected = [vec2(3.0, 1.0), vec2(1.0, 1.0 + 2.0 * side), vec2(-1.0, 1.0)]
-  expect points.size == 3
-  expect every index, point in points { (point - expected[index]).length() < 1e-14 }
 }

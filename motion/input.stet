@@ -1,0 +1,46 @@
+// Checks what the caller gives a run.
+
+import math { pi }
+import /geometry/plane { Point }
+import /problem { Problem, longest, shortest }
+import ./chain { Unit }
+
+pub fn check_path(path: [Point]) fails Problem {
+  if path.find_where(point => not is_in_range(point)) is some(index) { fail :bad_point(index) }
+}
+
+// Each test is written so that a NaN fails it.
+pub fn check_units(units: [Unit]) fails Problem {
+  for index, unit in units {
+    if not (shortest <= unit.axle_distance <= longest) { fail :bad_axle_distance(index) }
+    if not (unit.hitch_offset.abs() <= longest) { fail :bad_hitch_offset(index) }
+    if not unit.outline.all(is_in_range) { fail :bad_outline(index) }
+
+    // A larger angle was most likely given in degrees, and as a limit it would never stop a run.
+    if unit.turning_limit is some(limit) and not (0.0 <= limit <= pi) {
+      fail :bad_turning_limit(index)
+    }
+
+    if not (unit.start_angle.abs() <= pi) { fail :bad_start_angle(index) }
+  }
+}
+
+// A finer tolerance would be lost in rounding, so no step would ever be short enough.
+pub fn check_tolerance(tolerance: F64, extent: F64) fails Problem {
+  finest = extent * 1e-10
+  if not (finest <= tolerance <= longest) { fail :bad_tolerance(finest) }
+}
+
+// Returns a bound on every coordinate that any part of the chain can reach.
+pub fn extent_of(path: [Point], units: [Unit]) -> F64 {
+  var extent = shortest, widest = 0.0
+  for point in path { extent = max(extent, point.max_abs_component()) }
+  for unit in units {
+    extent += unit.axle_distance + unit.hitch_offset.abs()
+    widest = max(widest, unit.radius())
+  }
+
+  extent + widest
+}
+
+fn is_in_range(point: Point) -> Bool { point.x.abs() <= longest and point.y.abs() <= longest }

@@ -1,0 +1,146 @@
+// Moves a chain along a path, in steps that are as long as the tolerance allows.
+//
+// A step is short enough when the chain, halfway through it, is close to where a straight line
+// between its two ends would put it. So whoever uses the steps can join them with straight lines.
+
+import /geometry/plane { Point, angle_between, without_whole_turns }
+import /geometry/segment { Segment }
+import /problem { Problem }
+import ./chain { Pose, Unit, place }
+import ./drag { stride }
+
+// The halfway point isn't always the worst one, and the stray and the swept ground add errors of
+// their own, so a step may use only this share of the tolerance.
+const share_of_tolerance = 0.25
+
+// How far a unit's direction may be off halfway through a step, in radians. This keeps the hitch
+// angles accurate even if the tolerance is coarse.
+const direction_tolerance = 0.00025
+
+// The whole chain at one moment.
+pub data Step {
+  // How far the leader has gone along the path.
+  traveled: F64,
+  leader: Point,
+  // One for each unit, from front to back.
+  poses: List<Pose>,
+}
+
+pub type Stepper {
+  units: [Unit],
+  legs: [Segment],
+  tolerance: F64,
+  radii: List<F64>,
+  // The leader is `along` the leg at `leg_index`, which starts `before_leg` along the path.
+  leg_index: Size = 0,
+  along: F64 = 0.0,
+  before_leg: F64 = 0.0,
+  hitch_angles: List<F64>,
+  // How far to try to go next.
+  distance: F64,
+}
+
+pub fn Stepper.new(units: [Unit], legs: [Segment], tolerance: F64) -> Stepper {
+  require not legs.is_empty()
+
+  Stepper {
+    units,
+    legs,
+    tolerance,
+    radii: units.map(unit => unit.radius()),
+    hitch_angles: units.map(unit => unit.start_angle),
+    distance: cautious_distance(units),
+  }
+}
+
+pub fn Stepper.step(self) -> Step {
+  leader = @leader_at(@along)
+  poses = place(@units, leader, @facing(), @hitch_angles)
+  Step { traveled: @before_leg + @along, leader, poses }
+}
+
+pub fn Stepper.has_arrived(self) -> Bool {
+  @leg_index == @legs.size - 1 and @along == @leg().length()
+}
+
+// Takes one step, which never goes past a corner.
+pub fn Stepper.advance(edit self) fails Problem {
+  start = @poses_at(@along, @hitch_angles)
+  loop {
+    // A step this short would be lost in rounding.
+    if @distance <= 8.0 * F64.epsilon() * @along { fail :too_abrupt(@before_leg + @along) }
+
+    goal = min(@along + @distance, @leg().length())
+    distance = goal - @along
+    moved = stride(@units, @hitch_angles, distance)
+    halfway = @poses_at(@along + distance / 2.0, moved.halfway)
+    error = @error_in(start, halfway, @poses_at(goal, moved.end))
+
+    // The error grows as the square of the distance.
+    ideal = 0.9 * distance / error.sqrt()
+    if error <= 1.0 {
+      @distance = min(ideal, 2.0 * @distance)
+      @move_to(goal, moved.end)
+      return
+    }
+
+    @distance = max(ideal, distance / 8.0)
+  }
+}
+
+// Returns the error of a step, as a multiple of what's allowed.
+fn Stepper.error_in(self, start: [Pose], halfway: [Pose], end: [Pose]) -> F64 {
+  var error = 0.0
+  for index, pose in halfway {
+    axle_error = (pose.axle - start[index].axle.mix(end[index].axle, 0.5)).length()
+    direction_error =
+      (pose.direction - start[index].direction.mix(end[index].direction, 0.5)).length()
+    body_error = axle_error + direction_error * @radii[index]
+    error = max(error, body_error / (@tolerance * share_of_tolerance))
+    error = max(error, direction_error / direction_tolerance)
+  }
+
+  error
+}
+
+fn Stepper.move_to(edit self, along: F64, take hitch_angles: List<F64>) {
+  @along = along
+  @hitch_angles = hitch_angles
+  if along == @leg().length() and not @has_arrived() { @turn_corner() }
+
+  // A hitch that has a limit keeps its whole angle, so that it can't pass the limit unseen.
+  for index, unit in @units {
+    if unit.turning_limit is none {
+      @hitch_angles[index] = without_whole_turns(@hitch_angles[index])
+    }
+  }
+}
+
+// The leader turns on the spot, which bends the first hitch and moves nothing.
+fn Stepper.turn_corner(edit self) {
+  turn = angle_between(@leg().span(), @legs[@leg_index + 1].span())
+  if not @units.is_empty() { @hitch_angles[0] += turn }
+  @before_leg += @along
+  @along = 0.0
+  @leg_index += 1
+  @distance = min(@distance, cautious_distance(@units))
+}
+
+// A long step could leap over the whole swing that follows a corner, so the steps start small.
+fn cautious_distance(units: [Unit]) -> F64 {
+  var distance = F64.infinity()
+  for unit in units { distance = min(distance, unit.axle_distance / 4.0) }
+  distance
+}
+
+fn Stepper.leg(self) -> Segment { @legs[@leg_index] }
+
+fn Stepper.facing(self) -> Point { @leg().span() / @leg().length() }
+
+fn Stepper.leader_at(self, along: F64) -> Point {
+  if along == @leg().length() { @leg().end } else { @leg().start + @facing() * along }
+}
+
+fn Stepper.poses_at(self, along: F64, hitch_angles: [F64]) -> List<Pose> {
+  place(@units, @leader_at(along), @facing(), hitch_angles)
+}

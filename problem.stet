@@ -1,0 +1,37 @@
+// Why a run was refused.
+
+// A float can't hold the products of lengths that are far outside this range.
+pub const longest = 1e20
+pub const shortest = 1e-20
+
+// Each Int but the last is a position in the path or in the list of units.
+pub type Problem =
+  | bad_point(Int)
+  | path_has_no_length
+  | bad_axle_distance(Int)
+  | bad_hitch_offset(Int)
+  | bad_outline(Int)
+  | bad_turning_limit(Int)
+  | bad_start_angle(Int)
+  // Holds the finest tolerance that this path and chain allow.
+  | bad_tolerance(F64)
+  // Holds how far the leader had gone.
+  | too_abrupt(F64)
+  | too_many_steps(Int)
+
+Problem is Shown {
+  fn text(self) -> Text {
+    match self {
+      :bad_point(index) => "point {index} of the path needs coordinates within {longest} of 0"
+      :path_has_no_length => "the path needs two different points"
+      :bad_axle_distance(unit) => "unit {unit} needs an axle distance from {shortest} to {longest}"
+      :bad_hitch_offset(unit) => "unit {unit} needs a hitch offset within {longest} of 0"
+      :bad_outline(unit) => "unit {unit} needs an outline within {longest} of its axle"
+      :bad_turning_limit(unit) => "unit {unit} needs a turning limit from 0 to pi radians"
+      :bad_start_angle(unit) => "unit {unit} needs a start angle from -pi to pi radians"
+      :bad_tolerance(finest) => "the tolerance has to be from {finest} to {longest}"
+      :too_abrupt(traveled) => "the chain swings too abruptly to follow, {traveled} along the path"
+      :too_many_steps(max_steps) => "the run needs more than max_steps, which is {max_steps}"
+    }
+  }
+}

@@ -1,0 +1,77 @@
+import math { pi }
+
+const road: List<Point> = [point(0.0, 0.0), point(20.0, 0.0), point(20.0, 20.0)]
+const cart = Unit { axle_distance: 2.0 }
+
+test "an arc has both its ends, and may turn either way" {
+  side = each(1.0, -1.0)
+  points = arc(point(1.0, 1.0), 2.0, 0.0, side * pi, 2)
+  expected = [point(3.0, 1.0), point(1.0, 1.0 + 2.0 * side), point(-1.0, 1.0)]
+  expect points.size == 3
+  expect every index, found in points { (found - expected[index]).length() < 1e-14 }
+}
+
+test "there are steps at the start, the corner and the end" {
+  steps = follow(road, [cart]).steps
+  expect steps[0].leader == road[0] and steps[0].poses[0].axle == point(-2.0, 0.0)
+  corner = try steps.first_where(step => step.leader == road[1])
+  expect corner.traveled == 20.0 and corner.poses[0].hitch_angle == pi / 2.0
+  end = try steps.last()
+  expect end.leader == road[2] and end.traveled == 40.0
+}
+
+test "after a square corner, the track is the classic tractrix" {
+  for step in follow(road, [cart]).steps.filter(step => step.traveled >= 20.0) {
+    t = (step.traveled - 20.0) / 2.0
+    expected = point(20.0 - 2.0 / t.cosh(), 2.0 * (t - t.tanh()))
+    expect (step.poses[0].axle - expected).length() < 1e-12
+  }
+}
+
+test "on a circle, each axle settles at the radius that Pythagoras gives" {
+  offset = each(-0.5, 0.0, 3.0)
+  units = [Unit { axle_distance: 4.0, hitch_offset: offset }, Unit { axle_distance: 6.0 }]
+  run = follow(arc(point(0.0, 0.0), 12.0, 0.0, 4.0 * pi, 4000), units)
+  first_squared = 12.0 * 12.0 - 4.0 * 4.0
+  expect (try run.track(0).last()).length().is_near(first_squared.sqrt(), 1e-4)
+  expect (try run.track(1).last()).length()
+    .is_near((first_squared + offset * offset - 36.0).sqrt(), 1e-4)
+}
+
+test "steps are short in a turn, and long on a straight" {
+  steps = follow([point(0.0, 0.0), point(1e6, 0.0), point(1e6, 1e6)], [cart, cart]).steps
+  expect steps.size < 300
+  expect steps.count(step => 1e6 < step.traveled < 1e6 + 10.0) > 50
+}
+
+test "a free hitch's angle never counts whole turns" {
+  steps = follow(arc(point(0.0, 0.0), 0.5, 0.0, 6.0 * pi, 300), [cart]).steps
+  expect steps.all(step => step.poses[0].hitch_angle.abs() <= pi)
+}
+
+test "a leader may tow nothing" {
+  steps = follow(road, List<Unit>()).steps
+  expect steps.map(step => step.leader) == road and steps.all(step => step.poses.is_empty())
+}
+
+test "a bad number is refused, with its place" {
+  bad = each(F64.nan(), F64.infinity(), -1e21)
+  expect follow([road[0], point(1.0, bad)], [cart]) fails :bad_point(1)
+  expect follow(road, [cart, Unit { axle_distance: bad }]) fails :bad_axle_distance(1)
+  expect follow(road, [Unit { ..cart, hitch_offset: bad }]) fails :bad_hitch_offset(0)
+  expect follow(road, [Unit { ..cart, outline: [point(bad, 0.0)] }]) fails :bad_outline(0)
+  expect follow(road, [Unit { ..cart, turning_limit: bad }]) fails :bad_turning_limit(0)
+  expect follow(road, [Unit { ..cart, start_angle: bad }]) fails :bad_start_angle(0)
+  expect follow(road, [cart], Options { tolerance: bad }) fails :bad_tolerance(_)
+}
+
+expect follow(road, [Unit { axle_distance: 0.0 }]) fails :bad_axle_distance(0)
+expect follow(road, [Unit { ..cart, turning_limit: 45.0 }]) fails :bad_turning_limit(0)
+expect follow(road, [cart], Options { tolerance: 1e-12 }) fails :bad_tolerance(_)
+expect follow(List.filled(each(0..3), road[1]), [cart]) fails :path_has_no_length
+
+test "a run may have exactly max_steps" {
+  needed = follow(road, [cart]).steps.size
+  expect follow(road, [cart], Options { max_steps: needed }) succeeds
+  expect follow(road, [cart], Options { max_steps: needed - 1 }) fails :too_many_steps(_)
+}
