@@ -26,10 +26,15 @@ pub data Options {
   max_steps: Int? = none,
 }
 
+// Why a run ended. A hitch is named by the position of the unit that it pulls, so hitch 0 is on the
+// leader. If several pass their limits in the same step, this is the frontmost.
+pub type Ending = arrived | folded(Int)
+
 // What happened when a chain followed a path.
 pub type Run {
   // The first is at the start of the path, and there's one at each corner.
   pub readonly steps: List<Step>,
+  pub readonly ending: Ending,
   units: List<Unit>,
 }
 
@@ -46,7 +51,7 @@ pub fn arc(center: Point, radius: F64, from: F64, to: F64, pieces: Int) -> List<
 }
 
 // Tows the units, listed from front to back, behind a leader that goes straight from each point of
-// the path to the next.
+// the path to the next. It stops at the first step in which a hitch is past its limit.
 pub fn follow(path: [Point], units: [Unit], options: Options = Options {}) -> Run fails Problem {
   input.check_path(path)
   input.check_units(units)
@@ -61,11 +66,17 @@ pub fn follow(path: [Point], units: [Unit], options: Options = Options {}) -> Ru
       fail :too_many_steps(max_steps)
     }
 
-    steps.push(motion.step())
-    if motion.has_arrived() { return Run { steps, units } }
+    step = motion.step()
+    fold = chain.first_fold(units, step.poses)
+    steps.push(step)
+    if fold is some(hitch) { return Run { steps, ending: :folded(hitch), units } }
+    if motion.has_arrived() { return Run { steps, ending: :arrived, units } }
     motion.advance()
   }
 }
+
+// Returns the step that the run ended in, which is where to look for a fold.
+pub fn Run.last_step(self) -> read Step { @steps[@steps.size - 1] }
 
 // Returns where the middle of a unit's axle was at each step.
 pub fn Run.track(self, unit: Int) -> List<Point> {

@@ -75,3 +75,58 @@ test "a run may have exactly max_steps" {
   expect follow(road, [cart], Options { max_steps: needed }) succeeds
   expect follow(road, [cart], Options { max_steps: needed - 1 }) fails :too_many_steps(_)
 }
+
+test "a corner that's sharper than the first hitch allows ends the run there" {
+  run = follow(road, [Unit { ..cart, turning_limit: 1.5 }, cart])
+  expect run.ending == :folded(0) and run.last_step().leader == road[1]
+}
+
+test "a hitch may reach its limit exactly" {
+  expect follow(road, [Unit { ..cart, turning_limit: pi / 2.0 }]).ending == :arrived
+  expect follow(road[..2], [Unit { ..cart, turning_limit: 0.0 }]).ending == :arrived
+}
+
+test "a chain that starts folded has one step, and the frontmost hitch is named" {
+  bent = Unit { ..cart, turning_limit: 0.5, start_angle: each(0.6, -0.6) }
+  run = follow(road, [cart, bent, bent])
+  expect run.ending == :folded(1) and run.steps.size == 1
+}
+
+test "a path that doubles back folds even the most generous hitch" {
+  run = follow([road[0], road[1], road[0]], [Unit { ..cart, turning_limit: 3.14 }])
+  expect run.ending == :folded(0) and run.last_step().traveled == 20.0
+}
+
+test "a hitch can't slip through its limit by going right round" {
+  tight_circle = arc(point(0.0, 0.0), 0.5, 0.0, 6.0 * pi, 30)
+  expect follow(tight_circle, [Unit { ..cart, turning_limit: pi }]).ending == :folded(0)
+}
+
+// The second hitch angle of two equal carts, when the leader is `distance` axle distances past a
+// square corner. The first cart turns at the rate 1 / cosh(t), and its axle moves at tanh(t).
+fn second_hitch_angle(distance: F64) -> F64 {
+  var angle = 0.0
+  for tick in 0..100_000 {
+    t = distance * (F64(tick) + 0.5) / 1e5
+    angle += (1.0 / t.cosh() - t.tanh() * angle.sin()) * distance / 1e5
+  }
+
+  angle
+}
+
+test "the run ends within the tolerance of where the hitch folds" {
+  tolerance = each(0.1, 0.01, 1e-4)
+  limit = second_hitch_angle(0.5)
+  run = follow(road, [cart, Unit { ..cart, turning_limit: limit }], Options { tolerance })
+  expect run.ending == :folded(1)
+  expect run.last_step().traveled.is_near(21.0, tolerance)
+}
+
+test "a brief swing past the limit is caught, even with a coarse tolerance" {
+  peak = second_hitch_angle(1.25)
+  options = Options { tolerance: each(100.0, 0.01) }
+  expect follow(road, [cart, Unit { ..cart, turning_limit: peak - 0.001 }], options).ending
+    == :folded(1)
+  expect follow(road, [cart, Unit { ..cart, turning_limit: peak + 0.001 }], options).ending
+    == :arrived
+}

@@ -26,6 +26,12 @@ pub fn Unit.radius(self) -> F64 {
   radius
 }
 
+// Whether the hitch that pulls this unit is too far bent at this angle. The limit itself is
+// allowed.
+pub fn Unit.folds_at(self, hitch_angle: F64) -> Bool {
+  @turning_limit is some(limit) and hitch_angle.abs() > limit
+}
+
 // Where one unit stands.
 pub data Pose {
   // The hitch that pulls it.
@@ -62,6 +68,17 @@ pub fn place(units: [Unit], leader: Point, facing: Point, hitch_angles: [F64]) -
   }
 
   poses
+}
+
+// Returns the position of the frontmost unit whose hitch is past its limit.
+pub fn first_fold(units: [Unit], poses: [Pose]) -> Int? {
+  require poses.size == units.size
+
+  for index, unit in units {
+    if unit.folds_at(poses[index].hitch_angle) { return index }
+  }
+
+  none
 }
 
 // The result is scaled back to a length of 1, or rounding would add up along a long chain.

@@ -6,7 +6,7 @@
 import /geometry/plane { Point, angle_between, without_whole_turns }
 import /geometry/segment { Segment }
 import /problem { Problem }
-import ./chain { Pose, Unit, place }
+import ./chain { Pose, Unit, first_fold, place }
 import ./drag { stride }
 
 // The halfway point isn't always the worst one, and the stray and the swept ground add errors of
@@ -74,17 +74,20 @@ pub fn Stepper.advance(edit self) fails Problem {
     distance = goal - @along
     moved = stride(@units, @hitch_angles, distance)
     halfway = @poses_at(@along + distance / 2.0, moved.halfway)
-    error = @error_in(start, halfway, @poses_at(goal, moved.end))
+    end = @poses_at(goal, moved.end)
+    error = @error_in(start, halfway, end)
 
     // The error grows as the square of the distance.
     ideal = 0.9 * distance / error.sqrt()
-    if error <= 1.0 {
+    if error > 1.0 {
+      @distance = max(ideal, distance / 8.0)
+    } else if distance > @tolerance * share_of_tolerance and first_fold(@units, end) is not none {
+      // Close in on the fold, so that the run ends where it happens and not a long step later.
+      @distance = distance / 2.0
+    } else {
       @distance = min(ideal, 2.0 * @distance)
-      @move_to(goal, moved.end)
-      return
+      return @move_to(goal, moved.end)
     }
-
-    @distance = max(ideal, distance / 8.0)
   }
 }
 
