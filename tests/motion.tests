@@ -1,0 +1,100 @@
+// The rules of the motion, on generated scenes.
+import tow { Options, Point, Run, Unit, follow, point }
+import ./model
+import ./scenes { scene_for }
+
+// Where a point of a unit is, if it's taken to move in a straight line from each step to the next.
+fn interpolated(run: Run, traveled: F64, unit: Int, spot: Point) -> Point {
+  next = run.steps.partition_point(step => step.traveled < traveled).clamp(1, run.steps.size - 1)
+  (from, to) = (run.steps[next - 1], run.steps[next])
+  share = (traveled - from.traveled) / (to.traveled - from.traveled)
+  from.poses[unit].to_ground(spot).mix(to.poses[unit].to_ground(spot), share)
+}
+
+test "every corner is within the tolerance of the model, even between steps" (
+  seed: u64,
+  is_fine: Bool,
+) {
+  scene = scene_for(seed)
+  tolerance = if is_fine { 0.001 } else { 0.02 }
+  run = follow(scene.path, scene.units, Options { tolerance })
+  expect run.ending == :arrived and run.last_step().leader == scene.path.last()
+  for snapshot in model.snapshots(scene.path, scene.units, 0.05) {
+    for index, unit in scene.units {
+      for spot in unit.outline + [point(0.0, 0.0)] {
+        expected = snapshot.axles[index] + spot.rotate(model.toward(snapshot.headings[index]))
+        expect (interpolated(run, snapshot.traveled, index, spot) - expected).length() <= tolerance
+      }
+    }
+  }
+}
+
+test "each step has a pose for each unit, and every link has its length" (seed: u64) {
+  scene = scene_for(seed)
+  for step in follow(scene.path, scene.units).steps {
+    expect step.poses.size == scene.units.size and step.poses[0].hitch == step.leader
+    for index, unit in scene.units {
+      pose = step.poses[index]
+      expect (pose.hitch - pose.axle).length().is_near(unit.axle_distance, 1e-13)
+      if step.poses.get(index + 1) is some(next) {
+        expect (next.hitch - pose.axle).length().is_near(unit.hitch_offset.abs(), 1e-13)
+      }
+    }
+  }
+}
+
+test "an axle's sideways slip over a whole run adds up to less than the tolerance" (seed: u64) {
+  scene = scene_for(seed)
+  steps = follow(scene.path, scene.units).steps
+  for unit in 0..scene.units.size {
+    var slip = 0.0
+    for index in 1..steps.size {
+      (from, to) = (steps[index - 1].poses[unit], steps[index].poses[unit])
+      slip += from.direction.mix(to.direction, 0.5).cross(to.axle - from.axle).abs()
+    }
+
+    expect slip < 0.01
+  }
+}
+
+test "a run ends where the model's hitch first passes its limit" (seed: u64, limits: [u8; 4]) {
+  scene = scene_for(seed)
+  units = List.filled_by(scene.units.size, index => {
+    Unit { ..scene.units[index], turning_limit: F64(255 - limits[index]) / 100.0 }
+  })
+
+  run = follow(scene.path, units)
+  end = run.last_step()
+  for snapshot in model.snapshots(scene.path, units, 0.02) {
+    if snapshot.traveled > end.traveled - 0.01 { break }
+    expect every index, unit in units {
+      snapshot.hitch_angles[index].abs() <= (try unit.turning_limit) + 0.001
+    }
+  }
+
+  match run.ending {
+    :arrived => expect end.leader == scene.path.last()
+    :folded(hitch) => expect end.poses[hitch].hitch_angle.abs() > (try units[hitch].turning_limit)
+  }
+}
+
+test "an aligned chain never leaves a straight path" (start: [i16; 2], slope: [i8; 2], offset: i8) {
+  origin = point(F64(start[0]), F64(start[1])) * 10.1
+  span = point(F64(slope[0]) + 0.1, F64(slope[1])) * 0.3
+  path = List.filled_by(50, index => origin + span * F64(index))
+
+  // With a long offset, this chain would magnify the slightest wobble by up to 25^30.
+  unit = Unit { axle_distance: 0.5, hitch_offset: F64(offset) / 10.0, turning_limit: 0.0 }
+  run = follow(path, List.filled(30, unit))
+  expect run.ending == :arrived
+  for step in run.steps {
+    expect step.poses.all(pose => pose.hitch_angle == 0.0)
+    expect step.poses.all(pose => span.cross(pose.axle - origin).abs() / span.length() < 1e-6)
+  }
+}
+
+test "a chain that whips about is refused, and doesn't hang" {
+  whip = List.filled(40, Unit { axle_distance: 0.01, hitch_offset: 10.0 })
+  path = [point(0.0, 0.0), point(10.0, 0.0), point(10.0, 10.0)]
+  expect follow(path, whip, Options { max_steps: 2000 }) fails :too_many_steps(2000)
+}

@@ -1,0 +1,45 @@
+// Generated paths and chains for the other tests.
+import math { pi }
+import random
+import tow { Point, Unit, point }
+
+pub data Scene { path: List<Point>, units: List<Unit> }
+
+fn between(edit rng: random.Rng, low: F64, high: F64) -> F64 { low + (high - low) * rng.float() }
+
+// Returns one to four free-swiveling units, on a path of corners and curves.
+pub fn scene_for(seed: u64) -> Scene {
+  var rng = random.new(seed)
+  units = List.filled_by(rng.between(1, 4), _ => any_unit(edit rng))
+  var here = point(between(edit rng, -50.0, 50.0), between(edit rng, -50.0, 50.0))
+  var heading = between(edit rng, -pi, pi), path: List<Point> = [here]
+  for _ in 0..rng.between(1, 4) {
+    pieces = if rng.chance(0.5) { 1 } else { rng.between(2, 12) }
+    turn = between(edit rng, -2.0, 2.0)
+    length = between(edit rng, 0.5, 12.0)
+    for _ in 0..pieces {
+      heading += turn / F64(pieces)
+      here += point(heading.cos(), heading.sin()) * (length / F64(pieces))
+      path.push(here)
+    }
+  }
+
+  Scene { path, units }
+}
+
+// Its outline is star-shaped, so it's often concave, and it needn't contain the axle.
+fn any_unit(edit rng: random.Rng) -> Unit {
+  center = point(between(edit rng, -1.0, 3.0), between(edit rng, -1.0, 1.0))
+  corners = rng.between(3, 7)
+  outline = List.filled_by(corners, index => {
+    angle = 2.0 * pi * (F64(index) + between(edit rng, 0.0, 0.4)) / F64(corners)
+    center + point(angle.cos(), angle.sin()) * between(edit rng, 0.3, 2.5)
+  })
+
+  Unit {
+    axle_distance: between(edit rng, 1.0, 6.0),
+    hitch_offset: if rng.chance(0.3) { 0.0 } else { between(edit rng, -1.0, 2.0) },
+    outline: if rng.chance(0.5) { outline } else { outline.reversed() },
+    start_angle: if rng.chance(0.7) { 0.0 } else { between(edit rng, -1.0, 1.0) },
+  }
+}
