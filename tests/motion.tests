@@ -93,8 +93,19 @@ test "an aligned chain never leaves a straight path" (start: [i16; 2], slope: [i
   }
 }
 
-test "a chain that whips about is refused, and doesn't hang" {
+test "max_steps stops a chain that whips about" {
   whip = List.filled(40, Unit { axle_distance: 0.01, hitch_offset: 10.0 })
   path = [point(0.0, 0.0), point(10.0, 0.0), point(10.0, 10.0)]
   expect follow(path, whip, Options { max_steps: 2000 }) fails :too_many_steps(2000)
+}
+
+test "a swing that's too abrupt for a float is refused" {
+  // The first axle rolls back and then forward, so the tiny unit behind it has to spin round.
+  units = [
+    Unit { axle_distance: 1e15, start_angle: 2.5 },
+    Unit { axle_distance: 1e-20, start_angle: 3.0 },
+  ]
+  expect follow([point(0.0, 0.0), point(1e16, 0.0)], units, Options {
+    tolerance: 1e9,
+  }) fails :too_abrupt(_)
 }
