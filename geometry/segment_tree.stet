@@ -1,0 +1,86 @@
+// Finds segments by where they are, with a tree of bounding boxes.
+//
+// Each node covers a range of the list, so it's fast when neighbors in the list are neighbors on
+// the ground, as they are along a path or around a polygon.
+
+import arrays
+import vectors { vec2 }
+import ./plane { Point }
+import ./segment { Segment }
+
+pub type SegmentTree { pub readonly segments: List<Segment>, boxes: List<Bounds> }
+
+// A segment's position in the list, and how far away it is.
+pub data Found { index: Int, distance: F64 }
+
+data Bounds { low: Point, high: Point }
+
+// The segments in `from..to`, whose box is at `box`. A node's box comes just before its children's.
+data Node { box: Int, from: Int, to: Int }
+
+pub fn SegmentTree.new(take segments: List<Segment>) -> SegmentTree {
+  require not segments.is_empty()
+
+  unset = Bounds { low: vec2(0.0, 0.0), high: vec2(0.0, 0.0) }
+  boxes = List.filled(2 * segments.size - 1, unset)
+  var tree = SegmentTree { segments, boxes }
+  tree.fit_boxes(tree.root())
+  tree
+}
+
+// Returns the nearest segment to a point, but settles for any that's within `near_enough`.
+pub fn SegmentTree.nearest(self, point: Point, near_enough: F64) -> Found {
+  var best = Found { index: 0, distance: F64.infinity() }
+  @find_nearer(@root(), point, near_enough, edit best)
+  best
+}
+
+fn SegmentTree.find_nearer(self, node: Node, point: Point, near_enough: F64, edit best: Found) {
+  if node.is_leaf() {
+    distance = @segments[node.from].distance_to(point)
+    if distance < best.distance { best = Found { index: node.from, distance } }
+    return
+  }
+
+  var children = arrays.map(node.children(), child => (child, @boxes[child.box].distance_to(point)))
+  if children[1].1 < children[0].1 { children.swap(0, 1) }
+  for (child, distance) in children {
+    if distance < best.distance and best.distance > near_enough {
+      @find_nearer(child, point, near_enough, edit best)
+    }
+  }
+}
+
+fn SegmentTree.root(self) -> Node { Node { box: 0, from: 0, to: @segments.size } }
+
+fn SegmentTree.fit_boxes(edit self, node: Node) {
+  if node.is_leaf() {
+    @boxes[node.box] = bounds_of(@segments[node.from])
+    return
+  }
+
+  [first, second] = node.children()
+  @fit_boxes(first)
+  @fit_boxes(second)
+  @boxes[node.box] = @boxes[first.box].joined(@boxes[second.box])
+}
+
+fn Node.is_leaf(self) -> Bool { @to - @from == 1 }
+
+fn Node.children(self) -> [Node; 2] {
+  middle = @from + (@to - @from) / 2
+  [
+    Node { box: @box + 1, from: @from, to: middle },
+    Node { box: @box + 2 * (middle - @from), from: middle, to: @to },
+  ]
+}
+
+fn bounds_of(segment: Segment) -> Bounds {
+  Bounds { low: segment.start.min(segment.end), high: segment.start.max(segment.end) }
+}
+
+fn Bounds.joined(self, other: Bounds) -> Bounds {
+  Bounds { low: @low.min(other.low), high: @high.max(other.high) }
+}
+
+fn Bounds.distance_to(self, point: Point) -> F64 { (point - point.max(@low).min(@high)).length() }
