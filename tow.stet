@@ -7,6 +7,9 @@ pub module
 
 import vectors { vec2 }
 import ./geometry/plane
+import ./geometry/segment { Segment }
+import ./geometry/segment_tree { SegmentTree }
+import ./measure/stray as strays
 import ./motion/chain
 import ./motion/input
 import ./motion/path as paths
@@ -17,6 +20,7 @@ pub type Point = plane.Point
 pub type Unit = chain.Unit
 pub type Pose = chain.Pose
 pub type Step = stepper.Step
+pub type Stray = strays.Stray
 pub type Problem = problem.Problem
 
 pub data Options {
@@ -36,6 +40,8 @@ pub type Run {
   pub readonly steps: List<Step>,
   pub readonly ending: Ending,
   units: List<Unit>,
+  reference_path: SegmentTree,
+  tolerance: F64,
 }
 
 pub fn point(x: F64, y: F64) -> Point { vec2(x, y) }
@@ -60,6 +66,12 @@ pub fn follow(path: [Point], units: [Unit], options: Options = Options {}) -> Ru
   legs = paths.legs_through(path, rounding: extent * 1e-13)
   if legs.is_empty() { fail :path_has_no_length }
 
+  (steps, ending) = drive(legs, units, options)
+  reference_path = strays.reference_path(legs, units)
+  Run { steps, ending, units, reference_path, tolerance: options.tolerance }
+}
+
+fn drive(legs: [Segment], units: [Unit], options: Options) -> (List<Step>, Ending) fails Problem {
   var motion = Stepper.new(units, legs, options.tolerance), steps = List<Step>()
   loop {
     if options.max_steps is some(max_steps) and steps.size >= max_steps {
@@ -69,8 +81,8 @@ pub fn follow(path: [Point], units: [Unit], options: Options = Options {}) -> Ru
     step = motion.step()
     fold = chain.first_fold(units, step.poses)
     steps.push(step)
-    if fold is some(hitch) { return Run { steps, ending: :folded(hitch), units } }
-    if motion.has_arrived() { return Run { steps, ending: :arrived, units } }
+    if fold is some(hitch) { return (steps, :folded(hitch)) }
+    if motion.has_arrived() { return (steps, :arrived) }
     motion.advance()
   }
 }
@@ -83,4 +95,11 @@ pub fn Run.track(self, unit: Int) -> List<Point> {
   require 0 <= unit < @units.size
 
   @steps.map(step => step.poses[unit].axle)
+}
+
+// Returns the greatest distance from the middle of a unit's axle to the nearest point of the path.
+pub fn Run.stray(self, unit: Int) -> Stray {
+  require 0 <= unit < @units.size
+
+  strays.greatest_stray(@reference_path, @steps, unit, precision: @tolerance / 4.0)
 }

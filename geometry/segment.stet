@@ -8,6 +8,8 @@ pub fn Segment.span(self) -> Point { @end - @start }
 
 pub fn Segment.length(self) -> F64 { @span().length() }
 
+pub fn Segment.direction(self) -> Point { @span() / @length() }
+
 pub fn Segment.distance_to(self, point: Point) -> F64 {
   span = @span()
   offset = point - @start

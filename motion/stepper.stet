@@ -138,7 +138,7 @@ fn cautious_distance(units: [Unit]) -> F64 {
 
 fn Stepper.leg(self) -> Segment { @legs[@leg_index] }
 
-fn Stepper.facing(self) -> Point { @leg().span() / @leg().length() }
+fn Stepper.facing(self) -> Point { @leg().direction() }
 
 fn Stepper.leader_at(self, along: F64) -> Point {
   if along == @leg().length() { @leg().end } else { @leg().start + @facing() * along }

@@ -1,0 +1,67 @@
+import math { pi }
+import tow { Options, Point, Unit, arc, follow, point }
+import ./model
+import ./scenes { scene_for }
+
+fn distance_to_path(path: [Point], spot: Point) -> F64 {
+  var nearest = F64.infinity()
+  for index in 1..path.size {
+    span = path[index] - path[index - 1]
+    share = ((spot - path[index - 1]).dot(span) / span.dot(span)).clamp(0.0, 1.0)
+    nearest = min(nearest, (path[index - 1] + span * share - spot).length())
+  }
+
+  nearest
+}
+
+test "a stray is the greatest that a dense search of the model finds" (seed: u64) {
+  scene = scene_for(seed)
+  run = follow(scene.path, scene.units)
+  snapshots = model.snapshots(scene.path, scene.units, 0.01)
+
+  // No generated unit is hitched so far forward that the last axle isn't the hindmost.
+  last = try scene.units.last()
+  chain_length = scene.units.sum(unit => unit.axle_distance + unit.hitch_offset) - last.hitch_offset
+  backward = try (scene.path[0] - scene.path[1]).normalize()
+  path = [scene.path[0] + backward * chain_length] + scene.path
+
+  for unit in 0..scene.units.size {
+    var sampled = 0.0, widest_gap = 0.0
+    for index, snapshot in snapshots {
+      sampled = max(sampled, distance_to_path(path, snapshot.axles[unit]))
+      widest_gap =
+        max(widest_gap, (snapshot.axles[unit] - snapshots[max(index - 1, 0)].axles[unit]).length())
+    }
+
+    // The true peak may be up to half a gap above what the samples show.
+    stray = run.stray(unit)
+    expect sampled - 0.01 <= stray.distance <= sampled + widest_gap / 2.0 + 0.01
+    expect distance_to_path(path, stray.axle).is_near(stray.distance, 1e-9)
+  }
+}
+
+test "the peak at a square corner is found between steps" {
+  // The tractrix is equally far from both legs where 1 / cosh(t) = t - tanh(t), at t = 1.35831.
+  tolerance = each(0.05, 0.001)
+  road = [point(0.0, 0.0), point(50.0, 0.0), point(50.0, 50.0)]
+  stray = follow(road, [Unit { axle_distance: 10.0 }], Options { tolerance }).stray(0)
+  expect stray.distance.is_near(10.0 / 1.35831.cosh(), tolerance / 2.0)
+  expect stray.traveled.is_near(63.5831, 4.0 * tolerance)
+}
+
+test "on a circle, a trailer cuts in as far as Pythagoras says" {
+  run = follow(arc(point(0.0, 0.0), 13.0, 0.0, 6.0 * pi, 3000), [Unit { axle_distance: 5.0 }])
+  expect run.stray(0).distance.is_near(1.0, 0.001)
+}
+
+test "nothing strays on a straight path, even behind its start or ahead of its end" {
+  unit = Unit { axle_distance: 4.0, hitch_offset: each(1.0, -20.0) }
+  run = follow([point(1.0, 2.0), point(4.0, 9.0)], [unit, unit, unit])
+  expect run.stray(each(0..3)).distance < 1e-13
+}
+
+test "a unit that starts off to one side has strayed already" {
+  unit = Unit { axle_distance: 4.0, start_angle: pi / 6.0 }
+  stray = follow([point(0.0, 0.0), point(9.0, 0.0)], [unit]).stray(0)
+  expect stray.distance.is_near(2.0, 1e-12) and stray.traveled == 0.0
+}
