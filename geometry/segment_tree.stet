@@ -51,6 +51,17 @@ fn SegmentTree.find_nearer(self, node: Node, point: Point, near_enough: F64, edi
   }
 }
 
+// Calls `visit` with the position of each segment whose box touches this segment's box.
+pub fn SegmentTree.each_near(self, segment: Segment, visit: fn(Int)) {
+  @visit_within(@root(), bounds_of(segment), visit)
+}
+
+fn SegmentTree.visit_within(self, node: Node, bounds: Bounds, visit: fn(Int)) {
+  if not @boxes[node.box].touches(bounds) { return }
+  if node.is_leaf() { return visit(node.from) }
+  for child in node.children() { @visit_within(child, bounds, visit) }
+}
+
 fn SegmentTree.root(self) -> Node { Node { box: 0, from: 0, to: @segments.size } }
 
 fn SegmentTree.fit_boxes(edit self, node: Node) {
@@ -81,6 +92,13 @@ fn bounds_of(segment: Segment) -> Bounds {
 
 fn Bounds.joined(self, other: Bounds) -> Bounds {
   Bounds { low: @low.min(other.low), high: @high.max(other.high) }
+}
+
+fn Bounds.touches(self, other: Bounds) -> Bool {
+  @low.x <= other.high.x
+    and other.low.x <= @high.x
+    and @low.y <= other.high.y
+    and other.low.y <= @high.y
 }
 
 fn Bounds.distance_to(self, point: Point) -> F64 { (point - point.max(@low).min(@high)).length() }

@@ -1,0 +1,86 @@
+// Splits the edges of polygons where they meet, so that afterward they meet only at their ends.
+//
+// Rounding a crossing to the grid bends its edges, which could make new crossings. So every edge
+// that passes through the square of a corner or a crossing is bent to that dot too. This is Hobby's
+// snap rounding, which leaves no crossings and moves nothing by as much as one grid unit.
+
+import ./grid { Dot, Edge, Ring, crossing }
+import ./segment { Segment }
+import ./segment_tree { SegmentTree }
+
+// `weight` is how many more rings run from its low end to its high end than the other way. So the
+// ground on its left is inside that many more rings than the ground on its right.
+pub data WeightedEdge { edge: Edge, weight: Int }
+
+pub fn snapped_edges(rings: [Ring]) -> List<WeightedEdge> {
+  var weights = Map<Edge, Int>()
+  for ring in rings {
+    for index, dot in ring {
+      add_edge(edit weights, dot, ring[(index + 1) % ring.size], 1)
+    }
+  }
+
+  edges = without_canceled(weights)
+  if edges.is_empty() { return [] }
+
+  weights.clear()
+  for index, stops in stops_along(edges.map(weighted => weighted.edge)) {
+    for at in 1..stops.size {
+      add_edge(edit weights, stops[at - 1], stops[at], edges[index].weight)
+    }
+  }
+
+  without_canceled(weights)
+}
+
+fn add_edge(edit weights: Map<Edge, Int>, from: Dot, to: Dot, weight: Int) {
+  if from < to {
+    weights.get_or_insert(Edge { low: from, high: to }, 0) += weight
+  }
+
+  if to < from {
+    weights.get_or_insert(Edge { low: to, high: from }, 0) -= weight
+  }
+}
+
+fn without_canceled(weights: Map<Edge, Int>) -> List<WeightedEdge> {
+  weights.filter_map((edge, weight) => if weight == 0 {
+    none
+  } else {
+    WeightedEdge { edge, weight }
+  })
+}
+
+// Returns the dots that each edge has to go through, from its low end to its high end.
+fn stops_along(edges: [Edge]) -> List<List<Dot>> {
+  tree = SegmentTree(edges.map(edge => edge.to_segment()))
+  var stops = List.filled(edges.size, List<Dot>())
+  for dot in corners_and_crossings(edges, tree) {
+    tree.each_near(Segment { start: dot.to_point(), end: dot.to_point() }, index => {
+      if edges[index].passes_through(dot) { stops[index].push(dot) }
+    })
+  }
+
+  for index, edge in edges {
+    upward = (edge.high.y - edge.low.y).sign()
+    stops[index].sort_by(dot => (dot.x, dot.y * upward))
+  }
+
+  stops
+}
+
+fn corners_and_crossings(edges: [Edge], tree: SegmentTree) -> Set<Dot> {
+  var dots = Set<Dot>()
+  for index, edge in edges {
+    dots.add(edge.low)
+    dots.add(edge.high)
+    tree.each_near(tree.segments[index], other => {
+      if other <= index { return }
+      if crossing(edge.low, edge.high, edges[other].low, edges[other].high) is some(dot) {
+        dots.add(dot)
+      }
+    })
+  }
+
+  dots
+}
