@@ -64,3 +64,10 @@ pub fn Edge.passes_through(self, dot: Dot) -> Bool {
   touches_lower_left_corner = offset == run - rise
   offset.abs() < run + rise.abs() or touches_lower_left_corner
 }
+
+// Returns twice the area inside a ring. It's negative if the ring runs clockwise.
+pub fn double_area(ring: [Dot]) -> i128 {
+  var area: i128 = 0
+  for index in 2..ring.size { area += side(ring[0], ring[index - 1], ring[index]) }
+  area
+}
