@@ -9,7 +9,9 @@ import vectors { vec2 }
 import ./geometry/plane
 import ./geometry/segment { Segment }
 import ./geometry/segment_tree { SegmentTree }
+import ./measure/ground
 import ./measure/stray as strays
+import ./measure/sweep
 import ./motion/chain
 import ./motion/input
 import ./motion/path as paths
@@ -21,6 +23,7 @@ pub type Unit = chain.Unit
 pub type Pose = chain.Pose
 pub type Step = stepper.Step
 pub type Stray = strays.Stray
+pub type Ground = ground.Ground
 pub type Problem = problem.Problem
 
 pub data Options {
@@ -54,6 +57,12 @@ pub fn arc(center: Point, radius: F64, from: F64, to: F64, pieces: Int) -> List<
   List.filled_by(pieces + 1, index => {
     center + plane.direction_at(from + (to - from) * (F64(index) / F64(pieces))) * radius
   })
+}
+
+// Returns the outline of a body that reaches `front` ahead of its axle and `rear` behind it.
+pub fn rectangle(front: F64, rear: F64, width: F64) -> List<Point> {
+  left = width / 2.0
+  [point(front, left), point(-rear, left), point(-rear, -left), point(front, -left)]
 }
 
 // Tows the units, listed from front to back, behind a leader that goes straight from each point of
@@ -102,4 +111,16 @@ pub fn Run.stray(self, unit: Int) -> Stray {
   require 0 <= unit < @units.size
 
   strays.greatest_stray(@reference_path, @steps, unit, precision: @tolerance / 4.0)
+}
+
+// Returns the ground that one unit's outline passes over. It's worked out at each call.
+pub fn Run.swept_by(self, unit: Int) -> Ground {
+  require 0 <= unit < @units.size
+
+  sweep.swept_ground(@units, @steps, unit, unit + 1, @tolerance)
+}
+
+// Returns the ground that any unit's outline passes over. It's worked out at each call.
+pub fn Run.swept(self) -> Ground {
+  sweep.swept_ground(@units, @steps, 0, @units.size, @tolerance)
 }

@@ -1,0 +1,86 @@
+// The ground that units sweep.
+//
+// Between two steps, that's a unit's outline at the first, and the strip that each of its edges
+// passes over. A convex hull of the two poses would be simpler, but it fills in concave outlines,
+// and claims a wedge of ground on the inside of each turn.
+
+import /geometry/grid { Dot, Ring, crossing, side }
+import /geometry/plane { Point }
+import /geometry/union { union }
+import /motion/chain { Pose, Unit }
+import /motion/stepper { Step }
+import ./ground { Ground, ground_of }
+
+// A union of every move at once would find all the crossings deep inside the ground, which is
+// quadratic. So moves are merged this many at a time, and then those results, and so on.
+const parts_per_union = 6
+
+// Returns the ground that the units in `first..last` sweep between them.
+pub fn swept_ground(units: [Unit], steps: [Step], first: Int, last: Int, tolerance: F64) -> Ground {
+  spacing = grid_spacing(tolerance)
+  var rings = List<Ring>()
+  for unit in first..last {
+    outline = counterclockwise(units[unit].outline)
+    rings.append(swept_rings(outline, steps.map(step => step.poses[unit]), spacing))
+  }
+
+  ground_of(if last - first > 1 { union(rings) } else { rings }, spacing)
+}
+
+// Each level of unions may move an edge by up to one spacing, so that's well below the tolerance.
+// It's a power of two, so that scaling by it is exact.
+fn grid_spacing(tolerance: F64) -> F64 { 1.0.ldexp(tolerance.frexp().1 - 6) }
+
+fn counterclockwise(outline: [Point]) -> List<Point> {
+  var area = 0.0
+  for index in 2..outline.size {
+    area += (outline[index - 1] - outline[0]).cross(outline[index] - outline[0])
+  }
+
+  if area < 0.0 { outline.reversed() } else { copy outline }
+}
+
+fn swept_rings(outline: [Point], poses: [Pose], spacing: F64) -> List<Ring> {
+  moves = poses.size - 1
+  var rings = List<Ring>()
+  if moves > parts_per_union {
+    part_size = moves.ceil_div(parts_per_union)
+    for start in 0..moves by part_size {
+      rings.append(swept_rings(outline, poses[start..min(start + part_size, moves) + 1], spacing))
+    }
+  } else {
+    bodies = poses.map(pose => outline.map(corner => Dot.nearest(pose.to_ground(corner) / spacing)))
+    for index in 0..moves { add_move(edit rings, bodies[index], bodies[index + 1]) }
+    if moves == 0 { rings.push(bodies[0]) }
+  }
+
+  union(rings)
+}
+
+// Adds the body where a move starts, and two triangles for each of its edges. These share their
+// corners exactly, so rounding opens no cracks between them.
+fn add_move(edit rings: List<Ring>, before: Ring, after: Ring) {
+  var body = List<Dot>()
+  for index in 0..before.size {
+    // The edge moves from ab to cd.
+    next = (index + 1) % before.size
+    (a, b, c, d) = (before[index], before[next], after[index], after[next])
+    body.push(a)
+    if crossing(a, b, c, d) is some(pivot) {
+      body.push(pivot)
+      rings.append([triangle(a, c, pivot), triangle(b, d, pivot)])
+    } else if side(a, d, b).sign() != side(a, d, c).sign() {
+      rings.append([triangle(a, d, b), triangle(a, d, c)])
+    } else {
+      // The diagonal ad is outside the strip, so it's cut along the other one.
+      rings.append([triangle(b, c, a), triangle(b, c, d)])
+    }
+  }
+
+  rings.push(body)
+}
+
+// Returns a triangle that runs counterclockwise.
+fn triangle(a: Dot, b: Dot, c: Dot) -> Ring {
+  if side(a, b, c) > 0 { [a, b, c] } else { [a, c, b] }
+}
