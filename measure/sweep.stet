@@ -4,8 +4,9 @@
 // passes over. A convex hull of the two poses would be simpler, but it fills in concave outlines,
 // and claims a wedge of ground on the inside of each turn.
 
-import /geometry/grid { Dot, Ring, crossing, side }
+import /geometry/grid { Dot, Ring, crossing, double_area, side }
 import /geometry/plane { Point }
+import /geometry/segment { Segment }
 import /geometry/union { union }
 import /motion/chain { Pose, Unit }
 import /motion/stepper { Step }
@@ -15,13 +16,17 @@ import ./ground { Ground, ground_of }
 // quadratic. So moves are merged this many at a time, and then those results, and so on.
 const parts_per_union = 6
 
+// In grid spacings, so it's at most half the tolerance.
+const widest_crack = 16.0
+
 // Returns the ground that the units in `first..last` sweep between them.
 pub fn swept_ground(units: [Unit], steps: [Step], first: Int, last: Int, tolerance: F64) -> Ground {
   spacing = grid_spacing(tolerance)
   var rings = List<Ring>()
   for unit in first..last {
     outline = counterclockwise(units[unit].outline)
-    rings.append(swept_rings(outline, steps.map(step => step.poses[unit]), spacing))
+    swept = swept_rings(outline, steps.map(step => step.poses[unit]), spacing)
+    rings.append(swept.filter(ring => not is_crack(ring)))
   }
 
   ground_of(if last - first > 1 { union(rings) } else { rings }, spacing)
@@ -55,6 +60,22 @@ fn swept_rings(outline: [Point], poses: [Pose], spacing: F64) -> List<Ring> {
   }
 
   union(rings)
+}
+
+// An outline with no thickness, such as a blade, can leave a hairline hole where one move meets the
+// next. The test is of the hole's greatest width, since one that's thin on average may have a real
+// gap at its end.
+fn is_crack(ring: Ring) -> Bool {
+  if double_area(ring) > 0 { return false }
+
+  corners = ring.map(dot => dot.to_point())
+  tip = furthest_from(corners[0], corners)
+  axis = Segment { start: tip, end: furthest_from(tip, corners) }
+  corners.all(corner => axis.distance_to(corner) <= widest_crack / 2.0)
+}
+
+fn furthest_from(point: Point, corners: [Point]) -> Point {
+  corners.max_by(corner => (corner - point).length()) else panic("a ring has corners")
 }
 
 // Adds the body where a move starts, and two triangles for each of its edges. These share their

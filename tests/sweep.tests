@@ -95,3 +95,17 @@ test "a run that's folded from the start covers just where it stands" {
   run = follow(straight, [Unit { ..van, turning_limit: 0.1, start_angle: 0.2 }])
   expect run.swept().area.is_near(10.0, 0.01)
 }
+
+test "a blade leaves no hairline holes as it turns" {
+  tip = each(point(0.0, 4.0), point(3.0, 0.0), point(1.0, 4.0))
+  unit = Unit { axle_distance: 4.0, outline: [tip, -tip / 2.0] }
+  ground = follow([point(0.0, 0.0), point(9.0, 3.0), point(6.0, 20.0)], [unit]).swept()
+  expect ground.holes.is_empty()
+}
+
+test "a narrow strip that's missed between two passes is still a hole" {
+  mower = Unit { axle_distance: 0.1, outline: rectangle(front: 0.1, rear: 0.1, width: 2.0) }
+  lap = [point(0.0, 0.0), point(50.0, 0.0), point(50.0, 2.03), point(0.0, 2.03), point(0.0, 0.0)]
+  ground = follow(lap, [mower]).swept()
+  expect ground.holes.size == 1 and not ground.covers(point(25.0, 1.015))
+}
