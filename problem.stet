@@ -11,6 +11,7 @@ pub type Problem =
   | bad_axle_distance(Int)
   | bad_hitch_offset(Int)
   | bad_outline(Int)
+  | twisted_outline(Int)
   | bad_turning_limit(Int)
   | bad_start_angle(Int)
   // Holds the finest tolerance that this path and chain allow.
@@ -27,6 +28,7 @@ Problem is Shown {
       :bad_axle_distance(unit) => "unit {unit} needs an axle distance from {shortest} to {longest}"
       :bad_hitch_offset(unit) => "unit {unit} needs a hitch offset within {longest} of 0"
       :bad_outline(unit) => "unit {unit} needs an outline within {longest} of its axle"
+      :twisted_outline(unit) => "unit {unit} has an outline that crosses itself"
       :bad_turning_limit(unit) => "unit {unit} needs a turning limit from 0 to pi radians"
       :bad_start_angle(unit) => "unit {unit} needs a start angle from -pi to pi radians"
       :bad_tolerance(finest) => "the tolerance has to be from {finest} to {longest}"

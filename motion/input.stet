@@ -1,7 +1,9 @@
 // Checks what the caller gives a run.
 
 import math { pi }
+import /geometry/grid { Dot, Ring, double_area }
 import /geometry/plane { Point }
+import /geometry/union { union }
 import /problem { Problem, longest, shortest }
 import ./chain { Unit }
 
@@ -15,6 +17,7 @@ pub fn check_units(units: [Unit]) fails Problem {
     if not (shortest <= unit.axle_distance <= longest) { fail :bad_axle_distance(index) }
     if not (unit.hitch_offset.abs() <= longest) { fail :bad_hitch_offset(index) }
     if not unit.outline.all(is_in_range) { fail :bad_outline(index) }
+    if is_twisted(unit.outline) { fail :twisted_outline(index) }
 
     // A larger angle was most likely given in degrees, and as a limit it would never stop a run.
     if unit.turning_limit is some(limit) and not (0.0 <= limit <= pi) {
@@ -42,5 +45,18 @@ pub fn extent_of(path: [Point], units: [Unit]) -> F64 {
 
   extent + widest
 }
+
+// Whether an outline goes round some ground one way and some the other, as a rectangle does if two
+// of its corners are swapped. Its sweep would leave out part of the real body.
+fn is_twisted(outline: [Point]) -> Bool {
+  var reach = shortest
+  for corner in outline { reach = max(reach, corner.max_abs_component()) }
+  ring = outline.map(corner => Dot.nearest(corner / reach * 1e11))
+
+  // Rounding can twist corners that are in line, but only by a sliver of the grid's 1e22 squares.
+  min(area_inside(ring), area_inside(ring.reversed())) > 1e14
+}
+
+fn area_inside(ring: Ring) -> F64 { union([ring]).sum(part => F64(double_area(part)) / 2.0) }
 
 fn is_in_range(point: Point) -> Bool { point.x.abs() <= longest and point.y.abs() <= longest }

@@ -109,3 +109,16 @@ test "a narrow strip that's missed between two passes is still a hole" {
   ground = follow(lap, [mower]).swept()
   expect ground.holes.size == 1 and not ground.covers(point(25.0, 1.015))
 }
+
+test "an outline with two corners swapped is refused" {
+  var twisted = van
+  twisted.outline.swap(0, 1)
+  expect follow(straight, [van, twisted]) fails :twisted_outline(1)
+}
+
+test "an outline may repeat its first corner, or have corners in line" {
+  closed = Unit { ..van, outline: van.outline + [van.outline[0]] }
+  expect follow(straight, [closed]).swept().area == 210.0
+  in_line = Unit { ..van, outline: List.filled_by(9, index => point(0.1, 0.37) * F64(index)) }
+  expect follow(straight, [in_line]).swept().area.is_near(296.0, 0.1)
+}
