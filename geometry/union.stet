@@ -3,6 +3,8 @@
 import ./grid { Dot, Edge, Ring, side }
 import ./snap { WeightedEdge, snapped_edges }
 
+const parts_per_union = 4
+
 // A piece of the union's boundary, which has the inside on its left.
 data Border { from: Dot, to: Dot }
 
@@ -13,6 +15,23 @@ data ActiveEdge { edge: Edge, depth_above: Int }
 // The result has clockwise rings for its holes, so it can go into another union as it is.
 pub fn union(rings: [Ring]) -> List<Ring> {
   join_into_rings(borders_among(snapped_edges(rings))).map(without_straight_corners)
+}
+
+// Returns the union of the parts numbered `first..last`. A union of them all at once would find
+// every crossing deep inside the result, which is quadratic. So this merges a few neighbors at a
+// time, and then those results, and so on.
+pub fn union_of_parts(first: Int, last: Int, part: fn(Int) -> List<Ring>) -> List<Ring> {
+  var rings = List<Ring>()
+  if last - first <= parts_per_union {
+    for index in first..last { rings.append(part(index)) }
+  } else {
+    size = (last - first).ceil_div(parts_per_union)
+    for start in first..last by size {
+      rings.append(union_of_parts(start, min(start + size, last), part))
+    }
+  }
+
+  union(rings)
 }
 
 // Sweeps across the edges from left to right. Since none of them cross, the depth below a new edge

@@ -7,14 +7,10 @@
 import /geometry/grid { Dot, Ring, crossing, double_area, side }
 import /geometry/plane { Point }
 import /geometry/segment { Segment }
-import /geometry/union { union }
+import /geometry/union { union_of_parts }
 import /motion/chain { Pose, Unit }
 import /motion/stepper { Step }
 import ./ground { Ground, ground_of }
-
-// A union of every move at once would find all the crossings deep inside the ground, which is
-// quadratic. So moves are merged this many at a time, and then those results, and so on.
-const parts_per_union = 6
 
 // In grid spacings, so it's at most half the tolerance.
 const widest_crack = 16.0
@@ -22,14 +18,11 @@ const widest_crack = 16.0
 // Returns the ground that the units in `first..last` sweep between them.
 pub fn swept_ground(units: [Unit], steps: [Step], first: Int, last: Int, tolerance: F64) -> Ground {
   spacing = grid_spacing(tolerance)
-  var rings = List<Ring>()
-  for unit in first..last {
-    outline = counterclockwise(units[unit].outline)
-    swept = swept_rings(outline, steps.map(step => step.poses[unit]), spacing)
-    rings.append(swept.filter(ring => not is_crack(ring)))
-  }
+  rings = union_of_parts(first, last, unit => {
+    swept_rings(counterclockwise(units[unit].outline), steps.map(step => step.poses[unit]), spacing)
+  })
 
-  ground_of(if last - first > 1 { union(rings) } else { rings }, spacing)
+  ground_of(rings, spacing)
 }
 
 // Each level of unions may move an edge by up to one spacing, so that's well below the tolerance.
@@ -46,20 +39,17 @@ fn counterclockwise(outline: [Point]) -> List<Point> {
 }
 
 fn swept_rings(outline: [Point], poses: [Pose], spacing: F64) -> List<Ring> {
-  moves = poses.size - 1
-  var rings = List<Ring>()
-  if moves > parts_per_union {
-    part_size = moves.ceil_div(parts_per_union)
-    for start in 0..moves by part_size {
-      rings.append(swept_rings(outline, poses[start..min(start + part_size, moves) + 1], spacing))
-    }
-  } else {
-    bodies = poses.map(pose => outline.map(corner => Dot.nearest(pose.to_ground(corner) / spacing)))
-    for index in 0..moves { add_move(edit rings, bodies[index], bodies[index + 1]) }
-    if moves == 0 { rings.push(bodies[0]) }
-  }
+  // The last pose moves to itself, so that a run of one step covers where it stands.
+  rings = union_of_parts(0, poses.size, index => {
+    next = min(index + 1, poses.size - 1)
+    pieces_of_move(body_at(poses[index], outline, spacing), body_at(poses[next], outline, spacing))
+  })
 
-  union(rings)
+  rings.filter(ring => not is_crack(ring))
+}
+
+fn body_at(pose: Pose, outline: [Point], spacing: F64) -> Ring {
+  outline.map(corner => Dot.nearest(pose.to_ground(corner) / spacing))
 }
 
 // An outline with no thickness, such as a blade, can leave a hairline hole where one move meets the
@@ -78,10 +68,10 @@ fn furthest_from(point: Point, corners: [Point]) -> Point {
   corners.max_by(corner => (corner - point).length()) else panic("a ring has corners")
 }
 
-// Adds the body where a move starts, and two triangles for each of its edges. These share their
+// Returns the body where a move starts, and two triangles for each of its edges. These share their
 // corners exactly, so rounding opens no cracks between them.
-fn add_move(edit rings: List<Ring>, before: Ring, after: Ring) {
-  var body = List<Dot>()
+fn pieces_of_move(before: Ring, after: Ring) -> List<Ring> {
+  var rings = List<Ring>(), body = List<Dot>()
   for index in 0..before.size {
     // The edge moves from ab to cd.
     next = (index + 1) % before.size
@@ -99,6 +89,7 @@ fn add_move(edit rings: List<Ring>, before: Ring, after: Ring) {
   }
 
   rings.push(body)
+  rings
 }
 
 // Returns a triangle that runs counterclockwise.

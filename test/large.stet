@@ -1,0 +1,39 @@
+// Runs the built package on large inputs whose answers are known. Each would take minutes, or
+// gigabytes, if the work grew as the square of the run's size.
+
+import math { pi }
+import tow { Unit, arc, follow, point, rectangle }
+
+data Wrong { what: Text, found: F64, expected: F64 }
+
+fn check(what: Str, found: F64, expected: F64, tolerance: F64) {
+  if not found.is_near(expected, tolerance) { fail Wrong { what, found, expected } }
+}
+
+// The axle stays at a radius of 12, and the body sweeps from 11 out to its front corner.
+fn many_laps() {
+  outline = rectangle(front: 4.0, rear: 1.0, width: 2.0)
+  van = Unit { axle_distance: 5.0, outline, start_angle: (5.0 / 13.0).asin() }
+  run = follow(arc(point(0.0, 0.0), 13.0, 0.0, 314.0, 50_000), [van])
+  check("the stray of 50 laps", run.stray(0).distance, 1.0, 0.01)
+  check("the area of 50 laps", run.swept().area, pi * (13.0 * 13.0 + 4.0 * 4.0 - 11.0 * 11.0), 0.5)
+}
+
+// Where each hitch offset equals the axle distance, every axle settles on the same circle.
+fn long_chain() {
+  steady = 2.0 * (1.0 / 20.0).asin()
+  outline = rectangle(front: 0.5, rear: 0.5, width: 1.0)
+  var carts =
+    List.filled(100, Unit { axle_distance: 1.0, hitch_offset: 1.0, outline, start_angle: steady })
+  carts[0].start_angle = steady / 2.0
+
+  run = follow(arc(point(0.0, 0.0), 20.0, 0.0, pi, 1000), carts)
+  radius = (20.0 * 20.0 - 1.0).sqrt()
+  ring = pi * ((radius + 0.5).powi(2) + 0.25 - (radius - 0.5).powi(2))
+  check("the area of 100 carts", run.swept().area, ring, 2.0 * pi * 40.0 * 0.01)
+}
+
+fn main() {
+  many_laps()
+  long_chain()
+}
