@@ -68,6 +68,12 @@ pub fn rectangle(front: F64, rear: F64, width: F64) -> List<Point> {
 // Tows the units, listed from front to back, behind a leader that goes straight from each point of
 // the path to the next. It stops at the first step in which a hitch is past its limit.
 pub fn follow(path: [Point], units: [Unit], options: Options = Options {}) -> Run fails Problem {
+  claim if succeeds {
+    every step in result.steps { step.poses.size == units.size }
+  }
+
+  claim if succeeds { stops_at_first_fold(units, result.steps, result.ending) }
+
   input.check_path(path)
   input.check_units(units)
   extent = input.extent_of(path, units)
@@ -81,8 +87,20 @@ pub fn follow(path: [Point], units: [Unit], options: Options = Options {}) -> Ru
 }
 
 fn drive(legs: [Segment], units: [Unit], options: Options) -> (List<Step>, Ending) fails Problem {
+  claim if succeeds {
+    every step in result.0 { step.poses.size == units.size }
+  }
+
+  claim if succeeds { stops_at_first_fold(units, result.0, result.1) }
+  claim if succeeds and result.1 == :arrived {
+    identical(result.0[result.0.size - 1].leader, legs[legs.size - 1].end)
+  }
+
   var motion = Stepper.new(units, legs, options.tolerance), steps = List<Step>()
   loop {
+    invariant identical(motion.units, units) and identical(motion.legs, legs)
+    invariant every step in steps { chain.is_within_limits(units, step.poses) }
+
     if options.max_steps is some(max_steps) and steps.size >= max_steps {
       fail :too_many_steps(max_steps)
     }
@@ -123,4 +141,14 @@ pub fn Run.swept_by(self, unit: Int) -> Ground {
 // Returns the ground that any unit's outline passes over. It's worked out at each call.
 pub fn Run.swept(self) -> Ground {
   sweep.swept_ground(@units, @steps, 0, @units.size, @tolerance)
+}
+
+// No step but the last has a hitch past its limit, and the ending tells the truth about the last.
+spec fn stops_at_first_fold(units: [Unit], steps: [Step], ending: Ending) -> Bool {
+  last = steps.last() else return false
+  (every index in 0..steps.size - 1 { chain.is_within_limits(units, steps[index].poses) })
+    and match ending {
+      :arrived => chain.is_within_limits(units, last.poses)
+      :folded(hitch) => chain.is_first_fold(units, last.poses, hitch)
+    }
 }

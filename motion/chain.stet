@@ -55,6 +55,7 @@ pub fn place(units: [Unit], leader: Point, facing: Point, hitch_angles: [F64]) -
   require hitch_angles.size == units.size
 
   claim result.size == units.size
+  claim every index, pose in result { identical(pose.hitch_angle, hitch_angles[index]) }
 
   var poses = List<Pose>(), hitch = leader, ahead = facing
   poses.reserve(units.size)
@@ -74,6 +75,12 @@ pub fn place(units: [Unit], leader: Point, facing: Point, hitch_angles: [F64]) -
 pub fn first_fold(units: [Unit], poses: [Pose]) -> Int? {
   require poses.size == units.size
 
+  claim if result is some(hitch) {
+    is_first_fold(units, poses, hitch)
+  } else {
+    is_within_limits(units, poses)
+  }
+
   for index, unit in units {
     if unit.folds_at(poses[index].hitch_angle) { return index }
   }
@@ -90,4 +97,21 @@ fn turned(direction: Point, angle: F64) -> Point {
   }
 
   rotated / length
+}
+
+// The claims are written in terms of these definitions, which are never compiled.
+
+pub spec fn is_within_limits(units: [Unit], poses: [Pose]) -> Bool {
+  poses.size == units.size and every index, unit in units { not is_past_limit(unit, poses[index]) }
+}
+
+pub spec fn is_first_fold(units: [Unit], poses: [Pose], hitch: Int) -> Bool {
+  poses.size == units.size
+    and 0 <= hitch < units.size
+    and is_past_limit(units[hitch], poses[hitch])
+    and every index in 0..hitch { not is_past_limit(units[index], poses[index]) }
+}
+
+spec fn is_past_limit(unit: Unit, pose: Pose) -> Bool {
+  unit.turning_limit is some(limit) and (pose.hitch_angle > limit or pose.hitch_angle < -limit)
 }

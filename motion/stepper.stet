@@ -27,8 +27,8 @@ pub data Step {
 }
 
 pub type Stepper {
-  units: [Unit],
-  legs: [Segment],
+  pub readonly units: [Unit],
+  pub readonly legs: [Segment],
   tolerance: F64,
   radii: List<F64>,
   // The leader is `along` the leg at `leg_index`, which starts `before_leg` along the path.
