@@ -72,6 +72,10 @@ pub fn follow(path: [Point], units: [Unit], options: Options = Options {}) -> Ru
     every step in result.steps { step.poses.size == units.size }
   }
 
+  claim if succeeds {
+    every step in result.steps { chain.is_linked(units, step.leader, step.poses) }
+  }
+
   claim if succeeds { stops_at_first_fold(units, result.steps, result.ending) }
 
   input.check_path(path)
@@ -88,7 +92,7 @@ pub fn follow(path: [Point], units: [Unit], options: Options = Options {}) -> Ru
 
 fn drive(legs: [Segment], units: [Unit], options: Options) -> (List<Step>, Ending) fails Problem {
   claim if succeeds {
-    every step in result.0 { step.poses.size == units.size }
+    every step in result.0 { chain.is_linked(units, step.leader, step.poses) }
   }
 
   claim if succeeds { stops_at_first_fold(units, result.0, result.1) }
@@ -99,6 +103,7 @@ fn drive(legs: [Segment], units: [Unit], options: Options) -> (List<Step>, Endin
   var motion = Stepper.new(units, legs, options.tolerance), steps = List<Step>()
   loop {
     invariant identical(motion.units, units) and identical(motion.legs, legs)
+    invariant every step in steps { chain.is_linked(units, step.leader, step.poses) }
     invariant every step in steps { chain.is_within_limits(units, step.poses) }
 
     if options.max_steps is some(max_steps) and steps.size >= max_steps {

@@ -54,17 +54,22 @@ pub fn Pose.to_ground(self, point: Point) -> Point { @axle + point.rotate(@direc
 pub fn place(units: [Unit], leader: Point, facing: Point, hitch_angles: [F64]) -> List<Pose> {
   require hitch_angles.size == units.size
 
-  claim result.size == units.size
+  claim is_linked(units, leader, result)
   claim every index, pose in result { identical(pose.hitch_angle, hitch_angles[index]) }
 
   var poses = List<Pose>(), hitch = leader, ahead = facing
   poses.reserve(units.size)
   for index, unit in units {
+    invariant poses.size == index
+    invariant every done in 0..index { identical(poses[done].hitch_angle, hitch_angles[done]) }
+    invariant every done in 0..index { is_in_place(units, leader, poses, done) }
+    invariant is_next_hitch(units, leader, poses, index, hitch)
+
     hitch_angle = hitch_angles[index]
     direction = turned(ahead, -hitch_angle)
-    axle = hitch - direction * unit.axle_distance
+    axle = behind(hitch, direction, unit.axle_distance)
     poses.push(Pose { hitch, axle, direction, hitch_angle })
-    hitch = axle - direction * unit.hitch_offset
+    hitch = behind(axle, direction, unit.hitch_offset)
     ahead = direction
   }
 
@@ -88,11 +93,19 @@ pub fn first_fold(units: [Unit], poses: [Pose]) -> Int? {
   none
 }
 
+fn behind(point: Point, direction: Point, length: F64) -> Point {
+  claim is_link(point, result, direction, length)
+
+  point - direction * length
+}
+
 // The result is scaled back to a length of 1, or rounding would add up along a long chain.
 fn turned(direction: Point, angle: F64) -> Point {
+  claim (result.length_squared() - 1.0).abs() <= 1e-14
+
   rotated = direction.rotate(direction_at(angle))
   length = rotated.length()
-  if not (0.5 <= length <= 2.0) {
+  if not (rotated.x.abs() <= 2.0 and rotated.y.abs() <= 2.0 and length >= 0.5) {
     panic("a direction has a length of 1, and an angle is finite")
   }
 
@@ -100,6 +113,45 @@ fn turned(direction: Point, angle: F64) -> Point {
 }
 
 // The claims are written in terms of these definitions, which are never compiled.
+
+pub spec fn is_linked(units: [Unit], leader: Point, poses: [Pose]) -> Bool {
+  poses.size == units.size
+    and every index in 0..units.size { is_in_place(units, leader, poses, index) }
+}
+
+spec fn is_in_place(units: [Unit], leader: Point, poses: [Pose], index: Int) -> Bool {
+  pose = poses.get(index) else return false
+  unit = units.get(index) else return false
+  (pose.direction.length_squared() - 1.0).abs() <= 1e-14
+    and is_next_hitch(units, leader, poses, index, pose.hitch)
+    and is_link(pose.hitch, pose.axle, pose.direction, unit.axle_distance)
+}
+
+// Whether this is where the leader, or the unit ahead, holds the hitch of the unit at `index`.
+spec fn is_next_hitch(
+  units: [Unit],
+  leader: Point,
+  poses: [Pose],
+  index: Int,
+  hitch: Point,
+) -> Bool {
+  if index == 0 { return identical(hitch, leader) }
+  pose = poses.get(index - 1) else return false
+  unit = units.get(index - 1) else return false
+  is_link(pose.axle, hitch, pose.direction, unit.hitch_offset)
+}
+
+// Whether `front` is `length` ahead of `back` in this direction, within rounding.
+spec fn is_link(front: Point, back: Point, direction: Point, length: F64) -> Bool {
+  differ_by(front.x, back.x, direction.x * length)
+    and differ_by(front.y, back.y, direction.y * length)
+}
+
+// It says nothing of numbers over 1e50, which no run can reach.
+spec fn differ_by(front: F64, back: F64, gap: F64) -> Bool {
+  scale = max(max(front.abs(), gap.abs()), 1e-20)
+  not (scale <= 1e50) or (front - back - gap).abs() <= 1e-15 * scale
+}
 
 pub spec fn is_within_limits(units: [Unit], poses: [Pose]) -> Bool {
   poses.size == units.size and every index, unit in units { not is_past_limit(unit, poses[index]) }
