@@ -77,6 +77,7 @@ pub fn follow(path: [Point], units: [Unit], options: Options = Options {}) -> Ru
   }
 
   claim if succeeds { stops_at_first_fold(units, result.steps, result.ending) }
+  claim if succeeds and path.size == 2 and starts_aligned(units) { stays_aligned(result.steps) }
 
   input.check_path(path)
   input.check_units(units)
@@ -96,6 +97,7 @@ fn drive(legs: [Segment], units: [Unit], options: Options) -> (List<Step>, Endin
   }
 
   claim if succeeds { stops_at_first_fold(units, result.0, result.1) }
+  claim if succeeds and legs.size == 1 and starts_aligned(units) { stays_aligned(result.0) }
   claim if succeeds and result.1 == :arrived {
     identical(result.0[result.0.size - 1].leader, legs[legs.size - 1].end)
   }
@@ -103,6 +105,10 @@ fn drive(legs: [Segment], units: [Unit], options: Options) -> (List<Step>, Endin
   var motion = Stepper.new(units, legs, options.tolerance), steps = List<Step>()
   loop {
     invariant identical(motion.units, units) and identical(motion.legs, legs)
+    invariant if legs.size == 1 and starts_aligned(units) {
+      motion.runs_straight() and stays_aligned(steps)
+    }
+
     invariant every step in steps { chain.is_linked(units, step.leader, step.poses) }
     invariant every step in steps { chain.is_within_limits(units, step.poses) }
 
@@ -156,4 +162,14 @@ spec fn stops_at_first_fold(units: [Unit], steps: [Step], ending: Ending) -> Boo
       :arrived => chain.is_within_limits(units, last.poses)
       :folded(hitch) => chain.is_first_fold(units, last.poses, hitch)
     }
+}
+
+spec fn starts_aligned(units: [Unit]) -> Bool {
+  every unit in units { unit.start_angle == 0.0 }
+}
+
+spec fn stays_aligned(steps: [Step]) -> Bool {
+  every step in steps {
+    every pose in step.poses { pose.hitch_angle == 0.0 }
+  }
 }

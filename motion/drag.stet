@@ -4,8 +4,8 @@
 // That's stable for a move of any length. Only the first hitch really moves in a line, so the
 // others are taken to move along their chords, and `stride` cancels most of the error in that.
 //
-// Everything is worked out in each unit's own frame. So where the hitch angles are 0 there's
-// nothing to round, and a straight chain stays exactly straight whichever way it points.
+// Everything is worked out in each unit's own frame, so the answer doesn't depend on where the
+// chain is or which way it points.
 
 import vectors { vec2 }
 import /geometry/plane { Point, direction_at }
@@ -16,6 +16,12 @@ pub data Stride { halfway: List<F64>, end: List<F64> }
 
 // Moves the leader straight ahead by `distance`.
 pub fn stride(units: [Unit], hitch_angles: [F64], distance: F64) -> Stride {
+  claim if is_straight(hitch_angles) { is_straight(result.end) }
+
+  if hitch_angles.all(angle => angle == 0.0) {
+    return Stride { halfway: hitch_angles, end: hitch_angles }
+  }
+
   halfway = drag(units, hitch_angles, distance / 2.0)
   in_two = drag(units, halfway, distance / 2.0)
   in_one = drag(units, hitch_angles, distance)
@@ -24,6 +30,10 @@ pub fn stride(units: [Unit], hitch_angles: [F64], distance: F64) -> Stride {
   // (Richardson extrapolation).
   end = List.filled_by(units.size, index => in_two[index] + (in_two[index] - in_one[index]) / 3.0)
   Stride { halfway, end }
+}
+
+pub spec fn is_straight(hitch_angles: [F64]) -> Bool {
+  every angle in hitch_angles { angle == 0.0 }
 }
 
 fn drag(units: [Unit], hitch_angles: [F64], distance: F64) -> List<F64> {

@@ -9,6 +9,8 @@ import /geometry/segment { Segment }
 // can make a tiny leg that points backward, and folds the first hitch. And a chain whose hitches
 // are far behind its axles magnifies the wobble in points that are meant to be in line.
 pub fn legs_through(points: [Point], rounding: F64) -> List<Segment> {
+  claim result.size <= max(points.size - 1, 0)
+
   distinct = without_repeats(points, rounding)
   var legs = List<Segment>(), first = 0
   for last in 1..distinct.size {

@@ -7,7 +7,7 @@ import /geometry/plane { Point, angle_between, without_whole_turns }
 import /geometry/segment { Segment }
 import /problem { Problem }
 import ./chain { Pose, Unit, first_fold, place }
-import ./drag { stride }
+import ./drag { is_straight, stride }
 
 // The halfway point isn't always the worst one, and the stray and the swept ground add errors of
 // their own, so a step may use only this share of the tolerance.
@@ -43,6 +43,11 @@ pub type Stepper {
 pub fn Stepper.new(units: [Unit], legs: [Segment], tolerance: F64) -> Stepper {
   require not legs.is_empty()
 
+  claim identical(result.units, units) and identical(result.legs, legs)
+  claim if legs.size == 1 and (every unit in units { unit.start_angle == 0.0 }) {
+    result.runs_straight()
+  }
+
   Stepper {
     units,
     legs,
@@ -53,7 +58,16 @@ pub fn Stepper.new(units: [Unit], legs: [Segment], tolerance: F64) -> Stepper {
   }
 }
 
+// Whether the chain is straight, on a path that has no corners.
+pub spec fn Stepper.runs_straight(self) -> Bool {
+  @legs.size == 1 and @leg_index == 0 and is_straight(@hitch_angles)
+}
+
 pub fn Stepper.step(self) -> Step {
+  claim if @runs_straight() {
+    every pose in result.poses { pose.hitch_angle == 0.0 }
+  }
+
   leader = @leader_at(@along)
   poses = place(@units, leader, @facing(), @hitch_angles)
   Step { traveled: @before_leg + @along, leader, poses }
@@ -65,6 +79,8 @@ pub fn Stepper.has_arrived(self) -> Bool {
 
 // Takes one step, which never goes past a corner.
 pub fn Stepper.advance(edit self) fails Problem {
+  claim if (old self).runs_straight() { @runs_straight() }
+
   start = @poses_at(@along, @hitch_angles)
   loop {
     // A step this short would be lost in rounding.
@@ -107,6 +123,8 @@ fn Stepper.error_in(self, start: [Pose], halfway: [Pose], end: [Pose]) -> F64 {
 }
 
 fn Stepper.move_to(edit self, along: F64, take hitch_angles: List<F64>) {
+  claim if (old self).runs_straight() and is_straight(old hitch_angles) { @runs_straight() }
+
   @along = along
   @hitch_angles = hitch_angles
   if along == @leg().length() and not @has_arrived() { @turn_corner() }
