@@ -16,7 +16,7 @@ pub data Found { index: Int, distance: F64 }
 data Bounds { low: Point, high: Point }
 
 // The segments in `from..to`, whose box is at `box`. A node's box comes just before its children's.
-data Node { box: Int, from: Int, to: Int }
+data Node { box: Int, from: Int, to: Int } where 0 <= from < to
 
 pub fn SegmentTree.new(take segments: List<Segment>) -> SegmentTree {
   require not segments.is_empty()
@@ -36,6 +36,9 @@ pub fn SegmentTree.nearest(self, point: Point, near_enough: F64) -> Found {
 }
 
 fn SegmentTree.find_nearer(self, node: Node, point: Point, near_enough: F64, edit best: Found) {
+  claim terminates
+  decreases node.to - node.from
+
   if node.is_leaf() {
     distance = @segments[node.from].distance_to(point)
     if distance < best.distance { best = Found { index: node.from, distance } }
@@ -57,6 +60,9 @@ pub fn SegmentTree.each_near(self, segment: Segment, visit: fn(Int)) {
 }
 
 fn SegmentTree.visit_within(self, node: Node, bounds: Bounds, visit: fn(Int)) {
+  claim terminates
+  decreases node.to - node.from
+
   if not @boxes[node.box].touches(bounds) { return }
   if node.is_leaf() { return visit(node.from) }
   for child in node.children() { @visit_within(child, bounds, visit) }
@@ -65,6 +71,9 @@ fn SegmentTree.visit_within(self, node: Node, bounds: Bounds, visit: fn(Int)) {
 fn SegmentTree.root(self) -> Node { Node { box: 0, from: 0, to: @segments.size } }
 
 fn SegmentTree.fit_boxes(edit self, node: Node) {
+  claim terminates
+  decreases node.to - node.from
+
   if node.is_leaf() {
     @boxes[node.box] = bounds_of(@segments[node.from])
     return

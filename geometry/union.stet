@@ -21,6 +21,10 @@ pub fn union(rings: [Ring]) -> List<Ring> {
 // every crossing deep inside the result, which is quadratic. So this merges a few neighbors at a
 // time, and then those results, and so on.
 pub fn union_of_parts(first: Int, last: Int, part: fn(Int) -> List<Ring>) -> List<Ring> {
+  require 0 <= first <= last
+
+  decreases last - first
+
   var rings = List<Ring>()
   if last - first <= parts_per_union {
     for index in first..last { rings.append(part(index)) }

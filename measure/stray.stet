@@ -78,6 +78,8 @@ fn search_between(
 
   middle =
     sample(path, from.axle.mix(to.axle, 0.5), (from.traveled + to.traveled) / 2.0, edit greatest)
+
+  // allow(may-not-terminate): each call halves the move, and one shorter than `precision` returns.
   search_between(path, from, middle, precision, edit greatest)
   search_between(path, middle, to, precision, edit greatest)
 }
