@@ -43,6 +43,27 @@ test "each step has a pose for each unit, and every link has its length" (seed: 
   }
 }
 
+test "a hitch angle is the angle between the units that it joins" (seed: u64) {
+  scene = scene_for(seed)
+  for step in follow(scene.path, scene.units).steps {
+    for index in 1..step.poses.size {
+      pose = step.poses[index]
+      ahead = pose.direction.rotate(model.toward(pose.hitch_angle))
+      expect (ahead - step.poses[index - 1].direction).length() < 1e-14
+    }
+  }
+}
+
+test "errors don't add up along a long chain" {
+  units = List.filled(40, Unit { axle_distance: 1.5, hitch_offset: each(0.0, 0.8) })
+  path = [point(0.0, 0.0), point(30.0, 20.0), point(60.0, -10.0), point(90.0, 40.0)]
+  run = follow(path, units)
+  for snapshot in model.snapshots(path, units, 0.1) {
+    found = interpolated(run, snapshot.traveled, 39, point(0.0, 0.0))
+    expect (found - snapshot.axles[39]).length() <= 0.01
+  }
+}
+
 test "an axle's sideways slip over a whole run adds up to less than the tolerance" (seed: u64) {
   scene = scene_for(seed)
   steps = follow(scene.path, scene.units).steps
