@@ -17,3 +17,20 @@
 5. An axle only rolls the way it points.
 6. The swept ground is where a unit's outline has been, all of it and no more, within the tolerance.
 7. No unit strays further than is reported, within the tolerance, even between steps.
+
+## Other rules
+- A hitch may reach its limit exactly. A run ends within a quarter of the tolerance, along the path,
+  of where the computed motion passes it, or at the corner that does.
+- There's a step at each corner, and its first hitch angle is measured from the leg that follows.
+- Points that repeat, or lie in line, to within 1e-13 of the scene's size aren't corners, and get no
+  step. The scene's size is the path's largest coordinate plus the chain's reach.
+- A free hitch's angle is from -pi to pi. One with a limit counts on past pi, so it can't go right
+  round unseen.
+- Strays are measured from the whole path, even the part after a fold. Its ends are extended as far
+  as the aligned chain's axles reach, so that starting behind the path isn't straying.
+- A hole in a unit's swept ground is closed if it's a straight crack under a quarter of the tolerance
+  wide, and may be up to half.
+- These are refused: a number that isn't finite or is beyond 1e20, an axle distance under 1e-20, a
+  turning limit outside 0 to pi, a start angle beyond pi either way, a twisted outline, a path with no
+  length, a tolerance under 1e-10 of the scene's size, and a swing too abrupt for floats to follow.
+- A chain may have no units. Asking about a unit that it doesn't have is a panic.

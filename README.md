@@ -1,2 +1,95 @@
 # tow
-Follows a chain of hinged trailers behind a leading path.
+A Stet package that follows a chain of hinged trailers behind a leading path. It gives each unit's
+poses, the ground it sweeps, how far it strays from the path, and the first place a hitch folds too
+far.
+
+Add it with `stet add DIR scope/tow`, where DIR is this folder.
+
+```stet
+import scope/tow { Unit, arc, point, rectangle }
+import math { pi }
+
+fn main() {
+  // The leader is the middle of the tractor's front axle, so the first limit is the steering lock.
+  tractor = Unit {
+    axle_distance: 3.8,
+    hitch_offset: -0.6,
+    outline: rectangle(front: 5.2, rear: 0.8, width: 2.5),
+    turning_limit: 45.0.to_radians(),
+  }
+
+  trailer = Unit {
+    axle_distance: 7.7,
+    outline: rectangle(front: 9.3, rear: 4.3, width: 2.55),
+    turning_limit: 60.0.to_radians(),
+  }
+
+  // A left turn with a radius of 12 m, and then 30 m straight on.
+  path = arc(point(0.0, 12.0), 12.0, -pi / 2.0, 0.0, 90) + [point(12.0, 42.0)]
+  run = tow.follow(path, [tractor, trailer])
+  match run.ending {
+    :arrived => Console.print("It gets round.")
+    :folded(hitch) => Console.print("Hitch {hitch} folds at {run.last_step().leader}.")
+  }
+
+  Console.print("The trailer cuts in by {run.stray(1).distance.to_fixed(2)} m.")
+  Console.print("The truck sweeps {run.swept().area.to_fixed(0)} square meters.")
+}
+```
+
+`stet run demo/main.stet > demo.svg` draws three more runs.
+
+## The chain
+```
+ leader                     axle 0          hitch 1                    axle 1
+ = hitch 0 <- axle_distance -> | <- hitch_offset -> o <- axle_distance -> |
+```
+The leader is a point that goes straight from each point of the path to the next. Give a curve as
+many points, since the first hitch bends at once by the whole angle of each corner. Lengths are in
+any one unit, angles are in radians, and left is from the x axis toward the y axis.
+
+| A `Unit`'s field | What it is | Default |
+|-|-|-|
+| `axle_distance` | From the hitch that pulls it back to its axle | |
+| `hitch_offset` | From its axle back to the next hitch, or negative if that's ahead of the axle | 0 |
+| `outline` | Its corners, with the axle at the origin, x forward and y left. It may be concave, or just a line | no body |
+| `turning_limit` | How far the hitch that pulls it may bend to either side | free |
+| `start_angle` | How far that hitch is bent at the start, positive as in a left turn | 0 |
+
+## The answers
+`follow(path, units, options)` returns a `Run`, or fails with a `Problem` that says what's wrong.
+
+| A `Run`'s | What it is |
+|-|-|
+| `ending` | `:arrived`, or `:folded(n)` for the hitch that pulls unit n |
+| `steps`, `last_step()` | The distance `traveled`, the `leader`, and `poses`, each with a `hitch`, `axle`, `direction` and `hitch_angle` |
+| `track(unit)` | Where its axle was at each step |
+| `stray(unit)` | The greatest `distance` from its axle to the path, and where that was |
+| `swept_by(unit)`, `swept()` | The `Ground` that it, or the whole chain, passed over, with `outlines`, `holes`, `area` and `covers(point)` |
+
+Steps are short in turns and long on straights, so that joining them with straight lines stays within
+`Options { tolerance }` of the true motion. That's 0.01 by default. Strays and swept ground are as
+accurate. A hitch that passes its limit by less than 0.001 radians, and comes back before the next
+step, may be missed. Where the true motion magnifies small differences, as when a trailer is pushed
+backward, it magnifies these errors too.
+
+A step takes under a microsecond for each unit. Swept ground takes 20 to 70 times that, and is only
+worked out when you ask. Set `Options { max_steps }` for input that you don't trust: free hitches far
+behind short axles whip about, which takes very many steps.
+
+## What's proved
+For every run that `follow` returns:
+- Every step has exactly one pose for each unit.
+- Link lengths are constant within rounding. The first hitch is on the leader, each direction has a
+  length of 1, and each axle and hitch is its given distance along that direction from the last.
+- No step but the last has a hitch angle past its limit. The ending is `:folded` exactly when the last
+  has one, and names the frontmost such hitch.
+- On a path of two points, a chain that starts aligned keeps every hitch angle at exactly 0.
+
+## What's only tested
+- That the poses are the true motion, with no axle slipping sideways, and that a fold is found where
+  it really happens. These are compared with a slow, plain model on generated paths and chains.
+- That hitch angles agree with the directions, and that `:arrived` means the end of the path.
+- That an aligned chain's axles stay on a straight path, of two points or of many.
+- Strays and swept ground, against the model and against known answers.
+- That good input is accepted, and that bad input is refused and doesn't panic.
