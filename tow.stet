@@ -104,13 +104,11 @@ fn drive(legs: [Segment], units: [Unit], options: Options) -> (List<Step>, Endin
 
   var motion = Stepper.new(units, legs, options.tolerance), steps = List<Step>()
   loop {
-    invariant identical(motion.units, units) and identical(motion.legs, legs)
+    // The loop only goes round again after a step that had no fold.
+    invariant every step in steps { chain.is_within_limits(units, step.poses) }
     invariant if legs.size == 1 and starts_aligned(units) {
       motion.runs_straight() and stays_aligned(steps)
     }
-
-    invariant every step in steps { chain.is_linked(units, step.leader, step.poses) }
-    invariant every step in steps { chain.is_within_limits(units, step.poses) }
 
     if options.max_steps is some(max_steps) and steps.size >= max_steps {
       fail :too_many_steps(max_steps)

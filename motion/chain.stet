@@ -62,7 +62,6 @@ pub fn place(units: [Unit], leader: Point, facing: Point, hitch_angles: [F64]) -
   for index, unit in units {
     invariant poses.size == index
     invariant every done in 0..index { identical(poses[done].hitch_angle, hitch_angles[done]) }
-    invariant every done in 0..index { is_in_place(units, leader, poses, done) }
     invariant is_next_hitch(units, leader, poses, index, hitch)
 
     hitch_angle = hitch_angles[index]

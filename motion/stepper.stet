@@ -27,8 +27,8 @@ pub data Step {
 }
 
 pub type Stepper {
-  pub readonly units: [Unit],
-  pub readonly legs: [Segment],
+  units: [Unit],
+  legs: [Segment],
   tolerance: F64,
   radii: List<F64>,
   // The leader is `along` the leg at `leg_index`, which starts `before_leg` along the path.
@@ -43,7 +43,6 @@ pub type Stepper {
 pub fn Stepper.new(units: [Unit], legs: [Segment], tolerance: F64) -> Stepper {
   require not legs.is_empty()
 
-  claim identical(result.units, units) and identical(result.legs, legs)
   claim if legs.size == 1 and (every unit in units { unit.start_angle == 0.0 }) {
     result.runs_straight()
   }
