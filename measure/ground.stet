@@ -1,7 +1,7 @@
 // A region of the ground.
 
-import /geometry/grid { Ring, double_area }
-import /geometry/plane { Point }
+import ../geometry/grid { Ring, double_area }
+import ../geometry/plane { Point }
 
 // The ground that's inside an outline but not in a hole. A polygon's last corner joins its first.
 pub type Ground {

@@ -1,10 +1,10 @@
 // How far a unit's axle gets from the lead path.
 
-import /geometry/plane { Point }
-import /geometry/segment { Segment }
-import /geometry/segment_tree { Found, SegmentTree }
-import /motion/chain { Unit }
-import /motion/stepper { Step }
+import ../geometry/plane { Point }
+import ../geometry/segment { Segment }
+import ../geometry/segment_tree { Found, SegmentTree }
+import ../motion/chain { Unit }
+import ../motion/stepper { Step }
 
 // The furthest that the middle of a unit's axle got from the path.
 pub data Stray {

@@ -4,12 +4,12 @@
 // passes over. A convex hull of the two poses would be simpler, but it fills in concave outlines,
 // and claims a wedge of ground on the inside of each turn.
 
-import /geometry/grid { Dot, Ring, crossing, double_area, side }
-import /geometry/plane { Point }
-import /geometry/segment { Segment }
-import /geometry/union { union_of_parts }
-import /motion/chain { Pose, Unit }
-import /motion/stepper { Step }
+import ../geometry/grid { Dot, Ring, crossing, double_area, side }
+import ../geometry/plane { Point }
+import ../geometry/segment { Segment }
+import ../geometry/union { union_of_parts }
+import ../motion/chain { Pose, Unit }
+import ../motion/stepper { Step }
 import ./ground { Ground, ground_of }
 
 // In grid spacings, so it's at most half the tolerance.

@@ -2,7 +2,7 @@
 //
 // A chain's state is just its hitch angles. Positions are worked out afresh from those at each
 // step, so no error can build up in the length of a link.
-import /geometry/plane { Point, direction_at }
+import ../geometry/plane { Point, direction_at }
 
 // One trailer. Its own frame has the origin in the middle of its axle, x forward and y to the left.
 pub data Unit {

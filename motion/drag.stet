@@ -8,7 +8,7 @@
 // chain is or which way it points.
 
 import vectors { vec2 }
-import /geometry/plane { Point, direction_at }
+import ../geometry/plane { Point, direction_at }
 import ./chain { Unit }
 
 // The hitch angles in the middle of a move, and at its end.

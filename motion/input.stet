@@ -1,10 +1,10 @@
 // Checks what the caller gives a run.
 
 import math { pi }
-import /geometry/grid { Dot, Ring, double_area }
-import /geometry/plane { Point }
-import /geometry/union { union }
-import /problem { Problem, longest, shortest }
+import ../geometry/grid { Dot, Ring, double_area }
+import ../geometry/plane { Point }
+import ../geometry/union { union }
+import ../problem { Problem, longest, shortest }
 import ./chain { Unit }
 
 pub fn check_path(path: [Point]) fails Problem {

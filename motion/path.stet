@@ -1,7 +1,7 @@
 // The leader's path, as straight legs.
 
-import /geometry/plane { Point }
-import /geometry/segment { Segment }
+import ../geometry/plane { Point }
+import ../geometry/segment { Segment }
 
 // Joins the points into legs, and ignores any detail that's smaller than `rounding`.
 //

@@ -1,5 +1,5 @@
 import vectors { vec2 }
-import /geometry/plane { direction_at }
+import ../geometry/plane { direction_at }
 
 fn leg_ends(points: [Point]) -> List<Point> { legs_through(points, 1e-12).map(leg => leg.end) }
 

@@ -3,9 +3,9 @@
 // A step is short enough when the chain, halfway through it, is close to where a straight line
 // between its two ends would put it. So whoever uses the steps can join them with straight lines.
 
-import /geometry/plane { Point, angle_between, without_whole_turns }
-import /geometry/segment { Segment }
-import /problem { Problem }
+import ../geometry/plane { Point, angle_between, without_whole_turns }
+import ../geometry/segment { Segment }
+import ../problem { Problem }
 import ./chain { Pose, Unit, first_fold, place }
 import ./drag { is_straight, stride }
 

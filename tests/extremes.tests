@@ -1,6 +1,6 @@
 // Input whose numbers are of wildly different sizes, and whose shapes are often degenerate.
 import tow { Options, Point, Unit, follow, point }
-import /motion/input { extent_of }
+import ../motion/input { extent_of }
 
 type Digit = Int where -3 <= it <= 3
 type Exponent = Int where -19 <= it <= 19
