@@ -3,7 +3,6 @@
 // Each node covers a range of the list, so it's fast when neighbors in the list are neighbors on
 // the ground, as they are along a path or around a polygon.
 
-import arrays
 import vectors { vec2 }
 import ./plane { Point }
 import ./segment { Segment }
@@ -45,7 +44,13 @@ fn SegmentTree.find_nearer(self, node: Node, point: Point, near_enough: F64, edi
     return
   }
 
-  var children = arrays.map(node.children(), child => (child, @boxes[child.box].distance_to(point)))
+  [first, second] = node.children()
+  var children = [
+    (first, @boxes[first.box].distance_to(point)),
+    (second, @boxes[second.box].distance_to(point)),
+  ]
+
+  // The nearer box goes first, since what's found there may rule out the other.
   if children[1].1 < children[0].1 { children.swap(0, 1) }
   for (child, distance) in children {
     if distance < best.distance and best.distance > near_enough {
