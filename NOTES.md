@@ -28,8 +28,8 @@
   round unseen.
 - Strays are measured from the whole path, even the part after a fold. Its ends are extended as far
   as the aligned chain's axles reach, so that starting behind the path isn't straying.
-- A hole in a unit's swept ground is closed if it's a straight crack under a quarter of the tolerance
-  wide, and may be up to half.
+- A hole in a unit's swept ground may be closed, if it's a straight crack that's less than half the
+  tolerance wide.
 - These are refused: a number that isn't finite or is beyond 1e20, an axle distance under 1e-20, a
   turning limit outside 0 to pi, a start angle beyond pi either way, a twisted outline, a path with no
   length, a tolerance under 1e-10 of the scene's size, and a swing too abrupt for floats to follow.

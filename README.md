@@ -41,8 +41,8 @@ fn main() {
 
 ## The chain
 ```
- leader                     axle 0          hitch 1                    axle 1
- = hitch 0 <- axle_distance -> | <- hitch_offset -> o <- axle_distance -> |
+hitch 0 (the leader)     axle 0              hitch 1               axle 1
+   o----- axle_distance -----|--- hitch_offset ---o--- axle_distance ---|
 ```
 The leader is a point that goes straight from each point of the path to the next. Give a curve as
 many points, since the first hitch bends at once by the whole angle of each corner. Lengths are in
@@ -73,8 +73,8 @@ accurate. A hitch that passes its limit by less than 0.001 radians, and comes ba
 step, may be missed. Where the true motion magnifies small differences, as when a trailer is pushed
 backward, it magnifies these errors too.
 
-A step takes under a microsecond for each unit. Swept ground takes 20 to 70 times that, and is only
-worked out when you ask. Set `Options { max_steps }` for input that you don't trust: free hitches far
+A step takes under a microsecond for each unit. Swept ground takes 20 to 70 microseconds more, and
+is only worked out when you ask. Set `Options { max_steps }` for input that you don't trust: free hitches far
 behind short axles whip about, which takes very many steps.
 
 ## What's proved
