@@ -44,9 +44,23 @@ test "steps are short in a turn, and long on a straight" {
   expect steps.count(step => 1e6 < step.traveled < 1e6 + 10.0) > 50
 }
 
-test "a free hitch's angle never counts whole turns" {
-  steps = follow(arc(point(0.0, 0.0), 0.5, 0.0, 6.0 * pi, 300), [cart]).steps
-  expect steps.all(step => step.poses[0].hitch_angle.abs() <= pi)
+// On so tight a circle, the short units go round with the leader, and wind up the cart's hitch.
+fn wind_up(hitch: Int, side: F64, turning_limit: F64?) -> Run {
+  units = List.filled(hitch, Unit { axle_distance: 0.1 }) + [Unit { ..cart, turning_limit }]
+  follow(arc(point(0.0, 0.0), 0.5, 0.0, side * 6.0 * pi, 300), units)
+}
+
+test "a free hitch's angle never counts whole turns, wherever it is in the chain" {
+  hitch = each(0..3)
+  angles = wind_up(hitch, each(1.0, -1.0), none).steps.map(step => step.poses[hitch].hitch_angle)
+  expect angles.all(angle => angle.abs() <= pi)
+  expect angles.any(angle => angle > 3.0) and angles.any(angle => angle < -3.0)
+}
+
+test "a hitch with a limit counts on past pi, wherever it is in the chain" {
+  (hitch, side) = (each(0..3), each(1.0, -1.0))
+  run = wind_up(hitch, side, pi)
+  expect run.ending == :folded(hitch) and run.last_step().poses[hitch].hitch_angle * side > pi
 }
 
 test "a leader may tow nothing" {
@@ -114,12 +128,13 @@ fn second_hitch_angle(distance: F64) -> F64 {
   angle
 }
 
-test "the run ends within the tolerance of where the hitch folds" {
+test "the run ends within a quarter of the tolerance of where the hitch folds" {
   tolerance = each(0.1, 0.01, 1e-4)
-  limit = second_hitch_angle(0.5)
+  distance = each(0.1, 0.3, 0.5, 0.7)
+  limit = second_hitch_angle(distance)
   run = follow(road, [cart, Unit { ..cart, turning_limit: limit }], Options { tolerance })
   expect run.ending == :folded(1)
-  expect run.last_step().traveled.is_near(21.0, tolerance)
+  expect run.last_step().traveled.is_near(20.0 + 2.0 * distance, tolerance / 4.0)
 }
 
 test "a brief swing past the limit is caught, even with a coarse tolerance" {

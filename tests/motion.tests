@@ -99,6 +99,31 @@ test "a run ends where the model's hitch first passes its limit" (seed: u64, lim
   }
 }
 
+// Each hitch is so far back that a bend too slight to shorten a step grows to a wide swing at the
+// tail. That dies away again, so a long step would see nothing of it.
+const slight_bend = 1e-4
+const lever = Unit { axle_distance: 0.5, hitch_offset: 4.0 }
+
+test "a slight bend is followed to the tail, even where steps could be long" {
+  var units = List.filled(5, lever)
+  units[0].start_angle = slight_bend
+  snapshots = model.snapshots([point(0.0, 0.0), point(20.0, 0.0)], units, 0.002)
+  peak = try snapshots.map(snapshot => snapshot.hitch_angles[4].abs()).max()
+  expect peak > 0.02
+
+  // The bend is either there from the start, or made by a corner at the end of a long straight.
+  var path: List<Point> = [point(0.0, 0.0), point(1e4, 0.0)]
+  if each(false, true) {
+    units[0].start_angle = 0.0
+    path.push(path[1] + model.toward(slight_bend) * 1e4)
+  }
+
+  margin = each(-0.001, 0.001)
+  units[4].turning_limit = peak + margin
+  expect follow(path, units, Options { tolerance: 1.0 }).ending
+    == if margin < 0.0 { :folded(4) } else { :arrived }
+}
+
 test "an aligned chain never leaves a straight path" (start: [i16; 2], slope: [i8; 2], offset: i8) {
   origin = point(F64(start[0]), F64(start[1])) * 10.1
   span = point(F64(slope[0]) + 0.1, F64(slope[1])) * 0.3
