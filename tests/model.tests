@@ -5,12 +5,19 @@ import tow { Point, Unit, point }
 pub data Snapshot {
   traveled: F64,
   headings: List<F64>,
+  leader: Point,
   axles: List<Point>,
   hitch_angles: List<F64>,
 }
 
 // Returns the chain at least every `spacing` along the path, and on both sides of each corner.
-pub fn snapshots(path: [Point], units: [Unit], spacing: F64) -> List<Snapshot> {
+// It stops when the leader has gone as far as `until`.
+pub fn snapshots(
+  path: [Point],
+  units: [Unit],
+  spacing: F64,
+  until: F64 = F64.infinity(),
+) -> List<Snapshot> {
   var course = course_of(path[1] - path[0]), headings = List<F64>()
   for unit in units {
     headings.push((headings.last() else course) - unit.start_angle)
@@ -18,19 +25,24 @@ pub fn snapshots(path: [Point], units: [Unit], spacing: F64) -> List<Snapshot> {
 
   var all = List<Snapshot>(), before = 0.0
   for index in 1..path.size {
-    span = path[index] - path[index - 1]
-    course += course_of(span.rotate(toward(-course)))
-    ticks = (span.length() / spacing).ceil().to_int() else panic("a path is finite")
+    if before > until { break }
+
+    leg = path[index] - path[index - 1]
+    course += course_of(leg.rotate(toward(-course)))
+    span = leg * min((until - before) / leg.length(), 1.0)
+    ticks = max((span.length() / spacing).ceil(), 1.0).to_int() else panic("a path is finite")
     for tick in 0..=ticks {
       if tick > 0 {
         headings = runge_kutta(units, course, headings, span.length() / F64(ticks))
       }
 
       share = F64(tick) / F64(ticks)
+      leader = path[index - 1] + span * share
       all.push(Snapshot {
         traveled: before + span.length() * share,
         headings,
-        axles: axles_of(units, path[index - 1] + span * share, headings),
+        leader,
+        axles: axles_of(units, leader, headings),
         hitch_angles: List.filled_by(
           units.size,
           at => (headings.get(at - 1) else course) - headings[at],
@@ -38,7 +50,7 @@ pub fn snapshots(path: [Point], units: [Unit], spacing: F64) -> List<Snapshot> {
       })
     }
 
-    before += span.length()
+    before += leg.length()
   }
 
   all

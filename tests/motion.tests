@@ -1,7 +1,7 @@
 // The rules of the motion, on generated scenes.
 import tow { Options, Point, Run, Unit, follow, point }
 import ./model
-import ./scenes { scene_for }
+import ./scenes { folding_scene_for, scene_for }
 
 // Where a point of a unit is, if it's taken to move in a straight line from each step to the next.
 fn interpolated(run: Run, traveled: F64, unit: Int, spot: Point) -> Point {
@@ -43,15 +43,20 @@ test "each step has a pose for each unit, and every link has its length" (seed: 
   }
 }
 
-test "a hitch angle is the angle between the units that it joins" (seed: u64) {
+test "a hitch angle is the angle from its unit to the unit or the leg ahead" (seed: u64) {
   scene = scene_for(seed)
+  var leg = 0
   for step in follow(scene.path, scene.units).steps {
-    for index in 1..step.poses.size {
-      pose = step.poses[index]
-      ahead = pose.direction.rotate(model.toward(pose.hitch_angle))
-      expect (ahead - step.poses[index - 1].direction).length() < 1e-14
+    // At a corner, the leader faces along the leg that follows.
+    if step.leader == scene.path[leg + 1] and leg + 2 < scene.path.size { leg += 1 }
+    var ahead = try (scene.path[leg + 1] - scene.path[leg]).normalize()
+    for pose in step.poses {
+      expect (pose.direction.rotate(model.toward(pose.hitch_angle)) - ahead).length() < 1e-14
+      ahead = pose.direction
     }
   }
+
+  expect leg == scene.path.size - 2
 }
 
 test "errors don't add up along a long chain" {
@@ -96,6 +101,22 @@ test "a run ends where the model's hitch first passes its limit" (seed: u64, lim
   match run.ending {
     :arrived => expect end.leader == scene.path.last()
     :folded(hitch) => expect end.poses[hitch].hitch_angle.abs() > (try units[hitch].turning_limit)
+  }
+}
+
+test "the model folds too, in the place and at the hitch where a run says it does" (seed: u64) {
+  scene = folding_scene_for(seed) else return
+  run = follow(scene.path, scene.units)
+  hitch = try scene.units.find_where(unit => unit.turning_limit is not none)
+  limit = try scene.units[hitch].turning_limit
+  expect run.ending == :folded(hitch)
+
+  end = run.last_step()
+  snapshots = model.snapshots(scene.path, scene.units, 0.02, until: end.traveled)
+  expect (end.leader - (try snapshots.last()).leader).length() < 1e-12
+  expect (try snapshots.last()).hitch_angles[hitch].abs() > limit - 0.001
+  for snapshot in snapshots.filter(snapshot => snapshot.traveled < end.traveled - 0.01 / 4.0) {
+    expect snapshot.hitch_angles[hitch].abs() <= limit + 0.001
   }
 }
 

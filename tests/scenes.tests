@@ -2,6 +2,7 @@
 import math { pi }
 import random
 import tow { Point, Unit, point }
+import ./model
 
 pub data Scene { path: List<Point>, units: List<Unit> }
 
@@ -25,6 +26,18 @@ pub fn scene_for(seed: u64) -> Scene {
   }
 
   Scene { path, units }
+}
+
+// Returns the same scene with a limit on one hitch, which the model passes by at least 0.002
+// radians. Returns none if that hitch hardly bends.
+pub fn folding_scene_for(seed: u64) -> Scene? {
+  var scene = scene_for(seed), rng = random.new(~seed)
+  hitch = rng.below(scene.units.size)
+  snapshots = model.snapshots(scene.path, scene.units, 0.1)
+  peak = try snapshots.map(snapshot => snapshot.hitch_angles[hitch].abs()).max()
+  if peak < 0.1 { return none }
+  scene.units[hitch].turning_limit = min(peak * between(edit rng, 0.5, 0.98), pi)
+  scene
 }
 
 // Its outline is star-shaped, so it's often concave, and it needn't contain the axle.

@@ -1,7 +1,7 @@
 import math { pi }
-import tow { Options, Point, Unit, arc, follow, point }
+import tow { Options, Point, Run, Unit, arc, follow, point }
 import ./model
-import ./scenes { scene_for }
+import ./scenes { Scene, folding_scene_for, scene_for }
 
 fn distance_to_path(path: [Point], spot: Point) -> F64 {
   var nearest = F64.infinity()
@@ -16,13 +16,23 @@ fn distance_to_path(path: [Point], spot: Point) -> F64 {
 
 test "a stray is the greatest that a dense search of the model finds" (seed: u64) {
   scene = scene_for(seed)
+  expect_strays_of_model(scene, follow(scene.path, scene.units), F64.infinity())
+}
+
+test "a run that folds has strayed as far as the model had by then" (seed: u64) {
+  scene = folding_scene_for(seed) else return
   run = follow(scene.path, scene.units)
-  snapshots = model.snapshots(scene.path, scene.units, 0.01)
+  expect run.ending is :folded(_)
+  expect_strays_of_model(scene, run, run.last_step().traveled)
+}
+
+fn expect_strays_of_model(scene: Scene, run: Run, until: F64) {
+  snapshots = model.snapshots(scene.path, scene.units, 0.01, until)
 
   // No generated unit is hitched so far forward that the last axle isn't the hindmost.
-  last = try scene.units.last()
+  last = scene.units[scene.units.size - 1]
   chain_length = scene.units.sum(unit => unit.axle_distance + unit.hitch_offset) - last.hitch_offset
-  backward = try (scene.path[0] - scene.path[1]).normalize()
+  backward = (scene.path[0] - scene.path[1]).normalize_or_zero()
   path = [scene.path[0] + backward * chain_length] + scene.path
 
   for unit in 0..scene.units.size {
@@ -64,4 +74,33 @@ test "a unit that starts off to one side has strayed already" {
   unit = Unit { axle_distance: 4.0, start_angle: pi / 6.0 }
   stray = follow([point(0.0, 0.0), point(9.0, 0.0)], [unit]).stray(0)
   expect stray.distance.is_near(2.0, 1e-12) and stray.traveled == 0.0
+}
+
+test "the path is extended only as far as the aligned chain's axles reach" {
+  // The first unit is swung right round, which puts the second axle 18 behind the start. Aligned,
+  // it would be 2 ahead, and the first axle would be the hindmost, 4 behind.
+  units = [
+    Unit { axle_distance: 4.0, hitch_offset: -14.0, start_angle: pi, turning_limit: 1.0 },
+    Unit { axle_distance: 8.0, start_angle: pi },
+  ]
+
+  run = follow([point(0.0, 0.0), point(1.0, 0.0)], units)
+  expect run.stray(1).distance.is_near(18.0 - 4.0, 1e-12)
+
+  // The first axle is 4 ahead of the start, and so 1 past where the second would end up.
+  expect run.stray(0).distance.is_near(1.0, 1e-12)
+}
+
+test "an axle that runs ahead of the leader isn't astray, even if the last one doesn't" {
+  units = [-20.0, 20.0, 0.0].map(hitch_offset => Unit { axle_distance: 4.0, hitch_offset })
+  run = follow([point(1.0, 2.0), point(4.0, 9.0)], units)
+  expect run.stray(each(0..3)).distance < 1e-13
+}
+
+test "a stray is measured from the whole path, even the part after a fold" {
+  // The axle starts 3 from the first leg, and 1 from the last.
+  unit = Unit { axle_distance: 3.0, start_angle: -pi / 2.0, turning_limit: 1.0 }
+  path = [point(0.0, 0.0), point(9.0, 0.0), point(9.0, -4.0), point(-9.0, -4.0)]
+  run = follow(path, [unit])
+  expect run.ending == :folded(0) and run.stray(0).distance.is_near(1.0, 1e-12)
 }
