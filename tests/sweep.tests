@@ -1,8 +1,8 @@
 import math { pi }
 import random
-import tow { Options, Point, Unit, arc, follow, point, rectangle }
+import tow { Ground, Options, Point, Unit, arc, follow, point, rectangle }
 import ./model
-import ./scenes { scene_for }
+import ./scenes { Scene, folding_scene_for, scene_for }
 
 const van = Unit { axle_distance: 5.0, outline: rectangle(front: 4.0, rear: 1.0, width: 2.0) }
 const straight: List<Point> = [point(0.0, 0.0), point(100.0, 0.0)]
@@ -22,34 +22,108 @@ fn signed_distance(polygon: [Point], spot: Point) -> F64 {
   sign * nearest
 }
 
+// A unit's outline, and where the model has its axle and which way it points at each moment.
+data Passage { outline: List<Point>, frames: List<(Point, Point)> }
+
+fn passages_of(scene: Scene, until: F64 = F64.infinity()) -> List<Passage> {
+  snapshots = model.snapshots(scene.path, scene.units, 0.01, until)
+  List.filled_by(scene.units.size, unit => Passage {
+    outline: scene.units[unit].outline,
+    frames: snapshots.map(
+      snapshot => (snapshot.axles[unit], model.toward(snapshot.headings[unit]))
+    ),
+  })
+}
+
+// Returns bounds on how close the outline ever gets to a spot, which is negative if it covers it.
+// The lower one allows for what may happen between frames.
+fn Passage.closest_to(self, spot: Point) -> (F64, F64) {
+  seen =
+    @frames.map(((axle, forward)) => point(forward.dot(spot - axle), forward.cross(spot - axle)))
+  var low = F64.infinity(), high = F64.infinity()
+  for index, place in seen {
+    distance = signed_distance(@outline, place)
+    high = min(high, distance)
+    low = min(low, distance - (place - seen[max(index - 1, 0)]).length() / 2.0)
+  }
+
+  (low, high)
+}
+
+const generated = Options { tolerance: 0.02 }
+
+fn expect_ground_of(passages: [Passage], ground: Ground, edit rng: random.Rng) {
+  // Mistakes would show near the boundary, so most of the spots are there.
+  polygons = ground.outlines + ground.holes
+  corners = polygons.flat_map(polygon => polygon)
+  for probe in 0..40 {
+    reach = if probe % 4 == 0 { 3.0 } else { 0.05 }
+    corner = corners[rng.below(corners.size)]
+    spot = corner + model.toward(rng.float() * 2.0 * pi) * (rng.float() * reach)
+    bounds = passages.map(passage => passage.closest_to(spot))
+    if bounds.any(((_, high)) => high < -generated.tolerance) { expect ground.covers(spot) }
+    if bounds.all(((low, _)) => low > generated.tolerance) { expect not ground.covers(spot) }
+  }
+
+  // A part that's missing altogether has no boundary, so these spots are on the model's outlines.
+  for Passage { outline, frames } in passages {
+    for probe in 0..40 {
+      (axle, forward) =
+        frames[if probe % 4 == 0 { frames.size - 1 } else { rng.below(frames.size) }]
+      edge = rng.below(outline.size)
+      spot =
+        axle + outline[edge].mix(outline[(edge + 1) % outline.size], rng.float()).rotate(forward)
+      expect ground.covers(spot)
+        or polygons.any(polygon => signed_distance(polygon, spot).abs() <= generated.tolerance)
+    }
+  }
+}
+
 test "the swept ground is where the model's outline has been, within the tolerance" (seed: u64) {
   set_time_limit(120s)
   scene = scene_for(seed)
   var rng = random.new(seed)
   unit = rng.below(scene.units.size)
-  outline = scene.units[unit].outline
-  ground = follow(scene.path, scene.units, Options { tolerance: 0.02 }).swept_by(unit)
-  snapshots = model.snapshots(scene.path, scene.units, 0.01)
-  frames = snapshots.map(snapshot => (snapshot.axles[unit], model.toward(-snapshot.headings[unit])))
+  ground = follow(scene.path, scene.units, generated).swept_by(unit)
   expect ground.outlines.size == 1
+  expect_ground_of([passages_of(scene)[unit]], ground, edit rng)
+}
 
-  // Mistakes would show near the boundary, so most of the spots are there.
-  corners = (ground.outlines + ground.holes).flat_map(polygon => polygon)
-  for probe in 0..40 {
-    reach = if probe % 4 == 0 { 3.0 } else { 0.05 }
-    spot = (try rng.choice(corners)) + model.toward(rng.float() * 2.0 * pi) * (rng.float() * reach)
-    seen = frames.map(((axle, unturn)) => (spot - axle).rotate(unturn))
-    var closest = F64.infinity(), closest_between_frames = F64.infinity()
-    for index, place in seen {
-      distance = signed_distance(outline, place)
-      closest = min(closest, distance)
-      closest_between_frames =
-        min(closest_between_frames, distance - (place - seen[max(index - 1, 0)]).length() / 2.0)
-    }
+test "the whole chain's ground is where any of the model's outlines has been" (seed: u64) {
+  set_time_limit(120s)
+  scene = scene_for(seed)
+  var rng = random.new(seed)
+  expect_ground_of(passages_of(scene), follow(scene.path, scene.units, generated).swept(), edit rng)
+}
 
-    if closest < -0.02 { expect ground.covers(spot) }
-    if closest_between_frames > 0.02 { expect not ground.covers(spot) }
+test "a run that folds has swept the ground that the model had by then" (seed: u64) {
+  set_time_limit(120s)
+  scene = folding_scene_for(seed) else return
+  var rng = random.new(seed)
+  run = follow(scene.path, scene.units, generated)
+  expect run.ending is :folded(_)
+
+  passages = passages_of(scene, run.last_step().traveled)
+  unit = rng.below(scene.units.size)
+  expect_ground_of([passages[unit]], run.swept_by(unit), edit rng)
+  expect_ground_of(passages, run.swept(), edit rng)
+}
+
+test "a blade, or a small body, sweeps the ground that the model's does" (
+  seed: u64,
+  is_blade: Bool,
+) {
+  set_time_limit(120s)
+  var scene = scene_for(seed), rng = random.new(seed)
+  outline = scene.units[0].outline
+  scene.units.truncate(1)
+  scene.units[0].outline = if is_blade {
+    copy outline[..2]
+  } else {
+    outline.map(corner => corner * 0.1)
   }
+
+  expect_ground_of(passages_of(scene), follow(scene.path, scene.units, generated).swept(), edit rng)
 }
 
 test "a straight run sweeps one exact rectangle" {
