@@ -61,7 +61,7 @@ fn is_crack(ring: Ring) -> Bool {
   corners = ring.map(dot => dot.to_point())
   tip = furthest_from(corners[0], corners)
   axis = Segment { start: tip, end: furthest_from(tip, corners) }
-  corners.all(corner => axis.distance_to(corner) <= widest_crack / 2.0)
+  corners.all(corner => axis.distance_to(corner) < widest_crack / 2.0)
 }
 
 fn furthest_from(point: Point, corners: [Point]) -> Point {

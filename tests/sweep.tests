@@ -196,3 +196,30 @@ test "an outline may repeat its first corner, or have corners in line" {
   in_line = Unit { ..van, outline: List.filled_by(9, index => point(0.1, 0.37) * F64(index)) }
   expect follow(straight, [in_line]).swept().area.is_near(296.0, 0.1)
 }
+
+test "a hole that's over half the tolerance wide stays open, for a unit and for the chain" {
+  // The two passes bow apart, which leaves a hole that tapers to a point at each end, as a crack
+  // does. The grid is at its coarsest when the tolerance is a power of two.
+  tolerance = each(1.0 / 64.0, 0.01)
+  bow = 0.3 * tolerance
+  lap = [
+    (0.0, 0.0),
+    (25.0, -bow),
+    (50.0, 0.0),
+    (50.0, 2.0),
+    (25.0, 2.0 + bow),
+    (0.0, 2.0),
+    (0.0, 0.0),
+  ]
+  mower = Unit { axle_distance: 0.1, outline: rectangle(front: 0.1, rear: 0.1, width: 2.0) }
+  run = follow(lap.map(((x, y)) => point(x, y)), [mower], Options { tolerance })
+  for ground in [run.swept_by(0), run.swept()] {
+    expect ground.holes.size == 1 and not ground.covers(point(25.0, 1.0))
+  }
+}
+
+test "ground that's as thin as a crack is still swept" {
+  needle = Unit { ..van, outline: rectangle(front: 1.0, rear: 0.0, width: 0.002) }
+  ground = follow([point(0.0, 0.0), point(1.0, 0.0)], [needle]).swept()
+  expect ground.outlines.size == 1 and ground.covers(point(-4.0, 0.0))
+}

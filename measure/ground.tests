@@ -1,0 +1,15 @@
+import vectors { vec2 }
+import ../geometry/grid { Dot }
+
+fn diamond(radius: Int) -> Ring {
+  [(radius, 0), (0, radius), (-radius, 0), (0, -radius)].map(((x, y)) => Dot { x, y })
+}
+
+test "a hole is taken out of the ground, and an island in it is put back" {
+  ground = ground_of([diamond(12), diamond(8).reversed(), diamond(4)], 0.5)
+  expect ground.area == 72.0 - 32.0 + 8.0
+
+  // Each spot is level with corners of all three polygons.
+  covered = [-7.0, -5.0, -3.0, 0.0, 3.0, 5.0, 7.0].filter(x => ground.covers(vec2(x, 0.0)))
+  expect covered == [-5.0, 0.0, 5.0]
+}
