@@ -11,25 +11,39 @@ import vectors { vec2 }
 import ../geometry/plane { Point, direction_at }
 import ./chain { Unit }
 
-// The hitch angles in the middle of a move, and at its end.
-pub data Stride { halfway: List<F64>, end: List<F64> }
+pub data Stride {
+  // The hitch angles in the middle of a move, and at its end.
+  halfway: List<F64>,
+  end: List<F64>,
+  // About how far each unit's direction may be off in those, in radians.
+  errors: List<F64>,
+}
 
 // Moves the leader straight ahead by `distance`.
 pub fn stride(units: [Unit], hitch_angles: [F64], distance: F64) -> Stride {
   claim if is_straight(hitch_angles) { is_straight(result.end) }
 
   if hitch_angles.all(angle => angle == 0.0) {
-    return Stride { halfway: hitch_angles, end: hitch_angles }
+    return Stride { halfway: hitch_angles, end: hitch_angles, errors: List.filled(units.size, 0.0) }
   }
 
   halfway = drag(units, hitch_angles, distance / 2.0)
-  in_two = drag(units, halfway, distance / 2.0)
-  in_one = drag(units, hitch_angles, distance)
+  var in_two = drag(units, halfway, distance / 2.0), in_one = drag(units, hitch_angles, distance)
 
   // Two half moves have a quarter of the error of a whole one, which shows how large that error is
-  // (Richardson extrapolation).
-  end = List.filled_by(units.size, index => in_two[index] + (in_two[index] - in_one[index]) / 3.0)
-  Stride { halfway, end }
+  // (Richardson extrapolation). That's less true of a unit that's shorter than the move, so the
+  // whole difference counts as an error, at every hitch from the leader to the unit.
+  var total = 0.0
+  for index in 0..units.size {
+    difference = in_two[index] - in_one[index]
+    total += difference
+
+    // The two lists are reused for the answer, since this runs at every step.
+    in_two[index] += difference / 3.0
+    in_one[index] = total.abs()
+  }
+
+  Stride { halfway, end: in_two, errors: in_one }
 }
 
 pub spec fn is_straight(hitch_angles: [F64]) -> Bool {

@@ -90,7 +90,7 @@ pub fn Stepper.advance(edit self) fails Problem {
     moved = stride(@units, @hitch_angles, distance)
     halfway = @poses_at(@along + distance / 2.0, moved.halfway)
     end = @poses_at(goal, moved.end)
-    error = @error_in(start, halfway, end)
+    error = @error_in(start, halfway, end, moved.errors)
 
     // The error grows as the square of the distance.
     ideal = 0.9 * distance / error.sqrt()
@@ -107,12 +107,20 @@ pub fn Stepper.advance(edit self) fails Problem {
 }
 
 // Returns the error of a step, as a multiple of what's allowed.
-fn Stepper.error_in(self, start: [Pose], halfway: [Pose], end: [Pose]) -> F64 {
+fn Stepper.error_in(
+  self,
+  start: [Pose],
+  halfway: [Pose],
+  end: [Pose],
+  stride_errors: [F64],
+) -> F64 {
   var error = 0.0
   for index, pose in halfway {
     axle_error = (pose.axle - start[index].axle.mix(end[index].axle, 0.5)).length()
-    direction_error =
-      (pose.direction - start[index].direction.mix(end[index].direction, 0.5)).length()
+    off_line = (pose.direction - start[index].direction.mix(end[index].direction, 0.5)).length()
+
+    // If a stride is off by as much at each point, they're still in line, so that's counted too.
+    direction_error = max(off_line, stride_errors[index])
     body_error = axle_error + direction_error * @radii[index]
     error = max(error, body_error / (@tolerance * share_of_tolerance))
     error = max(error, direction_error / direction_tolerance)

@@ -1,7 +1,7 @@
 // The rules of the motion, on generated scenes.
 import tow { Options, Point, Run, Unit, follow, point }
 import ./model
-import ./scenes { folding_scene_for, scene_for }
+import ./scenes { Scene, folding_scene_for, scene_for, uneven_scene_for }
 
 // Where a point of a unit is, if it's taken to move in a straight line from each step to the next.
 fn interpolated(run: Run, traveled: F64, unit: Int, spot: Point) -> Point {
@@ -15,11 +15,33 @@ test "every corner is within the tolerance of the model, even between steps" (
   seed: u64,
   is_fine: Bool,
 ) {
-  scene = scene_for(seed)
-  tolerance = if is_fine { 0.001 } else { 0.02 }
+  expect_motion_of_model(scene_for(seed), if is_fine { 0.001 } else { 0.02 }, spacing: 0.05)
+}
+
+test "that holds too where units, legs and corners are of very different sizes" (
+  seed: u64,
+  fineness: u8,
+) {
+  scene = uneven_scene_for(seed)
+  expect_motion_of_model(scene, 1e-4.pow(F64(fineness) / 255.0), spacing: 0.02)
+}
+
+test "a long boom on a short axle is within the tolerance, though a step is several axles long" {
+  boom = Unit { axle_distance: 0.218, outline: [point(0.0, 0.0), point(27.5, 0.0)] }
+  units = [
+    Unit { axle_distance: 4.116 },
+    Unit { axle_distance: 2.0, hitch_offset: 0.096, start_angle: 0.03025 },
+    boom,
+  ]
+
+  scene = Scene { path: [point(0.0, 0.0), point(13.0, 0.0)], units }
+  expect_motion_of_model(scene, 1e-4 * 1.1.powi(each(0..20)), spacing: 0.02)
+}
+
+fn expect_motion_of_model(scene: Scene, tolerance: F64, spacing: F64) {
   run = follow(scene.path, scene.units, Options { tolerance })
   expect run.ending == :arrived and run.last_step().leader == scene.path.last()
-  for snapshot in model.snapshots(scene.path, scene.units, 0.05) {
+  for snapshot in model.snapshots(scene.path, scene.units, spacing) {
     for index, unit in scene.units {
       for spot in unit.outline + [point(0.0, 0.0)] {
         expected = snapshot.axles[index] + spot.rotate(model.toward(snapshot.headings[index]))

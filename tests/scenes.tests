@@ -1,7 +1,7 @@
 // Generated paths and chains for the other tests.
 import math { pi }
 import random
-import tow { Point, Unit, point }
+import tow { Point, Unit, point, rectangle }
 import ./model
 
 pub data Scene { path: List<Point>, units: List<Unit> }
@@ -39,6 +39,30 @@ pub fn folding_scene_for(seed: u64) -> Scene? {
   scene.units[hitch].turning_limit = min(peak * between(edit rng, 0.5, 0.98), pi)
   scene
 }
+
+// Returns a scene whose lengths and angles each range over several powers of ten. Its bends are
+// gentle enough that no unit is pushed backward, which would magnify every error.
+pub fn uneven_scene_for(seed: u64) -> Scene {
+  var rng = random.new(seed)
+  units = List.filled_by(rng.between(1, 5), _ => Unit {
+    axle_distance: spread(edit rng, 0.1, 10.0),
+    hitch_offset: if rng.chance(0.5) { 0.0 } else { between(edit rng, 0.0, 0.1) },
+    outline: rectangle(front: spread(edit rng, 0.1, 30.0), rear: 1.0, width: 1.0),
+    start_angle: if rng.chance(0.7) { 0.0 } else { spread(edit rng, 1e-4, 0.2) },
+  })
+
+  var here = point(0.0, 0.0), heading = 0.0, path: List<Point> = [here]
+  for _ in 0..rng.between(1, 4) {
+    here += model.toward(heading) * spread(edit rng, 0.1, 50.0)
+    heading += spread(edit rng, 1e-4, 0.4) * if rng.chance(0.5) { 1.0 } else { -1.0 }
+    path.push(here)
+  }
+
+  Scene { path, units }
+}
+
+// Each power of ten in the range is as likely as any other.
+fn spread(edit rng: random.Rng, low: F64, high: F64) -> F64 { low * (high / low).pow(rng.float()) }
 
 // Its outline is star-shaped, so it's often concave, and it needn't contain the axle.
 fn any_unit(edit rng: random.Rng) -> Unit {
