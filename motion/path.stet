@@ -14,28 +14,55 @@ pub fn legs_through(points: [Point], rounding: F64) -> List<Segment> {
   distinct = without_repeats(points, rounding)
   var legs = List<Segment>(), first = 0
   for last in 1..distinct.size {
-    if last + 1 < distinct.size and is_in_line(distinct[first..last + 2], rounding) { continue }
-    legs.push(Segment { start: distinct[first], end: distinct[last] })
-    first = last
+    if last + 1 < distinct.size {
+      onward = chord(points, distinct[first], distinct[last + 1])
+      if onward.distance_to(points[distinct[last]]) <= rounding { continue }
+    }
+
+    // There's no sharp corner before `last`, but there may be a gentle curve.
+    while first < last {
+      end = end_of_leg(points, distinct, first, last, rounding)
+      legs.push(chord(points, distinct[first], distinct[end]))
+      first = end
+    }
   }
 
   legs
 }
 
-fn without_repeats(points: [Point], rounding: F64) -> List<Point> {
-  var distinct = List<Point>()
-  for point in points {
-    if distinct.last() is some(last) and (point - last).length() <= rounding { continue }
-    distinct.push(point)
+// Returns the position of each point that isn't a repeat of the last such point.
+fn without_repeats(points: [Point], rounding: F64) -> List<Int> {
+  var distinct = List<Int>()
+  for index, point in points {
+    if distinct.last() is some(last) and (point - points[last]).length() <= rounding { continue }
+    distinct.push(index)
   }
 
   distinct
 }
 
-// All but the last point are known to be in line. So a corner would show at the one before it, and
-// a gentle curve in the middle.
-fn is_in_line(points: [Point], rounding: F64) -> Bool {
-  chord = Segment { start: points[0], end: points[points.size - 1] }
-  chord.distance_to(points[points.size - 2]) <= rounding
-    and chord.distance_to(points[points.size / 2]) <= rounding
+// Returns how far toward `last` a leg from `first` can go and still pass by every point. Both are
+// positions in `distinct`, and so is the result.
+fn end_of_leg(points: [Point], distinct: [Int], first: Int, last: Int, rounding: F64) -> Int {
+  var end = first + 1, too_far = last + 1, trial = last
+  while end + 1 < too_far {
+    if is_in_line(points, distinct[first], distinct[trial], rounding) {
+      end = trial
+    } else {
+      too_far = trial
+    }
+
+    trial = (end + too_far) / 2
+  }
+
+  end
+}
+
+fn is_in_line(points: [Point], from: Int, to: Int, rounding: F64) -> Bool {
+  leg = chord(points, from, to)
+  every index in from + 1..to { leg.distance_to(points[index]) <= rounding }
+}
+
+fn chord(points: [Point], from: Int, to: Int) -> Segment {
+  Segment { start: points[from], end: points[to] }
 }

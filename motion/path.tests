@@ -32,3 +32,32 @@ test "a curve isn't flattened, however close together its points are" {
   legs = legs_through(List.filled_by(100_000, index => direction_at(F64(index) * 1e-5)), 1e-6)
   expect legs.all(leg => leg.start.mix(leg.end, 0.5).length() >= 1.0 - 2e-6)
 }
+
+fn is_near_a_leg(legs: [Segment], point: Point, rounding: F64) -> Bool {
+  legs.any(leg => leg.distance_to(point) <= rounding)
+}
+
+test "a gentle curve isn't flattened, even if most of the points come before it" {
+  crowd = List.filled_by(1200, index => vec2(F64(index) * 1e-3, 0.0))
+  curve = List.filled_by(1000, index => vec2(2.0 + F64(index), F64(index * index) * 5e-10))
+  legs = legs_through(crowd + curve, 1e-6)
+  expect curve.all(point => is_near_a_leg(legs, point, 1e-6))
+
+  // Nor is it cut into many more legs than it needs, or where it's still straight.
+  expect legs.size <= 13 and legs[0].end.x > 2.0
+}
+
+type Nudge = Int where -2 <= it <= 3
+
+test "no point is further than the rounding from a leg, however the path creeps" (
+  nudges: List<(Nudge, Nudge)>,
+) {
+  var points: List<Point> = [vec2(0.0, 0.0)]
+  for (x, y) in nudges {
+    points.push(points[points.size - 1] + vec2(F64(x) * 0.9, F64(y) * 0.3))
+  }
+
+  legs = legs_through(points, 1.0)
+  expect legs.all(leg => leg.length() > 0.0)
+  expect points.all(point => is_near_a_leg(legs, point, 1.0) or point.length() <= 1.0)
+}
