@@ -68,6 +68,9 @@ pub fn rectangle(front: F64, rear: F64, width: F64) -> List<Point> {
 // Tows the units, listed from front to back, behind a leader that goes straight from each point of
 // the path to the next. It stops at the first step in which a hitch is past its limit.
 pub fn follow(path: [Point], units: [Unit], options: Options = Options {}) -> Run fails Problem {
+  // Smaller detail in the path is ignored.
+  spec rounding = input.extent_of(path, units) * 1e-13
+
   claim if succeeds {
     every step in result.steps { step.poses.size == units.size }
   }
@@ -77,7 +80,9 @@ pub fn follow(path: [Point], units: [Unit], options: Options = Options {}) -> Ru
   }
 
   claim if succeeds { stops_at_first_fold(units, result.steps, result.ending) }
-  claim if succeeds and path.size == 2 and starts_aligned(units) { stays_aligned(result.steps) }
+  claim if succeeds and paths.is_straight_path(path, rounding) and starts_aligned(units) {
+    stays_aligned(result.steps)
+  }
 
   input.check_path(path)
   input.check_units(units)

@@ -9,11 +9,34 @@ import ../geometry/segment { Segment }
 // can make a tiny leg that points backward, and folds the first hitch. And a chain whose hitches
 // are far behind its axles magnifies the wobble in points that are meant to be in line.
 pub fn legs_through(points: [Point], rounding: F64) -> List<Segment> {
-  claim result.size <= max(points.size - 1, 0)
+  claim if points.is_empty() { result.is_empty() } else { traces(result, points, rounding) }
+  claim if is_straight_path(points, rounding) { result.size <= 1 }
+
+  if points.is_empty() { return [] }
+
+  corners = corners_of(points, rounding)
+  legs = List.filled_by(corners.size - 1, at => chord(points, corners[at], corners[at + 1]))
+  prove traces_by(corners, legs, points, rounding)
+  legs
+}
+
+// Returns the position of the point that each leg starts at, and then of where the last one ends.
+fn corners_of(points: [Point], rounding: F64) -> List<Int> {
+  require not points.is_empty()
+
+  claim leads_to(result, points, rounding, result[result.size - 1])
+  claim are_repeats(points, result[result.size - 1], points.size, rounding)
+  claim if is_straight_path(points, rounding) { result.size <= 2 }
 
   distinct = without_repeats(points, rounding)
-  var legs = List<Segment>(), first = 0
+  var corners: List<Int> = [0], first = 0
   for last in 1..distinct.size {
+    invariant 0 <= first < last and leads_to(corners, points, rounding, distinct[first])
+    invariant if last == distinct.size { first == last - 1 }
+    invariant if is_straight_path(points, rounding) {
+      corners.size <= 2 and (last == distinct.size or (first == 0 and corners.size == 1))
+    }
+
     if last + 1 < distinct.size {
       onward = chord(points, distinct[first], distinct[last + 1])
       if onward.distance_to(points[distinct[last]]) <= rounding { continue }
@@ -21,19 +44,27 @@ pub fn legs_through(points: [Point], rounding: F64) -> List<Segment> {
 
     // There's no sharp corner before `last`, but there may be a gentle curve.
     while first < last {
-      end = end_of_leg(points, distinct, first, last, rounding)
-      legs.push(chord(points, distinct[first], distinct[end]))
-      first = end
+      invariant 0 <= first <= last and leads_to(corners, points, rounding, distinct[first])
+      invariant if is_straight_path(points, rounding) {
+        (first == 0 and corners.size == 1) or (first == last and corners.size == 2)
+      }
+
+      first = end_of_leg(points, distinct, first, last, rounding)
+      corners.push(distinct[first])
     }
   }
 
-  legs
+  corners
 }
 
 // Returns the position of each point that isn't a repeat of the last such point.
 fn without_repeats(points: [Point], rounding: F64) -> List<Int> {
+  claim leaves_out_repeats(result, points, points.size, rounding)
+
   var distinct = List<Int>()
   for index, point in points {
+    invariant leaves_out_repeats(distinct, points, index, rounding)
+
     if distinct.last() is some(last) and (point - points[last]).length() <= rounding { continue }
     distinct.push(index)
   }
@@ -44,8 +75,21 @@ fn without_repeats(points: [Point], rounding: F64) -> List<Int> {
 // Returns how far toward `last` a leg from `first` can go and still pass by every point. Both are
 // positions in `distinct`, and so is the result.
 fn end_of_leg(points: [Point], distinct: [Int], first: Int, last: Int, rounding: F64) -> Int {
+  require 0 <= first < last < distinct.size
+
+  claim first < result <= last
+  claim result == first + 1 or lie_in_line(points, distinct[first], distinct[result], rounding)
+  claim if lie_in_line(points, distinct[first], distinct[last], rounding) { result == last }
+
   var end = first + 1, too_far = last + 1, trial = last
   while end + 1 < too_far {
+    invariant first < end < too_far <= last + 1
+    invariant if end + 1 < too_far { end < trial < too_far }
+    invariant end == first + 1 or lie_in_line(points, distinct[first], distinct[end], rounding)
+    invariant if lie_in_line(points, distinct[first], distinct[last], rounding) {
+      end == last or trial == last
+    }
+
     if is_in_line(points, distinct[first], distinct[trial], rounding) {
       end = trial
     } else {
@@ -59,10 +103,80 @@ fn end_of_leg(points: [Point], distinct: [Int], first: Int, last: Int, rounding:
 }
 
 fn is_in_line(points: [Point], from: Int, to: Int, rounding: F64) -> Bool {
+  claim result == lie_in_line(points, from, to, rounding)
+
   leg = chord(points, from, to)
-  every index in from + 1..to { leg.distance_to(points[index]) <= rounding }
+  leg.length() > rounding
+    and every index in from + 1..to { leg.distance_to(points[index]) <= rounding }
 }
 
 fn chord(points: [Point], from: Int, to: Int) -> Segment {
   Segment { start: points[from], end: points[to] }
+}
+
+// The claims are written in terms of these definitions, which are never compiled.
+
+// Whether the legs go from the first point to the last, through points of the path in their order,
+// and pass by all the others.
+pub spec fn traces(legs: [Segment], points: [Point], rounding: F64) -> Bool {
+  any corners: List<Int> { traces_by(corners, legs, points, rounding) }
+}
+
+spec fn traces_by(corners: [Int], legs: [Segment], points: [Point], rounding: F64) -> Bool {
+  end = corners.last() else return false
+  leads_to(corners, points, rounding, end)
+    and are_repeats(points, end, points.size, rounding)
+    and legs.size == corners.size - 1
+    and every at, leg in legs {
+      identical(leg, Segment { start: points[corners[at]], end: points[corners[at + 1]] })
+    }
+}
+
+// Whether legs between these corners go from the first point to the one at `end`.
+spec fn leads_to(corners: [Int], points: [Point], rounding: F64, end: Int) -> Bool {
+  corners.first() == 0
+    and corners.last() == end
+    and (every corner in corners { 0 <= corner < points.size })
+    and every at in 0..corners.size - 1 { is_leg(points, corners[at], corners[at + 1], rounding) }
+}
+
+// Whether a leg may join two points. It isn't tiny, and passes by all the points between them.
+spec fn is_leg(points: [Point], from: Int, to: Int, rounding: F64) -> Bool {
+  0 <= from < to < points.size
+    and not ((points[to] - points[from]).length() <= rounding)
+    and (are_repeats(points, from, to, rounding) or lie_in_line(points, from, to, rounding))
+}
+
+// Whether two points are apart, and those between them are on the segment that joins them.
+spec fn lie_in_line(points: [Point], from: Int, to: Int, rounding: F64) -> Bool {
+  start = points.get(from) else return false
+  end = points.get(to) else return false
+  (end - start).length() > rounding and every index in from + 1..to {
+    Segment { start, end }.distance_to(points[index]) <= rounding
+  }
+}
+
+// Whether the points in `from..to` are all in the same place as the first of them.
+spec fn are_repeats(points: [Point], from: Int, to: Int, rounding: F64) -> Bool {
+  0 <= from < to <= points.size
+    and every index in from + 1..to { (points[index] - points[from]).length() <= rounding }
+}
+
+// Whether `distinct` has the positions of the first `count` points, apart from repeats.
+spec fn leaves_out_repeats(distinct: [Int], points: [Point], count: Int, rounding: F64) -> Bool {
+  last = distinct.last() else return count == 0
+  distinct[0] == 0
+    and (every at in distinct { 0 <= at < count })
+    and (every a in 0..distinct.size {
+      every b in a + 1..distinct.size { distinct[a] < distinct[b] }
+    })
+    and (every at in 1..distinct.size { is_leg(points, distinct[at - 1], distinct[at], rounding) })
+    and are_repeats(points, last, count, rounding)
+}
+
+// Whether each point is on the way from the first to any later one, within rounding.
+pub spec fn is_straight_path(points: [Point], rounding: F64) -> Bool {
+  every to in 2..points.size {
+    are_repeats(points, 0, to, rounding) or lie_in_line(points, 0, to, rounding)
+  }
 }

@@ -58,6 +58,6 @@ test "no point is further than the rounding from a leg, however the path creeps"
   }
 
   legs = legs_through(points, 1.0)
-  expect legs.all(leg => leg.length() > 0.0)
+  expect legs.all(leg => leg.length() > 1.0)
   expect points.all(point => is_near_a_leg(legs, point, 1.0) or point.length() <= 1.0)
 }
