@@ -15,6 +15,7 @@ import ./measure/sweep
 import ./motion/chain
 import ./motion/input
 import ./motion/path as paths
+import ./motion/progress
 import ./motion/stepper { Stepper }
 import ./problem
 
@@ -71,6 +72,15 @@ pub fn follow(path: [Point], units: [Unit], options: Options = Options {}) -> Ru
   // Smaller detail in the path is ignored.
   spec rounding = input.extent_of(path, units) * 1e-13
 
+  claim if succeeds { starts_at(path[0], units, result.steps[0]) }
+  claim if succeeds {
+    progress.keeps_to_path(path, rounding, result.steps, has_arrived: result.ending == :arrived)
+  }
+
+  claim if succeeds and result.ending == :arrived {
+    paths.is_at_end(result.last_step().leader, path, rounding)
+  }
+
   claim if succeeds {
     every step in result.steps { step.poses.size == units.size }
   }
@@ -97,6 +107,13 @@ pub fn follow(path: [Point], units: [Unit], options: Options = Options {}) -> Ru
 }
 
 fn drive(legs: [Segment], units: [Unit], options: Options) -> (List<Step>, Ending) fails Problem {
+  proved require every leg in legs { leg.is_ordinary() }
+
+  claim if succeeds {
+    starts_at(legs[0].start, units, result.0[0])
+      and progress.keeps_to(legs, result.0, has_arrived: result.1 == :arrived)
+  }
+
   claim if succeeds {
     every step in result.0 { chain.is_linked(units, step.leader, step.poses) }
   }
@@ -108,7 +125,18 @@ fn drive(legs: [Segment], units: [Unit], options: Options) -> (List<Step>, Endin
   }
 
   var motion = Stepper.new(units, legs, options.tolerance), steps = List<Step>()
+  spec var stations: [progress.Station] = [motion.station()]
   loop {
+    // `stations` has one for each step so far, and then one for where the leader is now.
+    invariant motion.is_on(legs) and stations.size == steps.size + 1
+    invariant identical(stations[steps.size], motion.station()) and progress.are_in_order(stations)
+    invariant every index, step in steps { progress.is_at(step, stations[index], legs) }
+    invariant if steps.is_empty() {
+      motion.is_at_start_angles(units)
+    } else {
+      starts_at(legs[0].start, units, steps[0])
+    }
+
     // The loop only goes round again after a step that had no fold.
     invariant every step in steps { chain.is_within_limits(units, step.poses) }
     invariant if legs.size == 1 and starts_aligned(units) {
@@ -122,9 +150,11 @@ fn drive(legs: [Segment], units: [Unit], options: Options) -> (List<Step>, Endin
     step = motion.step()
     fold = chain.first_fold(units, step.poses)
     steps.push(step)
+    prove progress.stops_at(stations, legs, steps)
     if fold is some(hitch) { return (steps, :folded(hitch)) }
     if motion.has_arrived() { return (steps, :arrived) }
     motion.advance()
+    spec stations = stations + [motion.station()]
   }
 }
 
@@ -155,6 +185,15 @@ pub fn Run.swept_by(self, unit: Int) -> Ground {
 // Returns the ground that any unit's outline passes over. It's worked out at each call.
 pub fn Run.swept(self) -> Ground {
   sweep.swept_ground(@units, @steps, 0, @units.size, @tolerance)
+}
+
+// The claims are written in terms of these definitions, which are never compiled.
+
+spec fn starts_at(start: Point, units: [Unit], step: Step) -> Bool {
+  identical(step.leader, start)
+    and step.traveled == 0.0
+    and step.poses.size == units.size
+    and every index, unit in units { identical(step.poses[index].hitch_angle, unit.start_angle) }
 }
 
 // No step but the last has a hitch past its limit, and the ending tells the truth about the last.

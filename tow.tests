@@ -20,6 +20,12 @@ test "there are steps at the start, the corner and the end" {
   expect end.leader == road[2] and end.traveled == 40.0
 }
 
+test "a path that ends where it starts is followed all the way round" {
+  run = follow(road + [point(0.0, 20.0), road[0]], [cart])
+  expect run.ending == :arrived and run.last_step().leader == road[0]
+  expect run.last_step().traveled == 80.0
+}
+
 test "after a square corner, the track is the classic tractrix" {
   for step in follow(road, [cart]).steps.filter(step => step.traveled >= 20.0) {
     t = (step.traveled - 20.0) / 2.0

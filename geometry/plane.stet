@@ -16,6 +16,11 @@ pub fn without_whole_turns(angle: F64) -> F64 {
   if angle.abs() <= pi { angle } else { (angle + pi).floor_mod(tau) - pi }
 }
 
+// Whether both coordinates are numbers, and no further than this from 0.
+pub spec fn is_within(point: Point, size: F64) -> Bool {
+  point.x.abs() <= size and point.y.abs() <= size
+}
+
 expect angle_between(vec2(2.0, 0.0), vec2(0.0, 3.0)) == pi / 2.0
 expect angle_between(vec2(1.0, 3.0), vec2(2.0, 6.0)) == 0.0
 expect without_whole_turns(-1e-30) == -1e-30

@@ -2,7 +2,7 @@
 //
 // A chain's state is just its hitch angles. Positions are worked out afresh from those at each
 // step, so no error can build up in the length of a link.
-import ../geometry/plane { Point, direction_at }
+import ../geometry/plane { Point, direction_at, is_within }
 
 // One trailer. Its own frame has the origin in the middle of its axle, x forward and y to the left.
 pub data Unit {
@@ -21,8 +21,15 @@ pub data Unit {
 
 // Returns how far the unit's hitches and outline reach from the middle of its axle.
 pub fn Unit.radius(self) -> F64 {
+  claim if @is_ordinary() { result >= 0.0 }
+
   var radius = max(@axle_distance, @hitch_offset.abs())
-  for corner in @outline { radius = max(radius, corner.length()) }
+  for corner in @outline {
+    invariant if @is_ordinary() { radius >= 0.0 }
+
+    radius = max(radius, corner.length())
+  }
+
   radius
 }
 
@@ -112,6 +119,12 @@ fn turned(direction: Point, angle: F64) -> Point {
 }
 
 // The claims are written in terms of these definitions, which are never compiled.
+
+pub spec fn Unit.is_ordinary(self) -> Bool {
+  1e-20 <= @axle_distance <= 1e20
+    and @hitch_offset.abs() <= 1e20
+    and every corner in @outline { is_within(corner, 1e20) }
+}
 
 pub spec fn is_linked(units: [Unit], leader: Point, poses: [Pose]) -> Bool {
   poses.size == units.size

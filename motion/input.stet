@@ -2,17 +2,23 @@
 
 import math { pi }
 import ../geometry/grid { Dot, Ring, double_area }
-import ../geometry/plane { Point }
+import ../geometry/plane { Point, is_within }
 import ../geometry/union { union }
 import ../problem { Problem, longest, shortest }
 import ./chain { Unit }
 
 pub fn check_path(path: [Point]) fails Problem {
+  claim succeeds == every point in path { is_within(point, 1e20) }
+
   if path.find_where(point => not is_in_range(point)) is some(index) { fail :bad_point(index) }
 }
 
 // Each test is written so that a NaN fails it.
 pub fn check_units(units: [Unit]) fails Problem {
+  claim if succeeds {
+    every unit in units { unit.is_ordinary() }
+  }
+
   for index, unit in units {
     if not (shortest <= unit.axle_distance <= longest) { fail :bad_axle_distance(index) }
     if not (unit.hitch_offset.abs() <= longest) { fail :bad_hitch_offset(index) }
@@ -36,9 +42,18 @@ pub fn check_tolerance(tolerance: F64, extent: F64) fails Problem {
 
 // Returns a bound on every coordinate that any part of the chain can reach.
 pub fn extent_of(path: [Point], units: [Unit]) -> F64 {
+  claim if are_ordinary(path, units) { result >= 1e-20 }
+
   var extent = shortest, widest = 0.0
-  for point in path { extent = max(extent, point.max_abs_component()) }
+  for point in path {
+    invariant if are_ordinary(path, units) { extent >= 1e-20 }
+
+    extent = max(extent, point.max_abs_component())
+  }
+
   for unit in units {
+    invariant if are_ordinary(path, units) { extent >= 1e-20 and widest >= 0.0 }
+
     extent += unit.axle_distance + unit.hitch_offset.abs()
     widest = max(widest, unit.radius())
   }
@@ -60,3 +75,7 @@ fn is_twisted(outline: [Point]) -> Bool {
 fn area_inside(ring: Ring) -> F64 { union([ring]).sum(part => F64(double_area(part)) / 2.0) }
 
 fn is_in_range(point: Point) -> Bool { point.x.abs() <= longest and point.y.abs() <= longest }
+
+spec fn are_ordinary(path: [Point], units: [Unit]) -> Bool {
+  (every point in path { is_within(point, 1e20) }) and every unit in units { unit.is_ordinary() }
+}

@@ -1,6 +1,6 @@
 // The leader's path, as straight legs.
 
-import ../geometry/plane { Point }
+import ../geometry/plane { Point, is_within }
 import ../geometry/segment { Segment }
 
 // Joins the points into legs, and ignores any detail that's smaller than `rounding`.
@@ -11,6 +11,14 @@ import ../geometry/segment { Segment }
 pub fn legs_through(points: [Point], rounding: F64) -> List<Segment> {
   claim if points.is_empty() { result.is_empty() } else { traces(result, points, rounding) }
   claim if is_straight_path(points, rounding) { result.size <= 1 }
+  claim if not result.is_empty() {
+    identical(result[0].start, points[0])
+      and is_at_end(result[result.size - 1].end, points, rounding)
+  }
+
+  claim if rounding >= 1e-34 and (every point in points { is_within(point, 1e20) }) {
+    every leg in result { leg.is_ordinary() }
+  }
 
   if points.is_empty() { return [] }
 
@@ -115,6 +123,16 @@ fn chord(points: [Point], from: Int, to: Int) -> Segment {
 }
 
 // The claims are written in terms of these definitions, which are never compiled.
+
+pub spec fn length_of(legs: [Segment]) -> F64 {
+  last = legs.last() else return 0.0
+  length_of(legs[..legs.size - 1]) + last.length()
+}
+
+pub spec fn is_at_end(point: Point, points: [Point], rounding: F64) -> Bool {
+  end = points.last() else return false
+  identical(point, end) or (end - point).length() <= rounding
+}
 
 // Whether the legs go from the first point to the last, through points of the path in their order,
 // and pass by all the others.

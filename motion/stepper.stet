@@ -8,6 +8,8 @@ import ../geometry/segment { Segment }
 import ../problem { Problem }
 import ./chain { Pose, Unit, first_fold, place }
 import ./drag { is_straight, stride }
+import ./path { length_of }
+import ./progress { Station, is_at }
 
 // The halfway point isn't always the worst one, and the stray and the swept ground add errors of
 // their own, so a step may use only this share of the tolerance.
@@ -42,7 +44,9 @@ pub type Stepper {
 
 pub fn Stepper.new(units: [Unit], legs: [Segment], tolerance: F64) -> Stepper {
   require not legs.is_empty()
+  proved require every leg in legs { leg.is_ordinary() }
 
+  claim result.is_on(legs) and identical(result.station(), Station { leg: 0, along: 0.0 })
   claim if legs.size == 1 and (every unit in units { unit.start_angle == 0.0 }) {
     result.runs_straight()
   }
@@ -57,17 +61,13 @@ pub fn Stepper.new(units: [Unit], legs: [Segment], tolerance: F64) -> Stepper {
   }
 }
 
-// Whether the chain is straight, on a path that has no corners.
-pub spec fn Stepper.runs_straight(self) -> Bool {
-  @legs.size == 1 and @leg_index == 0 and is_straight(@hitch_angles)
-}
-
 pub fn Stepper.step(self) -> Step {
+  claim if @is_on(@legs) { is_at(result, @station(), @legs) }
   claim if @runs_straight() {
     every pose in result.poses { pose.hitch_angle == 0.0 }
   }
 
-  leader = @leader_at(@along)
+  leader = @leg().point_at(@along)
   poses = place(@units, leader, @facing(), @hitch_angles)
   Step { traveled: @before_leg + @along, leader, poses }
 }
@@ -78,12 +78,15 @@ pub fn Stepper.has_arrived(self) -> Bool {
 
 // Takes one step, which never goes past a corner.
 pub fn Stepper.advance(edit self) fails Problem {
+  proved require @is_on(@legs)
+
+  claim @is_on(old @legs) and (old self).station().leads_to(@station())
   claim if (old self).runs_straight() { @runs_straight() }
 
   start = @poses_at(@along, @hitch_angles)
   loop {
     // A step this short would be lost in rounding.
-    if @distance <= 8.0 * F64.epsilon() * @along { fail :too_abrupt(@before_leg + @along) }
+    if not (@distance > 8.0 * F64.epsilon() * @along) { fail :too_abrupt(@before_leg + @along) }
 
     goal = min(@along + @distance, @leg().length())
     distance = goal - @along
@@ -130,6 +133,9 @@ fn Stepper.error_in(
 }
 
 fn Stepper.move_to(edit self, along: F64, take hitch_angles: List<F64>) {
+  proved require @is_on(@legs) and @along <= along <= @legs[@leg_index].length()
+
+  claim @is_on(old @legs) and (old self).station().leads_to(@station())
   claim if (old self).runs_straight() and is_straight(old hitch_angles) { @runs_straight() }
 
   @along = along
@@ -165,10 +171,29 @@ fn Stepper.leg(self) -> Segment { @legs[@leg_index] }
 
 fn Stepper.facing(self) -> Point { @leg().direction() }
 
-fn Stepper.leader_at(self, along: F64) -> Point {
-  if along == @leg().length() { @leg().end } else { @leg().start + @facing() * along }
+fn Stepper.poses_at(self, along: F64, hitch_angles: [F64]) -> List<Pose> {
+  place(@units, @leg().point_at(along), @facing(), hitch_angles)
 }
 
-fn Stepper.poses_at(self, along: F64, hitch_angles: [F64]) -> List<Pose> {
-  place(@units, @leader_at(along), @facing(), hitch_angles)
+// The claims are written in terms of these definitions, which are never compiled.
+
+pub spec fn Stepper.station(self) -> Station { Station { leg: @leg_index, along: @along } }
+
+pub spec fn Stepper.is_on(self, legs: [Segment]) -> Bool {
+  leg = legs.get(@leg_index) else return false
+  identical(@legs, legs)
+    and (every each_leg in legs { each_leg.is_ordinary() })
+    and 0.0 <= @along <= leg.length()
+    and (@along < leg.length() or @leg_index == legs.size - 1)
+    and identical(@before_leg, length_of(legs[..@leg_index]))
+}
+
+// Whether the chain is straight, on a path that has no corners.
+pub spec fn Stepper.runs_straight(self) -> Bool {
+  @legs.size == 1 and @leg_index == 0 and is_straight(@hitch_angles)
+}
+
+pub spec fn Stepper.is_at_start_angles(self, units: [Unit]) -> Bool {
+  @hitch_angles.size == units.size
+    and every index, unit in units { identical(@hitch_angles[index], unit.start_angle) }
 }
