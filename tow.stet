@@ -137,6 +137,8 @@ fn drive(legs: [Segment], units: [Unit], options: Options) -> (List<Step>, Endin
       starts_at(legs[0].start, units, steps[0])
     }
 
+    invariant every step in steps { chain.is_linked(units, step.leader, step.poses) }
+
     // The loop only goes round again after a step that had no fold.
     invariant every step in steps { chain.is_within_limits(units, step.poses) }
     invariant if legs.size == 1 and starts_aligned(units) {

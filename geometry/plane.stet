@@ -8,6 +8,11 @@ pub type Point = Vec2<F64>
 // Returns the vector of length 1 at this angle.
 pub fn direction_at(angle: F64) -> Point { vec2(angle.cos(), angle.sin()) }
 
+// Whether a vector has a length of 1, within rounding.
+pub fn is_direction(vector: Point) -> Bool {
+  vector.x.abs() <= 2.0 and vector.y.abs() <= 2.0 and (vector.length_squared() - 1.0).abs() <= 1e-14
+}
+
 // Returns the angle from `from` to `to`, which is between -pi and pi.
 pub fn angle_between(from: Point, to: Point) -> F64 { from.cross(to).atan2(from.dot(to)) }
 

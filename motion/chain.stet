@@ -2,7 +2,7 @@
 //
 // A chain's state is just its hitch angles. Positions are worked out afresh from those at each
 // step, so no error can build up in the length of a link.
-import ../geometry/plane { Point, direction_at, is_within }
+import ../geometry/plane { Point, direction_at, is_direction, is_within }
 
 // One trailer. Its own frame has the origin in the middle of its axle, x forward and y to the left.
 pub data Unit {
@@ -59,9 +59,9 @@ pub fn Pose.to_ground(self, point: Point) -> Point { @axle + point.rotate(@direc
 
 // Lays the chain out behind a leader that's at `leader` and faces `facing`.
 pub fn place(units: [Unit], leader: Point, facing: Point, hitch_angles: [F64]) -> List<Pose> {
-  require hitch_angles.size == units.size
+  require hitch_angles.size == units.size, is_direction(facing)
 
-  claim is_linked(units, leader, result)
+  claim is_linked(units, leader, result) and has_true_angles(facing, result)
   claim every index, pose in result { identical(pose.hitch_angle, hitch_angles[index]) }
 
   var poses = List<Pose>(), hitch = leader, ahead = facing
@@ -70,9 +70,11 @@ pub fn place(units: [Unit], leader: Point, facing: Point, hitch_angles: [F64]) -
     invariant poses.size == index
     invariant every done in 0..index { identical(poses[done].hitch_angle, hitch_angles[done]) }
     invariant is_next_hitch(units, leader, poses, index, hitch)
+    invariant has_true_angles(facing, poses) and is_direction(ahead)
+    invariant identical(ahead, direction_ahead(facing, poses, index))
 
     hitch_angle = hitch_angles[index]
-    direction = turned(ahead, -hitch_angle)
+    direction = direction_behind(ahead, hitch_angle)
     axle = behind(hitch, direction, unit.axle_distance)
     poses.push(Pose { hitch, axle, direction, hitch_angle })
     hitch = behind(axle, direction, unit.hitch_offset)
@@ -105,17 +107,21 @@ fn behind(point: Point, direction: Point, length: F64) -> Point {
   point - direction * length
 }
 
-// The result is scaled back to a length of 1, or rounding would add up along a long chain.
-fn turned(direction: Point, angle: F64) -> Point {
-  claim (result.length_squared() - 1.0).abs() <= 1e-14
+// Returns the direction of a unit, from that of whatever pulls it.
+fn direction_behind(ahead: Point, hitch_angle: F64) -> Point {
+  proved require is_direction(ahead)
 
-  rotated = direction.rotate(direction_at(angle))
-  length = rotated.length()
-  if not (rotated.x.abs() <= 2.0 and rotated.y.abs() <= 2.0 and length >= 0.5) {
-    panic("a direction has a length of 1, and an angle is finite")
-  }
+  claim is_direction(result) and is_angle(result, ahead, hitch_angle)
 
-  rotated / length
+  if hitch_angle == 0.0 { return ahead }
+
+  turn = direction_at(hitch_angle)
+  if not is_direction(turn) { panic("a hitch angle is finite") }
+
+  // It's scaled back to a length of 1, or rounding would add up along a long chain.
+  rotated = ahead.rotate(Point { x: turn.x, y: -turn.y })
+  proof turning_back(ahead, turn, rotated, rotated / rotated.length())
+  rotated / rotated.length()
 }
 
 // The claims are written in terms of these definitions, which are never compiled.
@@ -165,6 +171,29 @@ spec fn differ_by(front: F64, back: F64, gap: F64) -> Bool {
   not (scale <= 1e50) or (front - back - gap).abs() <= 1e-15 * scale
 }
 
+// Whether each hitch angle is the angle between the directions of the two things that it joins.
+pub spec fn has_true_angles(facing: Point, poses: [Pose]) -> Bool {
+  every index, pose in poses {
+    is_angle(pose.direction, direction_ahead(facing, poses, index), pose.hitch_angle)
+  }
+}
+
+spec fn direction_ahead(facing: Point, poses: [Pose], index: Int) -> Point {
+  pose = poses.get(index - 1) else return facing
+  pose.direction
+}
+
+// Whether turning `from` left by this angle gives `to`, within rounding.
+spec fn is_angle(from: Point, to: Point, angle: F64) -> Bool {
+  if angle == 0.0 { return identical(from, to) }
+  turns_into(from, to, angle.cos(), angle.sin())
+}
+
+spec fn turns_into(from: Point, to: Point, cos: F64, sin: F64) -> Bool {
+  (from.x * cos - from.y * sin - to.x).abs() <= 1e-13
+    and (from.x * sin + from.y * cos - to.y).abs() <= 1e-13
+}
+
 pub spec fn is_within_limits(units: [Unit], poses: [Pose]) -> Bool {
   poses.size == units.size and every index, unit in units { not is_past_limit(unit, poses[index]) }
 }
@@ -178,4 +207,23 @@ pub spec fn is_first_fold(units: [Unit], poses: [Pose], hitch: Int) -> Bool {
 
 spec fn is_past_limit(unit: Unit, pose: Pose) -> Bool {
   unit.turning_limit is some(limit) and (pose.hitch_angle > limit or pose.hitch_angle < -limit)
+}
+
+proof fn turning_back(ahead: Point, turn: Point, rotated: Point, direction: Point) {
+  require is_direction(ahead), is_direction(turn)
+  require identical(rotated, ahead.rotate(Point { x: turn.x, y: -turn.y }))
+  require identical(direction, rotated / rotated.length())
+
+  claim is_direction(direction) and turns_into(direction, ahead, turn.x, turn.y)
+
+  prove ahead.x.abs() <= 1.001 and ahead.y.abs() <= 1.001
+  prove turn.x.abs() <= 1.001 and turn.y.abs() <= 1.001
+  prove (rotated.length_squared() - ahead.length_squared() * turn.length_squared()).abs() <= 1e-14
+  prove (rotated.length_squared() - 1.0).abs() <= 3.1e-14
+  prove rotated.x.abs() <= 1.001 and rotated.y.abs() <= 1.001
+  prove (rotated.length() - 1.0).abs() <= 1.7e-14
+  prove (direction.x - rotated.x).abs() <= 1.8e-14 and (direction.y - rotated.y).abs() <= 1.8e-14
+  prove (rotated.x * turn.x - rotated.y * turn.y - ahead.x * turn.length_squared()).abs() <= 1e-14
+  prove (rotated.x * turn.y + rotated.y * turn.x - ahead.y * turn.length_squared()).abs() <= 1e-14
+  prove (direction.length_squared() - 1.0).abs() <= 1e-14
 }

@@ -24,6 +24,12 @@ test "a unit's own frame has x forward and y to the left" {
   expect is_at(poses[0].to_ground(vec2(2.0, 1.0)), -1.0, -2.0)
 }
 
+test "a straight hitch passes a direction on exactly" {
+  facing = direction_at(F64(each(0..60)) / 10.0)
+  poses = place(List.filled(3, Unit { axle_distance: 1.0 }), vec2(0.0, 0.0), facing, [0.0; 3])
+  expect poses.all(pose => pose.direction == facing)
+}
+
 test "the last link of a very long chain is as exact as the first" {
   units = List.filled(20_000, Unit { axle_distance: 1.0 })
   poses = place(units, vec2(0.0, 0.0), vec2(1.0, 0.0), List.filled(20_000, 0.3))

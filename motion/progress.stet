@@ -2,6 +2,7 @@
 
 import ../geometry/plane { Point }
 import ../geometry/segment { Segment }
+import ./chain { has_true_angles }
 import ./path { length_of, traces }
 import ./stepper { Step }
 
@@ -13,12 +14,14 @@ pub spec fn Station.leads_to(self, next: Station) -> Bool {
   (next.leg == @leg and next.along >= @along) or (next.leg == @leg + 1 and next.along == 0.0)
 }
 
-// Whether the leader is at this station. A corner belongs to the leg that follows it.
+// Whether the leader is at this station, and faces along its leg. A corner belongs to the leg that
+// follows it.
 pub spec fn is_at(step: Step, station: Station, legs: [Segment]) -> Bool {
   leg = legs.get(station.leg) else return false
   leg.has_point(step.leader, station.along)
     and (station.along < leg.length() or station.leg == legs.size - 1)
     and identical(step.traveled, length_of(legs[..station.leg]) + station.along)
+    and has_true_angles(leg.direction(), step.poses)
 }
 
 pub spec fn keeps_to_path(path: [Point], rounding: F64, steps: [Step], has_arrived: Bool) -> Bool {
