@@ -17,6 +17,7 @@ import ./motion/input
 import ./motion/path as paths
 import ./motion/progress
 import ./motion/stepper { Stepper }
+import ./motion/straight { starts_aligned, stays_aligned }
 import ./problem
 
 pub type Point = plane.Point
@@ -91,7 +92,7 @@ pub fn follow(path: [Point], units: [Unit], options: Options = Options {}) -> Ru
 
   claim if succeeds { stops_at_first_fold(units, result.steps, result.ending) }
   claim if succeeds and paths.is_straight_path(path, rounding) and starts_aligned(units) {
-    stays_aligned(result.steps)
+    stays_aligned(result.steps) and straight.stays_on_path(path, rounding, units, result.steps)
   }
 
   input.check_path(path)
@@ -102,6 +103,12 @@ pub fn follow(path: [Point], units: [Unit], options: Options = Options {}) -> Ru
   if legs.is_empty() { fail :path_has_no_length }
 
   (steps, ending) = drive(legs, units, options)
+  prove if legs.size == 1 and starts_aligned(units) {
+    straight.stays_on_path(path, rounding, units, steps)
+  } by {
+    straight.aligned_run_is_lined_up(legs, units, steps, has_arrived: ending == :arrived)
+  }
+
   reference_path = strays.reference_path(legs, units)
   Run { steps, ending, units, reference_path, tolerance: options.tolerance }
 }
@@ -206,14 +213,4 @@ spec fn stops_at_first_fold(units: [Unit], steps: [Step], ending: Ending) -> Boo
       :arrived => chain.is_within_limits(units, last.poses)
       :folded(hitch) => chain.is_first_fold(units, last.poses, hitch)
     }
-}
-
-spec fn starts_aligned(units: [Unit]) -> Bool {
-  every unit in units { unit.start_angle == 0.0 }
-}
-
-spec fn stays_aligned(steps: [Step]) -> Bool {
-  every step in steps {
-    every pose in step.poses { pose.hitch_angle == 0.0 }
-  }
 }

@@ -166,7 +166,7 @@ spec fn is_link(front: Point, back: Point, direction: Point, length: F64) -> Boo
 }
 
 // It says nothing of numbers over 1e50, which no run can reach.
-spec fn differ_by(front: F64, back: F64, gap: F64) -> Bool {
+pub spec fn differ_by(front: F64, back: F64, gap: F64) -> Bool {
   scale = max(max(front.abs(), gap.abs()), 1e-20)
   not (scale <= 1e50) or (front - back - gap).abs() <= 1e-15 * scale
 }
