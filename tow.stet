@@ -87,7 +87,9 @@ pub fn follow(path: [Point], units: [Unit], options: Options = Options {}) -> Ru
   }
 
   claim if succeeds {
-    every step in result.steps { chain.is_linked(units, step.leader, step.poses) }
+    every step in result.steps {
+      chain.is_linked(units, step.leader, step.poses) and chain.are_in_range(step.poses)
+    }
   }
 
   claim if succeeds { stops_at_first_fold(units, result.steps, result.ending) }
@@ -115,6 +117,7 @@ pub fn follow(path: [Point], units: [Unit], options: Options = Options {}) -> Ru
 
 fn drive(legs: [Segment], units: [Unit], options: Options) -> (List<Step>, Ending) fails Problem {
   proved require every leg in legs { leg.is_ordinary() }
+  proved require every unit in units { unit.is_ordinary() }
 
   claim if succeeds {
     starts_at(legs[0].start, units, result.0[0])
@@ -122,7 +125,9 @@ fn drive(legs: [Segment], units: [Unit], options: Options) -> (List<Step>, Endin
   }
 
   claim if succeeds {
-    every step in result.0 { chain.is_linked(units, step.leader, step.poses) }
+    every step in result.0 {
+      chain.is_linked(units, step.leader, step.poses) and chain.are_in_range(step.poses)
+    }
   }
 
   claim if succeeds { stops_at_first_fold(units, result.0, result.1) }
@@ -144,7 +149,9 @@ fn drive(legs: [Segment], units: [Unit], options: Options) -> (List<Step>, Endin
       starts_at(legs[0].start, units, steps[0])
     }
 
-    invariant every step in steps { chain.is_linked(units, step.leader, step.poses) }
+    invariant every step in steps {
+      chain.is_linked(units, step.leader, step.poses) and chain.are_in_range(step.poses)
+    }
 
     // The loop only goes round again after a step that had no fold.
     invariant every step in steps { chain.is_within_limits(units, step.poses) }

@@ -12,7 +12,9 @@ pub fn Segment.direction(self) -> Point { @span() / @length() }
 
 // Returns the point that's this far from the start. Both ends are exact.
 pub fn Segment.point_at(self, along: F64) -> Point {
-  claim if @is_ordinary() and 0.0 <= along <= @length() { @has_point(result, along) } by {
+  claim if @is_ordinary() and 0.0 <= along <= @length() {
+    @has_point(result, along) and is_within(result, 1e21)
+  } by {
     rounding_part_way(@start.x, @end.x, along, @length())
     rounding_part_way(@start.y, @end.y, along, @length())
   }
@@ -54,6 +56,7 @@ proof fn rounding_part_way(from: F64, to: F64, along: F64, length: F64) {
   require from.abs() <= 1e20, to.abs() <= 1e20, 1e-34 <= length <= 1e21, 0.0 <= along <= length
 
   claim is_part_way(from + (to - from) / length * along, from, to, along / length)
+  claim (from + (to - from) / length * along).abs() <= 1e21
 
   share = along / length
   span = to - from

@@ -61,7 +61,11 @@ pub fn Pose.to_ground(self, point: Point) -> Point { @axle + point.rotate(@direc
 pub fn place(units: [Unit], leader: Point, facing: Point, hitch_angles: [F64]) -> List<Pose> {
   require hitch_angles.size == units.size, is_direction(facing)
 
+  spec is_ordinary = is_within(leader, 1e21)
+    and every each_unit in units { each_unit.is_ordinary() }
+
   claim is_linked(units, leader, result) and has_true_angles(facing, result)
+  claim if is_ordinary { are_in_range(result) }
   claim every index, pose in result { identical(pose.hitch_angle, hitch_angles[index]) }
 
   var poses = List<Pose>(), hitch = leader, ahead = facing
@@ -69,13 +73,20 @@ pub fn place(units: [Unit], leader: Point, facing: Point, hitch_angles: [F64]) -
   for index, unit in units {
     invariant poses.size == index
     invariant every done in 0..index { identical(poses[done].hitch_angle, hitch_angles[done]) }
+    invariant every done in 0..index { is_in_place(units, leader, poses, done) }
     invariant is_next_hitch(units, leader, poses, index, hitch)
+    invariant if is_ordinary {
+      are_in_range(poses) and is_within(hitch, range_after(2 * index))
+    }
+
     invariant has_true_angles(facing, poses) and is_direction(ahead)
     invariant identical(ahead, direction_ahead(facing, poses, index))
 
     hitch_angle = hitch_angles[index]
     direction = direction_behind(ahead, hitch_angle)
     axle = behind(hitch, direction, unit.axle_distance)
+    proof stays_in_range(hitch, direction, unit.axle_distance, 2 * index)
+    proof stays_in_range(axle, direction, unit.hitch_offset, 2 * index + 1)
     poses.push(Pose { hitch, axle, direction, hitch_angle })
     hitch = behind(axle, direction, unit.hitch_offset)
     ahead = direction
@@ -165,10 +176,16 @@ spec fn is_link(front: Point, back: Point, direction: Point, length: F64) -> Boo
     and differ_by(front.y, back.y, direction.y * length)
 }
 
-// It says nothing of numbers over 1e50, which no run can reach.
+// It says nothing of a NaN, or of numbers over 1e50, so `are_in_range` rules those out.
 pub spec fn differ_by(front: F64, back: F64, gap: F64) -> Bool {
+  opaque
+
   scale = max(max(front.abs(), gap.abs()), 1e-20)
   not (scale <= 1e50) or (front - back - gap).abs() <= 1e-15 * scale
+}
+
+pub spec fn are_in_range(poses: [Pose]) -> Bool {
+  every pose in poses { is_within(pose.hitch, 1e40) and is_within(pose.axle, 1e40) }
 }
 
 // Whether each hitch angle is the angle between the directions of the two things that it joins.
@@ -226,4 +243,17 @@ proof fn turning_back(ahead: Point, turn: Point, rotated: Point, direction: Poin
   prove (rotated.x * turn.x - rotated.y * turn.y - ahead.x * turn.length_squared()).abs() <= 1e-14
   prove (rotated.x * turn.y + rotated.y * turn.x - ahead.y * turn.length_squared()).abs() <= 1e-14
   prove (direction.length_squared() - 1.0).abs() <= 1e-14
+}
+
+spec fn range_after(links: Int) -> F64 { F64(links + 1) * 1e21 }
+
+proof fn stays_in_range(point: Point, direction: Point, length: F64, links: Int) {
+  require is_direction(direction), 0 <= links <= 1 << 49
+
+  claim range_after(links) <= 1e40
+  claim if is_within(point, range_after(links)) and length.abs() <= 1e20 {
+    is_within(point - direction * length, range_after(links + 1))
+  } by {
+    prove (direction.x * length).abs() <= 2.1e20 and (direction.y * length).abs() <= 2.1e20
+  }
 }

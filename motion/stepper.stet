@@ -6,7 +6,7 @@
 import ../geometry/plane { Point, angle_between, without_whole_turns }
 import ../geometry/segment { Segment }
 import ../problem { Problem }
-import ./chain { Pose, Unit, first_fold, is_linked, place }
+import ./chain { Pose, Unit, are_in_range, first_fold, is_linked, place }
 import ./drag { is_straight, stride }
 import ./path { length_of }
 import ./progress { Station, is_at }
@@ -63,6 +63,10 @@ pub fn Stepper.new(units: [Unit], legs: [Segment], tolerance: F64) -> Stepper {
 
 pub fn Stepper.step(self) -> Step {
   claim is_linked(@units, result.leader, result.poses)
+  claim if @is_on(@legs) and (every unit in @units { unit.is_ordinary() }) {
+    are_in_range(result.poses)
+  }
+
   claim if @is_on(@legs) { is_at(result, @station(), @legs) }
   claim if @runs_straight() {
     every pose in result.poses { pose.hitch_angle == 0.0 }
