@@ -74,6 +74,4 @@ proof fn close_sums(start: F64, a: F64, b: F64, size: F64) {
   require a.abs() <= 2.01 * size, (a - b).abs() <= 2e-15 * size
 
   claim ((start + a) - (start + b)).abs() <= 1e-14 * size
-
-  prove ((start + a) - (start + b) - (a - b)).abs() <= 2e-15 * size
 }

@@ -24,12 +24,7 @@ pub fn Unit.radius(self) -> F64 {
   claim if @is_ordinary() { result >= 0.0 }
 
   var radius = max(@axle_distance, @hitch_offset.abs())
-  for corner in @outline {
-    invariant if @is_ordinary() { radius >= 0.0 }
-
-    radius = max(radius, corner.length())
-  }
-
+  for corner in @outline { radius = max(radius, corner.length()) }
   radius
 }
 
@@ -72,14 +67,12 @@ pub fn place(units: [Unit], leader: Point, facing: Point, hitch_angles: [F64]) -
   poses.reserve(units.size)
   for index, unit in units {
     invariant poses.size == index
-    invariant every done in 0..index { identical(poses[done].hitch_angle, hitch_angles[done]) }
     invariant every done in 0..index { is_in_place(units, leader, poses, done) }
     invariant is_next_hitch(units, leader, poses, index, hitch)
     invariant if is_ordinary {
       are_in_range(poses) and is_within(hitch, range_after(2 * index))
     }
 
-    invariant has_true_angles(facing, poses) and is_direction(ahead)
     invariant identical(ahead, direction_ahead(facing, poses, index))
 
     hitch_angle = hitch_angles[index]
@@ -253,7 +246,5 @@ proof fn stays_in_range(point: Point, direction: Point, length: F64, links: Int)
   claim range_after(links) <= 1e40
   claim if is_within(point, range_after(links)) and length.abs() <= 1e20 {
     is_within(point - direction * length, range_after(links + 1))
-  } by {
-    prove (direction.x * length).abs() <= 2.1e20 and (direction.y * length).abs() <= 2.1e20
   }
 }

@@ -71,8 +71,6 @@ fn without_repeats(points: [Point], rounding: F64) -> List<Int> {
 
   var distinct = List<Int>()
   for index, point in points {
-    invariant leaves_out_repeats(distinct, points, index, rounding)
-
     if distinct.last() is some(last) and (point - points[last]).length() <= rounding { continue }
     distinct.push(index)
   }
@@ -93,7 +91,6 @@ fn end_of_leg(points: [Point], distinct: [Int], first: Int, last: Int, rounding:
   while end + 1 < too_far {
     invariant first < end < too_far <= last + 1
     invariant if end + 1 < too_far { end < trial < too_far }
-    invariant end == first + 1 or lie_in_line(points, distinct[first], distinct[end], rounding)
     invariant if lie_in_line(points, distinct[first], distinct[last], rounding) {
       end == last or trial == last
     }

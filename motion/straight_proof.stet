@@ -15,7 +15,6 @@ pub proof fn aligned_run_is_lined_up(
   claim keeps_to(legs, steps, has_arrived: false)
   claim every step in steps { is_lined_up(units, step, legs[0].direction()) }
 
-  prove every step in steps { has_true_angles(legs[0].direction(), step.poses) }
   prove every step in steps { is_lined_up(units, step, legs[0].direction()) } by {
     aligned_step_is_lined_up(units, step, legs[0].direction())
   }
