@@ -144,14 +144,16 @@ test "the model folds too, in the place and at the hitch where a run says it doe
 
 // Each hitch is so far back that a bend too slight to shorten a step grows to a wide swing at the
 // tail. That dies away again, so a long step would see nothing of it.
-const slight_bend = 1e-4
 const lever = Unit { axle_distance: 0.5, hitch_offset: 4.0 }
 
 test "a slight bend is followed to the tail, even where steps could be long" {
-  var units = List.filled(5, lever)
+  // Plain carts in front delay the swing, so the first steps show no sign of it.
+  (slight_bend, carts, levers) = each((1e-4, 0, 5), (1e-8, 0, 10), (1e-6, 8, 10))
+  var units = List.filled(carts, Unit { axle_distance: 0.5 }) + List.filled(levers, lever)
+  tail = units.size - 1
   units[0].start_angle = slight_bend
   snapshots = model.snapshots([point(0.0, 0.0), point(20.0, 0.0)], units, 0.002)
-  peak = try snapshots.map(snapshot => snapshot.hitch_angles[4].abs()).max()
+  peak = try snapshots.map(snapshot => snapshot.hitch_angles[tail].abs()).max()
   expect peak > 0.02
 
   // The bend is either there from the start, or made by a corner at the end of a long straight.
@@ -162,9 +164,9 @@ test "a slight bend is followed to the tail, even where steps could be long" {
   }
 
   margin = each(-0.001, 0.001)
-  units[4].turning_limit = peak + margin
+  units[tail].turning_limit = peak + margin
   expect follow(path, units, Options { tolerance: 1.0 }).ending
-    == if margin < 0.0 { :folded(4) } else { :arrived }
+    == if margin < 0.0 { :folded(tail) } else { :arrived }
 }
 
 test "an aligned chain never leaves a straight path" (start: [i16; 2], slope: [i8; 2], offset: i8) {
@@ -194,7 +196,10 @@ test "a swing that's too abrupt for a float is refused" {
     Unit { axle_distance: 1e15, start_angle: 2.5 },
     Unit { axle_distance: 1e-20, start_angle: 3.0 },
   ]
+
+  // It turns back when the first hitch is at a right angle.
+  turning_point = 1e15 * (2.5 / 2.0).tan().ln()
   expect follow([point(0.0, 0.0), point(1e16, 0.0)], units, Options {
     tolerance: 1e9,
-  }) fails :too_abrupt(_)
+  }) fails :too_abrupt(traveled) and traveled.is_near(turning_point, 1e12)
 }

@@ -219,7 +219,7 @@ test "a hole that's over half the tolerance wide stays open, for a unit and for 
 }
 
 test "ground that's as thin as a crack is still swept" {
-  needle = Unit { ..van, outline: rectangle(front: 1.0, rear: 0.0, width: 0.002) }
+  needle = Unit { ..van, outline: rectangle(front: 1.0, rear: 0.0, width: each(0.001, 0.002)) }
   ground = follow([point(0.0, 0.0), point(1.0, 0.0)], [needle]).swept()
   expect ground.outlines.size == 1 and ground.covers(point(-4.0, 0.0))
 }
