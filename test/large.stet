@@ -33,7 +33,19 @@ fn long_chain() {
   check("the area of 100 carts", run.swept().area, ring, 2.0 * pi * 40.0 * 0.01)
 }
 
+// Each point is in line with its neighbors, so this curve has to be searched for places to end its
+// legs. The scene's rounding is 1e-7.
+fn gentle_curve() {
+  path = List.filled_by(1_000_000, index => point(F64(index), F64(index * index) * 5e-14))
+  steps = follow(path, List<Unit>()).steps
+  for index in 1..steps.size {
+    middle = steps[index - 1].leader.mix(steps[index].leader, 0.5)
+    check("the middle of a leg of a curve", middle.y, middle.x * middle.x * 5e-14, 1.01e-7)
+  }
+}
+
 fn main() {
+  gentle_curve()
   many_laps()
   long_chain()
 }
