@@ -79,17 +79,39 @@ behind short axles whip about, which takes very many steps.
 
 ## What's proved
 For every run that `follow` returns:
-- Every step has exactly one pose for each unit.
-- Link lengths are constant within rounding. The first hitch is on the leader, each direction has a
-  length of 1, and each axle and hitch is its given distance along that direction from the last.
-- No step but the last has a hitch angle past its limit. The ending is `:folded` exactly when the last
-  has one, and names the frontmost such hitch.
-- On a path of two points, a chain that starts aligned keeps every hitch angle at exactly 0.
+- **Poses.** Every step has exactly one pose for each unit, and every hitch and axle is finite.
+- **Links.** Their lengths are constant within rounding. The first hitch is on the leader, each
+  direction has a length of 1, and each axle and hitch is its given distance along that direction from
+  the last.
+- **The start.** The first step is at the path's first point, with each hitch at its `start_angle`.
+- **The path.** The leader's legs join points of the path, in order, and pass every other point within
+  1e-13 of the scene's size. At each step the leader is on a leg, within rounding, and `traveled` is
+  how far along the legs that is. It never goes back, and has a step at the start of each leg it reaches.
+- **The end.** `:arrived` means that the leader has gone along every leg, and is at the path's last
+  point, within that same 1e-13.
+- **Hitch angles.** Each is the angle from its unit's direction to that of the unit ahead, or for hitch
+  0 to that of the leader's leg, within rounding and apart from whole turns.
+- **Folds.** No step but the last has a hitch angle past its limit. The ending is `:folded` exactly when
+  the last has one, and names the frontmost such hitch.
+- **Straight paths.** A path is straight if each point is on the way from the first to any later one,
+  within that 1e-13. It's then one leg, and a chain that starts aligned keeps every hitch angle at
+  exactly 0. Each unit points along the leg, with its axle straight behind the leader by the sum of the
+  links between them. Each link may add an error of 1e-13 of the leader's largest coordinate or of the
+  chain's length, whichever is greater. The positions are proved for up to 1e12 units.
+
+## What's checked at run time
+The proofs about directions start from two facts that are checked at each step: that a leg's
+direction has a length of 1, and that a hitch angle's cosine and sine do. If either didn't, `follow`
+would panic. No input is known to cause that.
 
 ## What's only tested
+The proofs say nothing of how hitch angles change from step to step in a turn, or that `follow`
+returns at all. These are tested:
 - That the poses are the true motion, with no axle slipping sideways, and that a fold is found where
   it really happens. These are compared with a slow, plain model on generated paths and chains.
-- That hitch angles agree with the directions, and that `:arrived` means the end of the path.
-- That an aligned chain's axles stay on a straight path, of two points or of many.
-- Strays and swept ground, against the model and against known answers.
+- That a free hitch's angle leaves out whole turns, and that one with a limit counts them.
+- The scene's size, and the distance from a point to a leg, which the proofs about the path rely on.
+  Also that a path which doubles back along its own line keeps its turning point.
+- Strays and swept ground, against known answers, and against the model on runs that arrive and on
+  runs that fold. Also that only cracks are closed, and no wider holes.
 - That good input is accepted, and that bad input is refused and doesn't panic.
