@@ -104,6 +104,8 @@ pub fn follow(path: [Point], units: [Unit], options: Options = Options {}) -> Ru
   legs = paths.legs_through(path, rounding: extent * 1e-13)
   if legs.is_empty() { fail :path_has_no_length }
 
+  prove rounding >= 1e-34
+  prove every leg in legs { leg.is_ordinary() }
   (steps, ending) = drive(legs, units, options)
   prove if legs.size == 1 and starts_aligned(units) {
     straight.stays_on_path(path, rounding, units, steps)
@@ -116,23 +118,22 @@ pub fn follow(path: [Point], units: [Unit], options: Options = Options {}) -> Ru
 }
 
 fn drive(legs: [Segment], units: [Unit], options: Options) -> (List<Step>, Ending) fails Problem {
-  proved require every leg in legs { leg.is_ordinary() }
-  proved require every unit in units { unit.is_ordinary() }
+  spec is_ordinary = (every leg in legs { leg.is_ordinary() })
+    and every unit in units { unit.is_ordinary() }
 
-  claim if succeeds {
+  claim if succeeds and is_ordinary {
     starts_at(legs[0].start, units, result.0[0])
       and progress.keeps_to(legs, result.0, has_arrived: result.1 == :arrived)
+      and every step in result.0 { chain.are_in_range(step.poses) }
   }
 
   claim if succeeds {
-    every step in result.0 {
-      chain.is_linked(units, step.leader, step.poses) and chain.are_in_range(step.poses)
-    }
+    every step in result.0 { chain.is_linked(units, step.leader, step.poses) }
   }
 
   claim if succeeds { stops_at_first_fold(units, result.0, result.1) }
   claim if succeeds and legs.size == 1 and starts_aligned(units) { stays_aligned(result.0) }
-  claim if succeeds and result.1 == :arrived {
+  claim if succeeds and is_ordinary and result.1 == :arrived {
     identical(result.0[result.0.size - 1].leader, legs[legs.size - 1].end)
   }
 
@@ -140,18 +141,21 @@ fn drive(legs: [Segment], units: [Unit], options: Options) -> (List<Step>, Endin
   spec var stations: [progress.Station] = [motion.station()]
   loop {
     // `stations` has one for each step so far, and then one for where the leader is now.
-    invariant motion.is_on(legs) and stations.size == steps.size + 1
-    invariant identical(stations[steps.size], motion.station()) and progress.are_in_order(stations)
-    invariant every index, step in steps { progress.is_at(step, stations[index], legs) }
+    invariant stations.size == steps.size + 1 and identical(stations[steps.size], motion.station())
+    invariant if is_ordinary { motion.is_on(legs) and progress.are_in_order(stations) }
+    invariant if is_ordinary {
+      every index, step in steps {
+        progress.is_at(step, stations[index], legs) and chain.are_in_range(step.poses)
+      }
+    }
+
     invariant if steps.is_empty() {
       motion.is_at_start_angles(units)
     } else {
-      starts_at(legs[0].start, units, steps[0])
+      not is_ordinary or starts_at(legs[0].start, units, steps[0])
     }
 
-    invariant every step in steps {
-      chain.is_linked(units, step.leader, step.poses) and chain.are_in_range(step.poses)
-    }
+    invariant every step in steps { chain.is_linked(units, step.leader, step.poses) }
 
     // The loop only goes round again after a step that had no fold.
     invariant every step in steps { chain.is_within_limits(units, step.poses) }
@@ -166,7 +170,7 @@ fn drive(legs: [Segment], units: [Unit], options: Options) -> (List<Step>, Endin
     step = motion.step()
     fold = chain.first_fold(units, step.poses)
     steps.push(step)
-    prove progress.stops_at(stations, legs, steps)
+    prove if is_ordinary { progress.stops_at(stations, legs, steps) }
     if fold is some(hitch) { return (steps, :folded(hitch)) }
     if motion.has_arrived() { return (steps, :arrived) }
     motion.advance()

@@ -36,6 +36,8 @@ pub fn Segment.distance_to(self, point: Point) -> F64 {
 
 // Whether its numbers are far from those where a float overflows or loses precision.
 pub spec fn Segment.is_ordinary(self) -> Bool {
+  opaque
+
   is_within(@start, 1e20) and is_within(@end, 1e20) and 1e-34 <= @length() <= 1e21
 }
 

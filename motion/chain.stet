@@ -113,9 +113,9 @@ fn behind(point: Point, direction: Point, length: F64) -> Point {
 
 // Returns the direction of a unit, from that of whatever pulls it.
 fn direction_behind(ahead: Point, hitch_angle: F64) -> Point {
-  proved require is_direction(ahead)
-
-  claim is_direction(result) and is_angle(result, ahead, hitch_angle)
+  claim if is_direction(ahead) {
+    is_direction(result) and is_angle(result, ahead, hitch_angle)
+  }
 
   if hitch_angle == 0.0 { return ahead }
 
@@ -124,8 +124,14 @@ fn direction_behind(ahead: Point, hitch_angle: F64) -> Point {
 
   // It's scaled back to a length of 1, or rounding would add up along a long chain.
   rotated = ahead.rotate(Point { x: turn.x, y: -turn.y })
-  proof turning_back(ahead, turn, rotated, rotated / rotated.length())
-  rotated / rotated.length()
+  direction = rotated / rotated.length()
+  prove if is_direction(ahead) {
+    is_direction(direction) and turns_into(direction, ahead, turn.x, turn.y)
+  } by {
+    turning_back(ahead, turn, rotated, direction)
+  }
+
+  direction
 }
 
 // The claims are written in terms of these definitions, which are never compiled.

@@ -52,6 +52,7 @@ fn corners_of(points: [Point], rounding: F64) -> List<Int> {
 
     // There's no sharp corner before `last`, but there may be a gentle curve.
     while first < last {
+      decreases last - first
       invariant 0 <= first <= last and leads_to(corners, points, rounding, distinct[first])
       invariant if is_straight_path(points, rounding) {
         (first == 0 and corners.size == 1) or (first == last and corners.size == 2)
@@ -89,6 +90,7 @@ fn end_of_leg(points: [Point], distinct: [Int], first: Int, last: Int, rounding:
 
   var end = first + 1, too_far = last + 1, trial = last
   while end + 1 < too_far {
+    decreases too_far - end
     invariant first < end < too_far <= last + 1
     invariant if end + 1 < too_far { end < trial < too_far }
     invariant if lie_in_line(points, distinct[first], distinct[last], rounding) {

@@ -44,9 +44,9 @@ pub type Stepper {
 
 pub fn Stepper.new(units: [Unit], legs: [Segment], tolerance: F64) -> Stepper {
   require not legs.is_empty()
-  proved require every leg in legs { leg.is_ordinary() }
 
-  claim result.is_on(legs) and identical(result.station(), Station { leg: 0, along: 0.0 })
+  claim identical(result.station(), Station { leg: 0, along: 0.0 })
+  claim if (every leg in legs { leg.is_ordinary() }) { result.is_on(legs) }
   claim if legs.size == 1 and (every unit in units { unit.start_angle == 0.0 }) {
     result.runs_straight()
   }
@@ -83,17 +83,24 @@ pub fn Stepper.has_arrived(self) -> Bool {
 
 // Takes one step, which never goes past a corner.
 pub fn Stepper.advance(edit self) fails Problem {
-  proved require @is_on(@legs)
+  claim if (old self).is_on(old @legs) {
+    @is_on(old @legs) and (old self).station().leads_to(@station())
+  }
 
-  claim @is_on(old @legs) and (old self).station().leads_to(@station())
   claim if (old self).runs_straight() { @runs_straight() }
 
   start = @poses_at(@along, @hitch_angles)
   loop {
+    // Until a step is taken, only the distance to try changes.
+    invariant identical(self, Stepper { ..old self, distance: @distance })
+
     // A step this short would be lost in rounding.
     if not (@distance > 8.0 * F64.epsilon() * @along) { fail :too_abrupt(@before_leg + @along) }
 
     goal = min(@along + @distance, @leg().length())
+
+    // The leader never goes back, or past the end of its leg.
+    prove if 0.0 <= @along <= @leg().length() { @along <= goal <= @leg().length() }
     distance = goal - @along
     moved = stride(@units, @hitch_angles, distance)
     halfway = @poses_at(@along + distance / 2.0, moved.halfway)
@@ -138,9 +145,10 @@ fn Stepper.error_in(
 }
 
 fn Stepper.move_to(edit self, along: F64, take hitch_angles: List<F64>) {
-  proved require @is_on(@legs) and @along <= along <= @legs[@leg_index].length()
+  claim if (old self).is_on(old @legs) and old @along <= along <= (old self).leg().length() {
+    @is_on(old @legs) and (old self).station().leads_to(@station())
+  }
 
-  claim @is_on(old @legs) and (old self).station().leads_to(@station())
   claim if (old self).runs_straight() and is_straight(old hitch_angles) { @runs_straight() }
 
   @along = along
