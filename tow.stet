@@ -104,8 +104,8 @@ pub fn follow(path: [Point], units: [Unit], options: Options = Options {}) -> Ru
   legs = paths.legs_through(path, rounding: extent * 1e-13)
   if legs.is_empty() { fail :path_has_no_length }
 
-  prove rounding >= 1e-34
-  prove every leg in legs { leg.is_ordinary() }
+  // No leg is shorter than the rounding, so none is too short for the proofs about floats.
+  prove every leg in legs { leg.is_ordinary() } by { prove rounding >= 1e-34 }
   (steps, ending) = drive(legs, units, options)
   prove if legs.size == 1 and starts_aligned(units) {
     straight.stays_on_path(path, rounding, units, steps)

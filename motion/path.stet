@@ -24,6 +24,8 @@ pub fn legs_through(points: [Point], rounding: F64) -> List<Segment> {
 
   corners = corners_of(points, rounding)
   legs = List.filled_by(corners.size - 1, at => chord(points, corners[at], corners[at + 1]))
+
+  // These are the corners that `traces` says exist.
   prove traces_by(corners, legs, points, rounding)
   legs
 }
