@@ -117,6 +117,12 @@ test "a path that doubles back folds even the most generous hitch" {
   expect run.ending == :folded(0) and run.last_step().traveled == 20.0
 }
 
+test "a path that doubles back folds the hitch, whichever way it's already bent" {
+  bent = Unit { axle_distance: 5.0, turning_limit: 2.1, start_angle: each(1.5, -1.5) }
+  run = follow([point(0.0, 0.0), point(1.0, 0.0), point(-20.0, 0.0)], [bent])
+  expect run.ending == :folded(0) and run.last_step().traveled == 1.0
+}
+
 test "a hitch can't slip through its limit by going right round" {
   tight_circle = arc(point(0.0, 0.0), 0.5, 0.0, 6.0 * pi, 30)
   expect follow(tight_circle, [Unit { ..cart, turning_limit: pi }]).ending == :folded(0)
