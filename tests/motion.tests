@@ -142,6 +142,32 @@ test "the model folds too, in the place and at the hitch where a run says it doe
   }
 }
 
+// On so small a grid, a path often runs on in line, repeats a point or doubles back.
+type Small = Int where -2 <= it <= 2
+
+test "a run ends the same way if its scene is turned, moved or mirrored" (
+  corners: [[Small; 2]; 4],
+  limit: u8,
+  bend: i8,
+  heading: u8,
+  is_mirrored: Bool,
+) {
+  path = corners.map(pair => point(F64(pair[0]), F64(pair[1])))
+  if path.all(corner => corner == path[0]) { return }
+
+  turning_limit = 3.1 - F64(limit) / 100.0
+  unit = Unit { axle_distance: 3.0, turning_limit, start_angle: F64(bend) / 60.0 }
+  side = if is_mirrored { -1.0 } else { 1.0 }
+  moved = path.map(corner => {
+    point(corner.x + 0.1, corner.y * side + 70.3).rotate(model.toward(F64(heading)))
+  })
+
+  run = follow(path, [unit])
+  other = follow(moved, [Unit { ..unit, start_angle: unit.start_angle * side }])
+  expect other.ending == run.ending
+  expect other.last_step().traveled.is_near(run.last_step().traveled, 1e-9)
+}
+
 // Each hitch is so far back that a bend too slight to shorten a step grows to a wide swing at the
 // tail. That dies away again, so a long step would see nothing of it.
 const lever = Unit { axle_distance: 0.5, hitch_offset: 4.0 }
