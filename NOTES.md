@@ -6,7 +6,8 @@
 - **Which part of a unit strays, and from what?** Here it's the middle of the axle, measured to the
   nearest point of the whole path. Where a path passes close to itself, that may be another pass.
 - **May the leader reverse?** Here it always faces the way it moves, so a path that doubles back is a
-  half turn, which folds the first hitch.
+  half turn. That goes toward the side that the first hitch is already bent to, and so folds it if its
+  limit is under pi.
 
 ## Rules that must always hold
 1. No link stretches or shrinks, beyond rounding.

@@ -101,12 +101,13 @@ pub fn follow(path: [Point], units: [Unit], options: Options = Options {}) -> Ru
   input.check_units(units)
   extent = input.extent_of(path, units)
   input.check_tolerance(options.tolerance, extent)
-  legs = paths.legs_through(path, rounding: extent * 1e-13)
+  finest_detail = extent * 1e-13
+  legs = paths.legs_through(path, rounding: finest_detail)
   if legs.is_empty() { fail :path_has_no_length }
 
   // No leg is shorter than the rounding, so none is too short for the proofs about floats.
   prove every leg in legs { leg.is_ordinary() } by { prove rounding >= 1e-34 }
-  (steps, ending) = drive(legs, units, options)
+  (steps, ending) = drive(legs, finest_detail, units, options)
   prove if legs.size == 1 and starts_aligned(units) {
     straight.stays_on_path(path, rounding, units, steps)
   } by {
@@ -117,7 +118,8 @@ pub fn follow(path: [Point], units: [Unit], options: Options = Options {}) -> Ru
   Run { steps, ending, units, reference_path, tolerance: options.tolerance }
 }
 
-fn drive(legs: [Segment], units: [Unit], options: Options) -> (List<Step>, Ending) fails Problem {
+fn drive(legs: [Segment], rounding: F64, units: [Unit], options: Options) -> (List<Step>, Ending)
+    fails Problem {
   spec is_ordinary = (every leg in legs { leg.is_ordinary() })
     and every unit in units { unit.is_ordinary() }
 
@@ -137,7 +139,7 @@ fn drive(legs: [Segment], units: [Unit], options: Options) -> (List<Step>, Endin
     identical(result.0[result.0.size - 1].leader, legs[legs.size - 1].end)
   }
 
-  var motion = Stepper.new(units, legs, options.tolerance), steps = List<Step>()
+  var motion = Stepper.new(units, legs, rounding, options.tolerance), steps = List<Step>()
   spec var stations: [progress.Station] = [motion.station()]
   loop {
     // `stations` has one for each step so far, and then one for where the leader is now.

@@ -30,6 +30,12 @@ pub fn legs_through(points: [Point], rounding: F64) -> List<Segment> {
   legs
 }
 
+// Whether the next leg goes back along the line of the one before it, within `rounding`.
+pub fn doubles_back(leg: Segment, next: Segment, rounding: F64) -> Bool {
+  leg.span().dot(next.span()) < 0.0
+    and leg.span().cross(next.span()).abs() <= rounding * max(leg.length(), next.length())
+}
+
 // Returns the position of the point that each leg starts at, and then of where the last one ends.
 fn corners_of(points: [Point], rounding: F64) -> List<Int> {
   require not points.is_empty()

@@ -3,12 +3,13 @@
 // A step is short enough when the chain, halfway through it, is close to where a straight line
 // between its two ends would put it. So whoever uses the steps can join them with straight lines.
 
+import math { tau }
 import ../geometry/plane { Point, angle_between, without_whole_turns }
 import ../geometry/segment { Segment }
 import ../problem { Problem }
 import ./chain { Pose, Unit, are_in_range, first_fold, is_linked, place }
 import ./drag { is_straight, stride }
-import ./path { length_of }
+import ./path { doubles_back, length_of }
 import ./progress { Station, is_at }
 
 // The halfway point isn't always the worst one, and the stray and the swept ground add errors of
@@ -31,6 +32,8 @@ pub data Step {
 pub type Stepper {
   units: [Unit],
   legs: [Segment],
+  // Smaller detail in the path is ignored.
+  rounding: F64,
   tolerance: F64,
   radii: List<F64>,
   // The leader is `along` the leg at `leg_index`, which starts `before_leg` along the path.
@@ -42,7 +45,7 @@ pub type Stepper {
   distance: F64,
 }
 
-pub fn Stepper.new(units: [Unit], legs: [Segment], tolerance: F64) -> Stepper {
+pub fn Stepper.new(units: [Unit], legs: [Segment], rounding: F64, tolerance: F64) -> Stepper {
   require not legs.is_empty()
 
   claim identical(result.station(), Station { leg: 0, along: 0.0 })
@@ -54,6 +57,7 @@ pub fn Stepper.new(units: [Unit], legs: [Segment], tolerance: F64) -> Stepper {
   Stepper {
     units,
     legs,
+    rounding,
     tolerance,
     radii: units.map(unit => unit.radius()),
     hitch_angles: units.map(unit => unit.start_angle),
@@ -165,12 +169,23 @@ fn Stepper.move_to(edit self, along: F64, take hitch_angles: List<F64>) {
 
 // The leader turns on the spot, which bends the first hitch and moves nothing.
 fn Stepper.turn_corner(edit self) {
-  turn = angle_between(@leg().span(), @legs[@leg_index + 1].span())
-  if not @units.is_empty() { @hitch_angles[0] += turn }
+  if not @units.is_empty() { @hitch_angles[0] += @turn_at_corner() }
   @before_leg += @along
   @along = 0.0
   @leg_index += 1
   @distance = min(@distance, cautious_distance(@units))
+}
+
+// A half turn could be to either side, and rounding mustn't choose. It's taken to bend the first
+// hitch further, since the other way might leave that within its limit.
+fn Stepper.turn_at_corner(self) -> F64 {
+  next = @legs[@leg_index + 1]
+  turn = angle_between(@leg().span(), next.span())
+  if turn.sign() == -@hitch_angles[0].sign() and doubles_back(@leg(), next, @rounding) {
+    turn - tau.copysign(turn)
+  } else {
+    turn
+  }
 }
 
 // A long step could leap over the whole swing that follows a corner, so the steps start small.

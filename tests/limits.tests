@@ -24,6 +24,14 @@ test "on a map, a step back folds the hitch unless it's within 1e-13 of the scen
   expect (follow(path, [Unit { ..cart, turning_limit: 1.0 }]).ending == :folded(0)) == is_fold
 }
 
+test "on a map, a hairpin goes the short way round unless it's within 1e-13 of the scene's size" {
+  // The short way is to the left, which takes the hitch from about -1.2 to about 1.9.
+  (gap, is_fold) = each((0.4, false), (6e-7, false), (5e-7, true), (0.0, true))
+  path = [point(0.0, 0.0), point(0.5, 0.0), point(0.0, gap)].map(corner => depot + corner)
+  bent = Unit { ..cart, turning_limit: 2.1, start_angle: -1.5 }
+  expect (follow(path, [bent]).ending == :folded(0)) == is_fold
+}
+
 test "the finest tolerance is 1e-10 of the path's largest coordinate plus the chain's reach" {
   // The links add up to 10. The longest of a unit's links, or its furthest corner, adds to that.
   (outline, size) = each((List<Point>(), 1015.0), (rectangle(12.0, 1.0, 10.0), 1023.0))
