@@ -2,12 +2,29 @@
 // gigabytes, if the work grew as the square of the run's size.
 
 import math { pi }
-import tow { Unit, arc, follow, point, rectangle }
+import tow { Point, Unit, arc, follow, point, rectangle }
 
 data Wrong { what: Text, found: F64, expected: F64 }
 
+data Slow { what: Text, took: Duration, allowed: Duration }
+
 fn check(what: Str, found: F64, expected: F64, tolerance: F64) {
   if not found.is_near(expected, tolerance) { fail Wrong { what, found, expected } }
+}
+
+// Following a path takes the same time for each step, so a stray is timed against that. Then the
+// limit doesn't depend on the machine.
+fn check_time_of_stray(what: Str, path: [Point]) {
+  start = Clock.monotonic()
+  run = follow(path, [Unit { axle_distance: 5.0 }])
+  followed = Clock.monotonic()
+  _ = run.stray(0)
+  (took, allowed) = (Clock.monotonic() - followed, (followed - start) * 15)
+  if took > allowed { fail Slow { what, took, allowed } }
+}
+
+fn strays_of_many_passes() {
+  check_time_of_stray("477 laps", arc(point(0.0, 0.0), 13.0, 0.0, 3000.0, 170_000))
 }
 
 // The axle stays at a radius of 12, and the body sweeps from 11 out to its front corner.
@@ -46,6 +63,7 @@ fn gentle_curve() {
 
 fn main() {
   gentle_curve()
+  strays_of_many_passes()
   many_laps()
   long_chain()
 }
