@@ -23,8 +23,25 @@ fn check_time_of_stray(what: Str, path: [Point]) {
   if took > allowed { fail Slow { what, took, allowed } }
 }
 
+// A stray takes about the same time for each step, whether the passes of a path lie on each other,
+// inside each other or side by side.
 fn strays_of_many_passes() {
-  check_time_of_stray("477 laps", arc(point(0.0, 0.0), 13.0, 0.0, 3000.0, 170_000))
+  center = point(0.0, 0.0)
+  check_time_of_stray("a spiral inward", spiral(from: 410.0, to: 10.0))
+  check_time_of_stray("a spiral outward", spiral(from: 10.0, to: 410.0))
+  check_time_of_stray("477 laps", arc(center, 13.0, 0.0, 3000.0, 170_000))
+  check_time_of_stray("the same lap 400 times", arc(center, 13.0, 0.0, 800.0 * pi, 400 * 360))
+  check_time_of_stray("pivoting on the axle", arc(center, 5.0, 0.0, 20.0 * pi, 200_000))
+  check_time_of_stray("a slanted field", List.filled_by(4000, index => {
+    point(F64((index + 1) / 2 % 2) * 500.0, F64(index / 2) * 3.0).rotate(point(0.8, 0.6))
+  }))
+}
+
+fn spiral(from: F64, to: F64) -> List<Point> {
+  List.filled_by(40_000, index => {
+    share = F64(index) / 40_000.0
+    point((share * 700.0).cos(), (share * 700.0).sin()) * (from + (to - from) * share)
+  })
 }
 
 // The axle stays at a radius of 12, and the body sweeps from 11 out to its front corner.
