@@ -27,10 +27,25 @@ pub fn SegmentTree.new(take segments: List<Segment>) -> SegmentTree {
   tree
 }
 
-// Returns the nearest segment to a point, but settles for any that's within `near_enough`.
-pub fn SegmentTree.nearest(self, point: Point, near_enough: F64) -> Found {
-  var best = Found { index: 0, distance: F64.infinity() }
-  @find_nearer(@root(), point, near_enough, edit best)
+// Returns the nearest segment to a point, but settles for any that's within `near_enough`. It looks
+// around the one at `guess` first, since the boxes are little help where one lap is inside another.
+pub fn SegmentTree.nearest(self, point: Point, near_enough: F64, guess: Int) -> Found {
+  var best = @walk_toward(point, guess)
+  if best.distance > near_enough { @find_nearer(@root(), point, near_enough, edit best) }
+  best
+}
+
+// Goes along the list from `start`, for as long as that gets nearer to the point.
+fn SegmentTree.walk_toward(self, point: Point, start: Int) -> Found {
+  var best = Found { index: start, distance: @segments[start].distance_to(point) }
+  for way in [1, -1] {
+    while @segments.get(best.index + way) is some(next) {
+      distance = next.distance_to(point)
+      if not (distance < best.distance) { break }
+      best = Found { index: best.index + way, distance }
+    }
+  }
+
   best
 }
 

@@ -14,8 +14,11 @@ pub data Stray {
   traveled: F64,
 }
 
-// A place on the track, and a leg that's no further from it than the greatest stray so far.
+// A place on the track, and a leg that's hardly further from it than the greatest stray so far.
 data Sample { axle: Point, traveled: F64, leg: Found }
+
+// A search along one unit's track, which may miss the greatest stray by `precision`.
+type Search { path: read SegmentTree, precision: F64, greatest: Stray }
 
 // Returns the path that strays are measured from. A chain starts behind the path's first point,
 // and isn't astray for that, so the first leg is extended back under it. Likewise the last leg is
@@ -43,43 +46,38 @@ pub fn reference_path(legs: [Segment], units: [Unit]) -> SegmentTree {
 pub fn greatest_stray(path: SegmentTree, steps: [Step], unit: Int, precision: F64) -> Stray {
   require not steps.is_empty()
 
-  var greatest = Stray { distance: 0.0, axle: steps[0].poses[unit].axle, traveled: 0.0 }
-  samples = steps.map(step => sample(path, step.poses[unit].axle, step.traveled, edit greatest))
-  for index in 1..samples.size {
-    search_between(path, samples[index - 1], samples[index], precision, edit greatest)
+  start = Stray { distance: 0.0, axle: steps[0].poses[unit].axle, traveled: 0.0 }
+  var search = Search { path, precision, greatest: start }, samples = List<Sample>()
+  for step in steps {
+    guess = samples.last()?.leg.index else 0
+    samples.push(search.sample(step.poses[unit].axle, step.traveled, guess))
   }
 
-  greatest
+  for index in 1..samples.size { search.between(samples[index - 1], samples[index]) }
+  search.greatest
 }
 
-fn sample(path: SegmentTree, axle: Point, traveled: F64, edit greatest: Stray) -> Sample {
-  leg = path.nearest(axle, near_enough: greatest.distance)
-  if leg.distance > greatest.distance {
-    greatest = Stray { distance: leg.distance, axle, traveled }
-  }
-
+fn Search.sample(edit self, axle: Point, traveled: F64, guess: Int) -> Sample {
+  // In a steady turn every step all but ties with the greatest, and to settle each tie would take a
+  // look at every lap. The margin has to be less than the precision, or `between` wouldn't end.
+  near_enough = @greatest.distance + @precision / 4.0
+  leg = @path.nearest(axle, near_enough, guess)
+  if leg.distance > near_enough { @greatest = Stray { distance: leg.distance, axle, traveled } }
   Sample { axle, traveled, leg }
 }
 
-fn search_between(
-  path: SegmentTree,
-  from: Sample,
-  to: Sample,
-  precision: F64,
-  edit greatest: Stray,
-) {
+fn Search.between(edit self, from: Sample, to: Sample) {
   // Along a straight move, the distance to any one leg is greatest at an end.
   bound = min(
-    max(from.leg.distance, path.segments[from.leg.index].distance_to(to.axle)),
-    max(to.leg.distance, path.segments[to.leg.index].distance_to(from.axle)),
+    max(from.leg.distance, @path.segments[from.leg.index].distance_to(to.axle)),
+    max(to.leg.distance, @path.segments[to.leg.index].distance_to(from.axle)),
   )
 
-  if bound <= greatest.distance + precision { return }
+  if bound <= @greatest.distance + @precision { return }
 
-  middle =
-    sample(path, from.axle.mix(to.axle, 0.5), (from.traveled + to.traveled) / 2.0, edit greatest)
+  middle = @sample(from.axle.mix(to.axle, 0.5), (from.traveled + to.traveled) / 2.0, from.leg.index)
 
-  // allow(may-not-terminate): each call halves the move, and one shorter than `precision` returns.
-  search_between(path, from, middle, precision, edit greatest)
-  search_between(path, middle, to, precision, edit greatest)
+  // allow(may-not-terminate): each call halves the move, and one far under `precision` returns.
+  @between(from, middle)
+  @between(middle, to)
 }
