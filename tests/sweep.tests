@@ -190,6 +190,12 @@ test "an outline with two corners swapped is refused" {
   expect follow(straight, [van, twisted]) fails :twisted_outline(1)
 }
 
+test "an outline of thousands of corners in no order is refused at once" {
+  var outline = arc(point(1.0, 0.0), 2.0, 0.0, 2.0 * pi, 2000), rng = random.new(1)
+  rng.shuffle(edit outline)
+  expect follow(straight, [Unit { ..van, outline }]) fails :twisted_outline(0)
+}
+
 test "an outline may repeat its first corner, or have corners in line" {
   closed = Unit { ..van, outline: van.outline + [van.outline[0]] }
   expect follow(straight, [closed]).swept().area == 210.0
