@@ -196,6 +196,36 @@ test "an outline of thousands of corners in no order is refused at once" {
   expect follow(straight, [Unit { ..van, outline }]) fails :twisted_outline(0)
 }
 
+type Tangle = star | cloud | scribbled_line
+
+test "any large outline that keeps crossing itself is refused at once" {
+  var rng = random.new(1)
+  tangle = each(Tangle.all)
+  outline = List.filled_by(3001, index => match tangle {
+    :star => model.toward(2.0 * pi * F64(index * 1400) / 3001.0)
+    :cloud => point(rng.float(), rng.float())
+    :scribbled_line => point(0.1, 0.37) * rng.float()
+  })
+
+  expect follow(straight, [Unit { ..van, outline }]) fails :twisted_outline(0)
+}
+
+type Shape = disc | gear | there_and_back
+
+test "any large outline that goes round its body once is accepted" {
+  shape = each(Shape.all)
+  outline = List.filled_by(3000, index => {
+    spoke = model.toward(2.0 * pi * F64(index) / 3000.0)
+    match shape {
+      :disc => spoke
+      :gear => spoke * (1.0 + 0.1 * F64(index % 2))
+      :there_and_back => point(0.1, 0.37) * spoke.rotate(model.toward(0.3)).x
+    }
+  })
+
+  expect follow(straight, [Unit { ..van, outline }]) succeeds
+}
+
 test "an outline may repeat its first corner, or have corners in line" {
   closed = Unit { ..van, outline: van.outline + [van.outline[0]] }
   expect follow(straight, [closed]).swept().area == 210.0
