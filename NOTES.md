@@ -34,4 +34,6 @@
 - These are refused: a number that isn't finite or is beyond 1e20, an axle distance under 1e-20, a
   turning limit outside 0 to pi, a start angle beyond pi either way, a twisted outline, a path with no
   length, a tolerance under 1e-10 of the scene's size, and a swing too abrupt for floats to follow.
+- An outline is twisted if it goes round some ground one way and some the other, or if it crosses
+  itself over 1000 times more than it has corners.
 - A chain may have no units. Asking about a unit that it doesn't have is a panic.

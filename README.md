@@ -75,7 +75,8 @@ backward, it magnifies these errors too.
 
 A step takes under a microsecond for each unit. Swept ground takes 20 to 70 microseconds more, and
 is only worked out when you ask. Set `Options { max_steps }` for input that you don't trust: free hitches far
-behind short axles whip about, which takes very many steps.
+behind short axles whip about, which takes very many steps. Limit the number of units and of their
+corners too, since checking an outline can take time and memory as the square of its corners.
 
 ## What's proved
 For every run that `follow` returns:

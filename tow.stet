@@ -31,7 +31,8 @@ pub type Problem = problem.Problem
 pub data Options {
   // How far the answers may be from the true motion. The default suits vehicles in meters.
   tolerance: F64 = 0.01,
-  // Set this to bound the time and memory of a run whose input you don't trust.
+  // Set this to bound the steps of a run whose input you don't trust. Limit the size of that input
+  // too, since checking an outline can take time and memory as the square of its corners.
   max_steps: Int? = none,
 }
 

@@ -13,20 +13,39 @@ import ./segment_tree { SegmentTree }
 pub data WeightedEdge { edge: Edge, weight: Int }
 
 pub fn snapped_edges(rings: [Ring]) -> List<WeightedEdge> {
+  edges = edges_of(rings)
+  if edges.is_empty() { return [] }
+
+  var weights = Map<Edge, Int>()
+  for index, stops in stops_along(edges.map(weighted => weighted.edge)) {
+    for at in 1..stops.size {
+      add_edge(edit weights, stops[at - 1], stops[at], edges[index].weight)
+    }
+  }
+
+  without_canceled(weights)
+}
+
+// It stops counting once it knows, so it's quick however many crossings there are.
+pub fn has_more_crossings_than(limit: Int, rings: [Ring]) -> Bool {
+  edges = edges_of(rings).map(weighted => weighted.edge)
+  if edges.is_empty() { return false }
+
+  tree = SegmentTree(edges.map(edge => edge.to_segment()))
+  var count = 0
+  for index in 0..edges.size {
+    each_later_crossing(edges, tree, index, _ => { count += 1 })
+    if count > limit { return true }
+  }
+
+  false
+}
+
+fn edges_of(rings: [Ring]) -> List<WeightedEdge> {
   var weights = Map<Edge, Int>()
   for ring in rings {
     for index, dot in ring {
       add_edge(edit weights, dot, ring[(index + 1) % ring.size], 1)
-    }
-  }
-
-  edges = without_canceled(weights)
-  if edges.is_empty() { return [] }
-
-  weights.clear()
-  for index, stops in stops_along(edges.map(weighted => weighted.edge)) {
-    for at in 1..stops.size {
-      add_edge(edit weights, stops[at - 1], stops[at], edges[index].weight)
     }
   }
 
@@ -74,13 +93,19 @@ fn corners_and_crossings(edges: [Edge], tree: SegmentTree) -> Set<Dot> {
   for index, edge in edges {
     dots.add(edge.low)
     dots.add(edge.high)
-    tree.each_near(tree.segments[index], other => {
-      if other <= index { return }
-      if crossing(edge.low, edge.high, edges[other].low, edges[other].high) is some(dot) {
-        dots.add(dot)
-      }
-    })
+    each_later_crossing(edges, tree, index, dot => { dots.add(dot) })
   }
 
   dots
+}
+
+// Calls `visit` wherever the edge at `index` crosses one that's later in the list.
+fn each_later_crossing(edges: [Edge], tree: SegmentTree, index: Int, visit: fn(Dot)) {
+  edge = edges[index]
+  tree.each_near(tree.segments[index], other => {
+    if other <= index { return }
+    if crossing(edge.low, edge.high, edges[other].low, edges[other].high) is some(dot) {
+      visit(dot)
+    }
+  })
 }

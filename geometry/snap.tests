@@ -22,6 +22,11 @@ test "snapped edges meet only at their ends, and still form closed loops" (
   expect balance.all((_, total) => total == 0)
 }
 
+test "a five-pointed star has five crossings" {
+  star = [(0, 10), (6, -8), (-10, 3), (10, 3), (-6, -8)].map(((x, y)) => Dot { x, y })
+  expect has_more_crossings_than(4, [star]) and not has_more_crossings_than(5, [star])
+}
+
 test "a ring and its reverse cancel" {
   ring: Ring = [Dot { x: 0, y: 0 }, Dot { x: 7, y: 1 }, Dot { x: 2, y: 5 }]
   expect snapped_edges([ring]).size == 3

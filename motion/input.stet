@@ -3,6 +3,7 @@
 import math { pi }
 import ../geometry/grid { Dot, Ring, double_area }
 import ../geometry/plane { Point, is_within }
+import ../geometry/snap { has_more_crossings_than }
 import ../geometry/union { union }
 import ../problem { Problem, longest, shortest }
 import ./chain { Unit }
@@ -67,6 +68,10 @@ fn is_twisted(outline: [Point]) -> Bool {
   var reach = shortest
   for corner in outline { reach = max(reach, corner.max_abs_component()) }
   ring = outline.map(corner => Dot.nearest(corner / reach * 1e11))
+
+  // A line that goes there and back may cross itself at each corner, from rounding. One that does
+  // so far more often is a tangle, whose areas could take minutes to work out.
+  if has_more_crossings_than(ring.size + 1000, [ring]) { return true }
 
   // Rounding can twist corners that are in line, but only by a sliver of the grid's 1e22 squares.
   min(area_inside(ring), area_inside(ring.reversed())) > 1e14
