@@ -177,6 +177,20 @@ test "a blade leaves no hairline holes as it turns" {
   expect ground.holes.is_empty()
 }
 
+test "a pole that's towed along its own length leaves no gap in its ground" {
+  pole = Unit { axle_distance: 5.0, outline: [point(-1.0, 0.0), point(4.0, 0.0)] }
+  ground = follow([point(0.0, 0.0), point(50.0, 0.0), point(50.0, 90.0)], [pole]).swept()
+  expect ground.covers(point(20.0, 0.0)) and ground.covers(point(50.0, 80.0))
+}
+
+test "a rake that's wider than its turn leaves no crack across its ground" {
+  rake = Unit { axle_distance: 2.0, outline: [point(0.0, -3.0), point(0.0, 3.0)] }
+  turn = arc(point(0.0, 0.0), 2.0, 0.0, 1.5 * pi, 36)
+  run = follow(turn, [rake], Options { tolerance: 0.1 })
+  ground = run.swept()
+  expect run.track(0)[2..run.steps.size - 2].all(axle => ground.covers(axle))
+}
+
 test "a narrow strip that's missed between two passes is still a hole" {
   mower = Unit { axle_distance: 0.1, outline: rectangle(front: 0.1, rear: 0.1, width: 2.0) }
   lap = [point(0.0, 0.0), point(50.0, 0.0), point(50.0, 2.03), point(0.0, 2.03), point(0.0, 0.0)]
