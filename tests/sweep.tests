@@ -12,7 +12,12 @@ fn signed_distance(polygon: [Point], spot: Point) -> F64 {
   var nearest = F64.infinity(), sign = 1.0
   for index, corner in polygon {
     (from, to) = (corner - spot, polygon[(index + 1) % polygon.size] - spot)
-    share = (from.dot(from - to) / (to - from).length_squared()).clamp(0.0, 1.0)
+    share = if from == to {
+      0.0
+    } else {
+      (from.dot(from - to) / (to - from).length_squared()).clamp(0.0, 1.0)
+    }
+
     nearest = min(nearest, from.mix(to, share).length())
     if (from.y > 0.0) != (to.y > 0.0) and from.mix(to, from.y / (from.y - to.y)).x > 0.0 {
       sign = -sign
@@ -124,6 +129,53 @@ test "a blade, or a small body, sweeps the ground that the model's does" (
   }
 
   expect_ground_of(passages_of(scene), follow(scene.path, scene.units, generated).swept(), edit rng)
+}
+
+type Thin = spot | pole | rake | slanted | plow | needle | spike
+
+// Each has no thickness to speak of along its first edge.
+fn Thin.outline(self) -> List<Point> {
+  match self {
+    :spot => [point(1.0, 0.5)]
+    :pole => [point(-1.0, 0.0), point(4.0, 0.0)]
+    :rake => [point(0.0, -3.0), point(0.0, 3.0)]
+    :slanted => [point(-2.0, -1.0), point(2.5, 2.0)]
+    :plow => [point(0.0, -2.0), point(1.0, 0.0), point(0.0, 2.0), point(1.0, 0.0)]
+    :needle => rectangle(front: 3.0, rear: 1.0, width: 1e-5)
+    :spike => [point(9.0, 1.0), point(4.0, 1.0)] + van.outline[1..] + [point(4.0, 1.0)]
+  }
+}
+
+test "however thin an outline is, its ground is one piece, and covers it at each step" (
+  seed: u64,
+  thin: Thin,
+  coarseness: u8,
+) {
+  set_time_limit(120s)
+  scene = scene_for(seed)
+  outline = thin.outline()
+  tolerance = 0.01 * 30.0.pow(F64(coarseness) / 255.0)
+  run = follow(scene.path, [Unit { ..scene.units[0], outline }], Options { tolerance })
+  ground = run.swept()
+  expect ground.outlines.size == 1
+  for step in run.steps {
+    for share in [0.2, 0.5, 0.8] {
+      spot = outline[0].mix(outline[1 % outline.size], share)
+      expect ground.covers(step.poses[0].to_ground(spot))
+    }
+  }
+}
+
+test "a thin outline sweeps no more than the model's does, within the tolerance" (
+  seed: u64,
+  thin: Thin,
+) {
+  set_time_limit(120s)
+  var scene = scene_for(seed), rng = random.new(seed)
+  scene.units = [Unit { ..scene.units[0], outline: thin.outline() }]
+  ground = follow(scene.path, scene.units, generated).swept()
+  expect not ground.outlines.is_empty()
+  expect_ground_of(passages_of(scene), ground, edit rng)
 }
 
 test "a straight run sweeps one exact rectangle" {
