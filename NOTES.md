@@ -29,6 +29,8 @@
   round unseen.
 - Strays are measured from the whole path, even the part after a fold. Its ends are extended as far
   as the aligned chain's axles reach, so that starting behind the path isn't straying.
+- A part of an outline that's too thin to leave ground, such as a line or a point, is thickened by up
+  to an eighth of the tolerance on each side. So a unit's ground has no gaps along its way.
 - A hole in a unit's swept ground may be closed, if it's a straight crack that's less than half the
   tolerance wide.
 - These are refused: a number that isn't finite or is beyond 1e20, an axle distance under 1e-20, a

@@ -32,7 +32,7 @@ pub fn Ground.covers(self, point: Point) -> Bool {
 }
 
 // From inside a polygon, a line to the right crosses an odd number of its edges.
-fn is_inside(polygon: [Point], point: Point) -> Bool {
+pub fn is_inside(polygon: [Point], point: Point) -> Bool {
   var crossings = 0
   for index, from in polygon {
     to = polygon[(index + 1) % polygon.size]

@@ -11,9 +11,13 @@ import ../geometry/union { union_of_parts }
 import ../motion/chain { Pose, Unit }
 import ../motion/stepper { Step }
 import ./ground { Ground, ground_of }
+import ./padding { padding_for }
 
 // In grid spacings, so it's at most half the tolerance.
 const widest_crack = 16.0
+
+// In grid spacings, so it's at most an eighth of the tolerance.
+const least_thickness = 4.0
 
 // Returns the ground that the units in `first..last` sweep between them.
 pub fn swept_ground(units: [Unit], steps: [Step], first: Int, last: Int, tolerance: F64) -> Ground {
@@ -39,10 +43,14 @@ fn counterclockwise(outline: [Point]) -> List<Point> {
 }
 
 fn swept_rings(outline: [Point], poses: [Pose], spacing: F64) -> List<Ring> {
+  parts = [copy outline] + padding_for(outline, least_thickness * spacing)
+
   // The last pose moves to itself, so that a run of one step covers where it stands.
   rings = union_of_parts(0, poses.size, index => {
     next = min(index + 1, poses.size - 1)
-    pieces_of_move(body_at(poses[index], outline, spacing), body_at(poses[next], outline, spacing))
+    parts.flat_map(part => {
+      pieces_of_move(body_at(poses[index], part, spacing), body_at(poses[next], part, spacing))
+    })
   })
 
   rings.filter(ring => not is_crack(ring))
@@ -52,9 +60,8 @@ fn body_at(pose: Pose, outline: [Point], spacing: F64) -> Ring {
   outline.map(corner => Dot.nearest(pose.to_ground(corner) / spacing))
 }
 
-// An outline with no thickness, such as a blade, can leave a hairline hole where one move meets the
-// next. The test is of the hole's greatest width, since one that's thin on average may have a real
-// gap at its end.
+// Rounding can cut a hairline hole off a narrow gap in the ground. The test is of the hole's
+// greatest width, since one that's thin on average may have a real gap at its end.
 fn is_crack(ring: Ring) -> Bool {
   if double_area(ring) > 0 { return false }
 

@@ -207,7 +207,10 @@ test "the gap in a fork isn't swept" {
 test "a blade with no thickness still sweeps ground, and no outline sweeps none" {
   blade = Unit { axle_distance: 2.0, outline: [point(0.0, -1.5), point(0.0, 1.5)] }
   run = follow(straight, [Unit { axle_distance: 2.0 }, blade])
-  expect run.swept_by(0).outlines.is_empty() and run.swept_by(1).area == 300.0
+  expect run.swept_by(0).outlines.is_empty()
+
+  // At this tolerance, it's padded by 1/1024 on each side.
+  expect run.swept_by(1).area == 3.0 * (100.0 + 2.0 / 1024.0)
 }
 
 test "the whole chain's ground counts an overlap once, and may be in pieces" {
