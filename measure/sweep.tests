@@ -31,3 +31,18 @@ test "an edge's strip isn't filled in where it's concave" {
   corners = dart[first..] + dart[..first]
   expect swept_area(corners[..2], [corners[3], corners[2]]) == 60.0
 }
+
+test "a body that turns on the spot sweeps the ground that each corner cuts across" {
+  // The square turns either way, to a diamond. All four of its edges pivot.
+  square = [(-10, -10), (10, -10), (10, 10), (-10, 10)]
+  diamond = each([(0, -14), (14, 0), (0, 14), (-14, 0)], [(-14, 0), (0, -14), (14, 0), (0, 14)])
+
+  // Each tip of the diamond adds 16 to the square, and each corner cuts across another 12.
+  expect swept_area(square, diamond) == 400.0 + 4.0 * (16.0 + 12.0)
+}
+
+test "rounding an edge's pivot to the grid leaves no sliver beside the body" {
+  before = ring_of([(0, 0), (25, 7), (21, 30), (-6, 21)])
+  after = ring_of([(1, 0), (25, 7), (18, 27), (-5, 23)])
+  expect union_of_parts(0, 1, _ => pieces_of_move(before, after)).size == 1
+}

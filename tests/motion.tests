@@ -91,6 +91,12 @@ test "errors don't add up along a long chain" {
   }
 }
 
+test "the tail of a curled chain is within the tolerance, though every unit turns at once" {
+  units = List.filled(40, Unit { axle_distance: 1.0, start_angle: each(0.05, 0.2) })
+  scene = Scene { path: [point(0.0, 0.0), point(10.0, 0.0)], units }
+  expect_motion_of_model(scene, 0.001, spacing: 0.02)
+}
+
 test "an axle's sideways slip over a whole run adds up to less than the tolerance" (seed: u64) {
   scene = scene_for(seed)
   steps = follow(scene.path, scene.units).steps
