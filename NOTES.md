@@ -5,9 +5,16 @@
   hitched right on it. A tractor is the first unit, with its front axle on the path.
 - **Which part of a unit strays, and from what?** Here it's the middle of the axle, measured to the
   nearest point of the whole path. Where a path passes close to itself, that may be another pass.
+- **Is the ground that the chain starts on part of the path?** Here it is, for every unit and for the
+  whole run. So if a later turn cuts across that ground, the stray there comes out too low, and lower
+  with a longer chain. It could instead count for each unit only until that unit has passed the start.
 - **May the leader reverse?** Here it always faces the way it moves, so a path that doubles back is a
   half turn. That goes toward the side that the first hitch is already bent to, and so folds it if its
-  limit is under pi.
+  limit is under pi. A free hitch is pushed straight back, until rounding swings it round after about
+  35 axle distances.
+- **How small a kink in the path is noise?** Here, only one within 1e-13 of the scene's size. So two
+  pieces of a path that overlap by a micrometer make a half turn, and fold the first hitch. That could
+  happen with rounded coordinates. Anything within the tolerance could be ignored instead.
 
 ## Rules that must always hold
 1. No link stretches or shrinks, beyond rounding.

@@ -45,8 +45,9 @@ hitch 0 (the leader)     axle 0              hitch 1               axle 1
    o----- axle_distance -----|--- hitch_offset ---o--- axle_distance ---|
 ```
 The leader is a point that goes straight from each point of the path to the next. Give a curve as
-many points, since the first hitch bends at once by the whole angle of each corner. Lengths are in
-any one unit, angles are in radians, and left is from the x axis toward the y axis.
+many points, since the first hitch bends at once by the whole angle of each corner. Where two pieces
+of a path meet, give the point once, since even a tiny step back is a half turn. Lengths are in any
+one unit, angles are in radians, and left is from the x axis toward the y axis.
 
 | A `Unit`'s field | What it is | Default |
 |-|-|-|
@@ -73,10 +74,16 @@ accurate. A hitch that passes its limit by less than 0.001 radians, and comes ba
 step, may be missed. Where the true motion magnifies small differences, as when a trailer is pushed
 backward, it magnifies these errors too.
 
-A step takes under a microsecond for each unit. Swept ground takes 20 to 70 microseconds more, and
-is only worked out when you ask. Set `Options { max_steps }` for input that you don't trust: free hitches far
-behind short axles whip about, which takes very many steps. Limit the number of units and of their
-corners too, since checking an outline can take time and memory as the square of its corners.
+A stray is measured to the nearest part of the path, which includes the ground that an aligned chain
+starts on. Where a path comes back close to either, the stray may be less than the cut on that pass.
+
+A step takes under a microsecond for each unit. Swept ground is only worked out when you ask. For a
+rectangle it takes 20 to 70 microseconds a step, and several times that where hundreds of passes lie
+side by side with gaps between them.
+
+Set `Options { max_steps }` for input that you don't trust: free hitches far behind short axles whip
+about, which takes very many steps. Limit the number of units and of their corners too, since checking
+an outline can take time and memory as the square of its corners.
 
 ## What's proved
 For every run that `follow` returns:
@@ -110,9 +117,12 @@ The proofs say nothing of how hitch angles change from step to step in a turn, o
 returns at all. These are tested:
 - That the poses are the true motion, with no axle slipping sideways, and that a fold is found where
   it really happens. These are compared with a slow, plain model on generated paths and chains.
-- That a free hitch's angle leaves out whole turns, and that one with a limit counts them.
+- That a free hitch's angle leaves out whole turns, and that one with a limit counts them. Also
+  that a half turn folds the first hitch, however the scene is turned or mirrored.
 - The scene's size, and the distance from a point to a leg, which the proofs about the path rely on.
   Also that a path which doubles back along its own line keeps its turning point.
 - Strays and swept ground, against known answers, and against the model on runs that arrive and on
-  runs that fold. Also that only cracks are closed, and no wider holes.
-- That good input is accepted, and that bad input is refused and doesn't panic.
+  runs that fold. Also that only cracks are closed, and no wider holes, and that a thin outline's
+  ground is in one piece.
+- That good input is accepted, that bad input is refused and doesn't panic, and that a run keeps to
+  `max_steps`.
