@@ -1,10 +1,27 @@
-// Generated paths and chains for the other tests.
+// Paths and chains for the other tests.
 import math { pi }
 import random
 import tow { Point, Unit, point, rectangle }
 import ./model
 
 pub data Scene { path: List<Point>, units: List<Unit> }
+
+// The one in README.md.
+pub const truck: List<Unit> = [
+  Unit {
+    axle_distance: 3.8,
+    hitch_offset: -0.6,
+    outline: rectangle(front: 5.2, rear: 0.8, width: 2.5),
+    turning_limit: 45.0.to_radians(),
+  },
+  Unit {
+    axle_distance: 7.7,
+    outline: rectangle(front: 9.3, rear: 4.3, width: 2.55),
+    turning_limit: 60.0.to_radians(),
+  },
+]
+
+pub fn path_of(pairs: [(F64, F64)]) -> List<Point> { pairs.map(((x, y)) => point(x, y)) }
 
 fn between(edit rng: random.Rng, low: F64, high: F64) -> F64 { low + (high - low) * rng.float() }
 

@@ -1,7 +1,9 @@
 import math { pi }
 import tow { Options, Point, Run, Unit, arc, follow, point }
 import ./model
-import ./scenes { Scene, folding_scene_for, scene_for }
+import ./scenes { Scene, folding_scene_for, path_of, scene_for, truck }
+
+const cart = Unit { axle_distance: 3.0 }
 
 fn distance_to_path(path: [Point], spot: Point) -> F64 {
   var nearest = F64.infinity()
@@ -103,4 +105,57 @@ test "a stray is measured from the whole path, even the part after a fold" {
   path = [point(0.0, 0.0), point(9.0, 0.0), point(9.0, -4.0), point(-9.0, -4.0)]
   run = follow(path, [unit])
   expect run.ending == :folded(0) and run.stray(0).distance.is_near(1.0, 1e-12)
+}
+
+test "path that the leader never reaches doesn't hide a cut" {
+  tight_loop = [point(-8.0, -7.0)] + arc(point(6.0, 0.0), 7.0, -pi / 2.0, pi, 270)
+  unreached = path_of([(-1.0, -4.0), (11.0, -4.0), (11.0, 3.0)])
+  run = follow(if each(false, true) { tight_loop + unreached } else { tight_loop }, truck)
+  expect run.ending == :folded(1) and run.last_step().traveled.is_near(33.60, 0.01)
+  expect run.stray(0).distance.is_near(1.096, 0.01) and run.stray(1).distance.is_near(3.624, 0.01)
+}
+
+// Its last corner cuts across the ground behind its start.
+const circuit = path_of([
+  (0.0, 0.0),
+  (20.0, 0.0),
+  (30.0, 10.0),
+  (30.0, 20.0),
+  (20.0, 30.0),
+  (0.0, 30.0),
+  (-10.0, 20.0),
+  (-10.0, -1.5),
+  (-40.0, -1.5),
+])
+
+test "the ground that the carts behind started on doesn't hide a cut" {
+  expect follow(circuit, [cart]).stray(0).distance.is_near(1.446, 0.01)
+
+  run = follow(circuit, List.filled(6, cart))
+  expect run.stray(0).distance.is_near(1.446, 0.01) and run.stray(5).distance.is_near(3.739, 0.01)
+}
+
+test "an earlier pass doesn't hide a cut" {
+  expect follow([point(-20.0, 0.0)] + circuit, [cart]).stray(0).distance.is_near(1.446, 0.01)
+}
+
+test "the way out of a hairpin doesn't hide a cut before the leader has gone along it" {
+  hairpin = path_of([(0.0, 0.0), (30.0, 0.0), (0.0, 15.0)])
+  expect follow(hairpin, [cart]).stray(0).distance.is_near(2.464, 0.01)
+}
+
+test "a cart that's pushed back ahead of the leader is astray" {
+  there_and_back = path_of([(0.0, 0.0), (50.0, 0.0), (30.0, 0.0)])
+  expect follow(there_and_back, [cart]).stray(0).distance.is_near(3.0, 0.01)
+}
+
+test "an axle that's hitched to run ahead of the leader isn't astray" {
+  units = [Unit { axle_distance: 1.0, hitch_offset: -6.0 }, Unit { axle_distance: 2.0 }]
+  expect follow([point(0.0, 0.0), point(50.0, 0.0)], units).stray(each(0, 1)).distance == 0.0
+}
+
+test "the truck in README.md strays and sweeps as much as is known" {
+  run = follow(arc(point(0.0, 12.0), 12.0, -pi / 2.0, 0.0, 90) + [point(12.0, 42.0)], truck)
+  expect run.stray(0).distance.is_near(0.608, 0.01) and run.stray(1).distance.is_near(2.745, 0.01)
+  expect run.swept().area.is_near(233.5, 0.05)
 }
