@@ -56,6 +56,39 @@ pub fn snapshots(
   all
 }
 
+// Returns how far a spot is from a unit's own stretch of the path, when the leader has gone as far
+// as `traveled`.
+pub fn distance_to_stretch(
+  path: [Point],
+  units: [Unit],
+  unit: Int,
+  traveled: F64,
+  spot: Point,
+) -> F64 {
+  own = units[unit].axle_distance
+  reach = own + units[..unit].sum(ahead => ahead.axle_distance + ahead.hitch_offset.abs())
+  lead = -own - units[..unit].sum(ahead => ahead.axle_distance + ahead.hitch_offset)
+  (from, to) = (traveled - 3.0 * reach, traveled + 3.0 * max(lead, 0.0))
+
+  var nearest = F64.infinity(), before = 0.0
+  for index in 1..path.size {
+    span = path[index] - path[index - 1]
+    length = span.length()
+
+    // The part of this piece that's in the stretch. The first and last pieces go straight on.
+    low = if index == 1 { from - before } else { max(from - before, 0.0) }
+    high = if index == path.size - 1 { to - before } else { min(to - before, length) }
+    if low <= high {
+      along = ((spot - path[index - 1]).dot(span) / length).clamp(low, high)
+      nearest = min(nearest, (path[index - 1] + span * (along / length) - spot).length())
+    }
+
+    before += length
+  }
+
+  nearest
+}
+
 pub fn toward(heading: F64) -> Point { point(heading.cos(), heading.sin()) }
 
 fn course_of(span: Point) -> F64 { span.y.atan2(span.x) }

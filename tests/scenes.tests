@@ -78,6 +78,31 @@ pub fn uneven_scene_for(seed: u64) -> Scene {
   Scene { path, units }
 }
 
+// Returns a scene whose path keeps coming back near itself, by loops and hairpins. Units are often
+// pushed backward, and some are hitched so far forward that they run ahead of the leader.
+pub fn tangled_scene_for(seed: u64) -> Scene {
+  var rng = random.new(seed)
+  units = List.filled_by(rng.between(1, 3), _ => Unit {
+    axle_distance: between(edit rng, 1.0, 4.0),
+    hitch_offset: between(edit rng, if rng.chance(0.4) { -9.0 } else { 0.0 }, 1.0),
+    start_angle: if rng.chance(0.7) { 0.0 } else { between(edit rng, -pi, pi) },
+  })
+
+  var here = point(0.0, 0.0), heading = between(edit rng, -pi, pi), path: List<Point> = [here]
+  for _ in 0..rng.between(2, 6) {
+    pieces = if rng.chance(0.5) { 1 } else { rng.between(2, 20) }
+    turn = between(edit rng, -7.0, 7.0)
+    length = between(edit rng, 1.0, 20.0)
+    for _ in 0..pieces {
+      heading += turn / F64(pieces)
+      here += model.toward(heading) * (length / F64(pieces))
+      path.push(here)
+    }
+  }
+
+  Scene { path, units }
+}
+
 // Each power of ten in the range is as likely as any other.
 fn spread(edit rng: random.Rng, low: F64, high: F64) -> F64 { low * (high / low).pow(rng.float()) }
 

@@ -1,20 +1,9 @@
 import math { pi }
 import tow { Options, Point, Run, Unit, arc, follow, point }
 import ./model
-import ./scenes { Scene, folding_scene_for, path_of, scene_for, truck }
+import ./scenes { Scene, folding_scene_for, path_of, scene_for, tangled_scene_for, truck }
 
 const cart = Unit { axle_distance: 3.0 }
-
-fn distance_to_path(path: [Point], spot: Point) -> F64 {
-  var nearest = F64.infinity()
-  for index in 1..path.size {
-    span = path[index] - path[index - 1]
-    share = ((spot - path[index - 1]).dot(span) / span.dot(span)).clamp(0.0, 1.0)
-    nearest = min(nearest, (path[index - 1] + span * share - spot).length())
-  }
-
-  nearest
-}
 
 test "a stray is the greatest that a dense search of the model finds" (seed: u64) {
   scene = scene_for(seed)
@@ -30,17 +19,19 @@ test "a run that folds has strayed as far as the model had by then" (seed: u64) 
 
 fn expect_strays_of_model(scene: Scene, run: Run, until: F64) {
   snapshots = model.snapshots(scene.path, scene.units, 0.01, until)
-
-  // No generated unit is hitched so far forward that the last axle isn't the hindmost.
-  last = scene.units[scene.units.size - 1]
-  chain_length = scene.units.sum(unit => unit.axle_distance + unit.hitch_offset) - last.hitch_offset
-  backward = (scene.path[0] - scene.path[1]).normalize_or_zero()
-  path = [scene.path[0] + backward * chain_length] + scene.path
-
   for unit in 0..scene.units.size {
     var sampled = 0.0, widest_gap = 0.0
     for index, snapshot in snapshots {
-      sampled = max(sampled, distance_to_path(path, snapshot.axles[unit]))
+      sampled = max(
+        sampled,
+        model.distance_to_stretch(
+          scene.path,
+          scene.units,
+          unit,
+          snapshot.traveled,
+          snapshot.axles[unit],
+        ),
+      )
       widest_gap =
         max(widest_gap, (snapshot.axles[unit] - snapshots[max(index - 1, 0)].axles[unit]).length())
     }
@@ -48,8 +39,77 @@ fn expect_strays_of_model(scene: Scene, run: Run, until: F64) {
     // The true peak may be up to half a gap above what the samples show.
     stray = run.stray(unit)
     expect sampled - 0.01 <= stray.distance <= sampled + widest_gap / 2.0 + 0.01
-    expect distance_to_path(path, stray.axle).is_near(stray.distance, 1e-9)
+    expect model.distance_to_stretch(scene.path, scene.units, unit, stray.traveled, stray.axle)
+      .is_near(stray.distance, 1e-9)
   }
+}
+
+// A unit that's pushed backward magnifies any error, so this searches the run's own track.
+test "on a tangled path, a stray is the greatest distance from the axle to its stretch" (
+  seed: u64,
+) {
+  Scene { path, units } = tangled_scene_for(seed)
+  run = follow(path, units)
+  for unit in 0..units.size {
+    var sampled = 0.0
+    for index in 1..run.steps.size {
+      (from, to) = (run.steps[index - 1], run.steps[index])
+      (start, end) = (from.poses[unit].axle, to.poses[unit].axle)
+      ticks = try ((to.traveled - from.traveled + (end - start).length()) / 0.01).ceil().to_int()
+      for tick in 0..=ticks {
+        share = F64(tick) / F64(ticks)
+        traveled = from.traveled + (to.traveled - from.traveled) * share
+        distance = model.distance_to_stretch(path, units, unit, traveled, start.mix(end, share))
+        sampled = max(sampled, distance)
+      }
+    }
+
+    // The search may use a quarter of the tolerance, and a peak may be 0.005 above the samples.
+    stray = run.stray(unit)
+    expect sampled - 0.0025 <= stray.distance <= sampled + 0.005
+    expect model.distance_to_stretch(path, units, unit, stray.traveled, stray.axle)
+      .is_near(stray.distance, 1e-9)
+  }
+}
+
+test "a stray doesn't depend on the units behind" (seed: u64) {
+  Scene { path, units } = scene_for(seed)
+  run = follow(path, units + List.filled(6, cart))
+  for unit in 0..units.size {
+    expect run.stray(unit).distance
+      .is_near(follow(path, units[..unit + 1]).stray(unit).distance, 0.01)
+  }
+}
+
+test "a stray doesn't depend on path that's beyond the stretch when a hitch folds" (
+  seed: u64,
+  onward: List<[i8; 2]>,
+) {
+  scene = folding_scene_for(seed) else return
+  run = follow(scene.path, scene.units)
+
+  // The added path goes right to where an axle was furthest out, and wanders about there.
+  for unit in 0..scene.units.size {
+    stray = run.stray(unit)
+    wander = onward.map(pair => stray.axle + point(F64(pair[0]), F64(pair[1])) / 50.0)
+    longer = follow(scene.path + [stray.axle] + wander, scene.units)
+    expect longer.stray(unit).distance.is_near(stray.distance, 0.01)
+  }
+}
+
+test "aligned units have no stray on any straight path, however they're hitched" (
+  start: [i8; 2],
+  slope: [i8; 2],
+  links: [(u8, i8); 4],
+) {
+  span = point(F64(slope[0]) + 0.1, F64(slope[1])) * 0.3
+  path = List.filled_by(5, index => point(F64(start[0]), F64(start[1])) + span * F64(index))
+  units = links.map(((length, offset)) => {
+    Unit { axle_distance: F64(length) / 10.0 + 0.1, hitch_offset: F64(offset) / 2.0 }
+  })
+
+  run = follow(path, units, Options { tolerance: 1e-6 })
+  expect every unit in 0..units.size { run.stray(unit).distance < 1e-12 }
 }
 
 test "the peak at a square corner is found between steps" {
