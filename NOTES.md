@@ -3,11 +3,6 @@
 ## Open questions about the spec
 - **What is the leader?** The spec gives it only a path, so here it's a point, and the first unit is
   hitched right on it. A tractor is the first unit, with its front axle on the path.
-- **Which part of a unit strays, and from what?** Here it's the middle of the axle, measured to the
-  nearest point of the whole path. Where a path passes close to itself, that may be another pass.
-- **Is the ground that the chain starts on part of the path?** Here it is, for every unit and for the
-  whole run. So if a later turn cuts across that ground, the stray there comes out too low, and lower
-  with a longer chain. It could instead count for each unit only until that unit has passed the start.
 - **May the leader reverse?** Here it always faces the way it moves, so a path that doubles back is a
   half turn. That goes toward the side that the first hitch is already bent to, and so folds it if its
   limit is under pi. A free hitch is pushed straight back, until rounding swings it round after about
@@ -25,6 +20,9 @@
 5. An axle only rolls the way it points.
 6. The swept ground is where a unit's outline has been, all of it and no more, within the tolerance.
 7. No unit strays further than is reported, within the tolerance, even between steps.
+8. So long as the run ends at the same place, a unit's stray doesn't depend on the units behind it, or
+   on path outside its stretch, beyond the tolerance.
+9. Units that start aligned on a straight path have no stray, beyond rounding.
 
 ## Other rules
 - A hitch may reach its limit exactly. A run ends within a quarter of the tolerance, along the path,
@@ -34,8 +32,6 @@
   step. The scene's size is the path's largest coordinate plus the chain's reach.
 - A free hitch's angle is from -pi to pi. One with a limit counts on past pi, so it can't go right
   round unseen.
-- Strays are measured from the whole path, even the part after a fold. Its ends are extended as far
-  as the aligned chain's axles reach, so that starting behind the path isn't straying.
 - A part of an outline that's too thin to leave ground, such as a line or a point, is thickened by up
   to an eighth of the tolerance on each side. So a unit's ground has no gaps along its way.
 - A hole in a unit's swept ground may be closed, if it's a straight crack that's less than half the

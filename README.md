@@ -65,7 +65,7 @@ one unit, angles are in radians, and left is from the x axis toward the y axis.
 | `ending` | `:arrived`, or `:folded(n)` for the hitch that pulls unit n |
 | `steps`, `last_step()` | The distance `traveled`, the `leader`, and `poses`, each with a `hitch`, `axle`, `direction` and `hitch_angle` |
 | `track(unit)` | Where its axle was at each step |
-| `stray(unit)` | The greatest `distance` from its axle to the path, and where that was |
+| `stray(unit)` | The greatest `distance` from its axle to its own stretch of the path, and where that was |
 | `swept_by(unit)`, `swept()` | The `Ground` that it, or the whole chain, passed over, with `outlines`, `holes`, `area` and `covers(point)` |
 
 Steps are short in turns and long on straights, so that joining them with straight lines stays within
@@ -74,8 +74,17 @@ accurate. A hitch that passes its limit by less than 0.001 radians, and comes ba
 step, may be missed. Where the true motion magnifies small differences, as when a trailer is pushed
 backward, it magnifies these errors too.
 
-A stray is measured to the nearest part of the path, which includes the ground that an aligned chain
-starts on. Where a path comes back close to either, the stray may be less than the cut on that pass.
+At each moment, the middle of an axle is measured to the nearest point of its own stretch of the path:
+- A unit's *reach* is the length of all the links from the leader to its axle: the axle distances, and
+  the hitch offsets without their signs.
+- Its stretch ends at the leader, and begins three reaches earlier, measured along the path.
+- If its axle would be ahead of the leader in an aligned chain, the stretch also goes on past the
+  leader, by three times that lead.
+- Where a stretch passes either end of the path, the path is taken to go straight on.
+
+The stray is the greatest such distance in the run, between steps too. A pass that's inside the
+stretch still counts, so where the path comes back on itself within three reaches, as in a tight loop
+or a hairpin, the stray may be less than the cut.
 
 A step takes under a microsecond for each unit. Swept ground is only worked out when you ask. For a
 rectangle it takes 20 to 70 microseconds a step, and several times that where hundreds of passes lie
@@ -122,7 +131,8 @@ returns at all. These are tested:
 - The scene's size, and the distance from a point to a leg, which the proofs about the path rely on.
   Also that a path which doubles back along its own line keeps its turning point.
 - Strays and swept ground, against known answers, and against the model on runs that arrive and on
-  runs that fold. Also that only cracks are closed, and no wider holes, and that a thin outline's
-  ground is in one piece.
+  runs that fold. Also that a stray doesn't depend on the units behind or on path outside the stretch,
+  and that aligned units on a straight path have none. Also that only cracks are closed, and no wider
+  holes, and that a thin outline's ground is in one piece.
 - That good input is accepted, that bad input is refused and doesn't panic, and that a run keeps to
   `max_steps`.

@@ -8,7 +8,6 @@ pub module
 import vectors { vec2 }
 import ./geometry/plane
 import ./geometry/segment { Segment }
-import ./geometry/segment_tree { SegmentTree }
 import ./measure/ground
 import ./measure/stray as strays
 import ./measure/sweep
@@ -46,7 +45,7 @@ pub type Run {
   pub readonly steps: List<Step>,
   pub readonly ending: Ending,
   units: List<Unit>,
-  reference_path: SegmentTree,
+  reference_path: strays.ReferencePath,
   tolerance: F64,
 }
 
@@ -115,7 +114,7 @@ pub fn follow(path: [Point], units: [Unit], options: Options = Options {}) -> Ru
     straight.aligned_run_is_lined_up(legs, units, steps, has_arrived: ending == :arrived)
   }
 
-  reference_path = strays.reference_path(legs, units)
+  reference_path = strays.ReferencePath(legs, units)
   Run { steps, ending, units, reference_path, tolerance: options.tolerance }
 }
 
@@ -191,7 +190,8 @@ pub fn Run.track(self, unit: Int) -> List<Point> {
   @steps.map(step => step.poses[unit].axle)
 }
 
-// Returns the greatest distance from the middle of a unit's axle to the nearest point of the path.
+// Returns the greatest distance from the middle of a unit's axle to the nearest point of its own
+// stretch of the path, which moves along with the leader. README.md says how long that is.
 pub fn Run.stray(self, unit: Int) -> Stray {
   require 0 <= unit < @units.size
 

@@ -12,6 +12,9 @@ pub type SegmentTree { pub readonly segments: List<Segment>, boxes: List<Bounds>
 // A segment's position in the list, and how far away it is.
 pub data Found { index: Int, distance: F64 }
 
+// The segments in `first..=last`, from the point `start` on the first to `end` on the last.
+pub data Stretch { first: Int, start: Point, last: Int, end: Point }
+
 data Bounds { low: Point, high: Point }
 
 // The segments in `from..to`, whose box is at `box`. A node's box comes just before its children's.
@@ -27,20 +30,39 @@ pub fn SegmentTree.new(take segments: List<Segment>) -> SegmentTree {
   tree
 }
 
-// Returns the nearest segment to a point, but settles for any that's within `near_enough`. It looks
-// around the one at `guess` first, since the boxes are little help where one lap is inside another.
-pub fn SegmentTree.nearest(self, point: Point, near_enough: F64, guess: Int) -> Found {
-  var best = @walk_toward(point, guess)
-  if best.distance > near_enough { @find_nearer(@root(), point, near_enough, edit best) }
+// Returns the segment whose part of the stretch is nearest to a point, but settles for any that's
+// within `near_enough`. It looks around the one at `guess` first, since the boxes are little help
+// where one lap is inside another.
+pub fn SegmentTree.nearest(
+  self,
+  stretch: Stretch,
+  point: Point,
+  near_enough: F64,
+  guess: Int,
+) -> Found {
+  var best = @walk_toward(stretch, point, guess)
+  if best.distance > near_enough {
+    @find_nearer(@root(), stretch, point, near_enough, edit best)
+  }
+
   best
 }
 
-// Goes along the list from `start`, for as long as that gets nearer to the point.
-fn SegmentTree.walk_toward(self, point: Point, start: Int) -> Found {
-  var best = Found { index: start, distance: @segments[start].distance_to(point) }
+// Returns how far a point is from one segment's part of the stretch, or infinity if it has none.
+pub fn SegmentTree.distance_to(self, stretch: Stretch, index: Int, point: Point) -> F64 {
+  if not (stretch.first <= index <= stretch.last) { return F64.infinity() }
+
+  start = if index == stretch.first { stretch.start } else { @segments[index].start }
+  end = if index == stretch.last { stretch.end } else { @segments[index].end }
+  Segment { start, end }.distance_to(point)
+}
+
+// Goes along the stretch from the segment at `start`, for as long as that gets nearer to the point.
+fn SegmentTree.walk_toward(self, stretch: Stretch, point: Point, start: Int) -> Found {
+  var best = Found { index: start, distance: @distance_to(stretch, start, point) }
   for way in [1, -1] {
-    while @segments.get(best.index + way) is some(next) {
-      distance = next.distance_to(point)
+    loop {
+      distance = @distance_to(stretch, best.index + way, point)
       if not (distance < best.distance) { break }
       best = Found { index: best.index + way, distance }
     }
@@ -49,12 +71,20 @@ fn SegmentTree.walk_toward(self, point: Point, start: Int) -> Found {
   best
 }
 
-fn SegmentTree.find_nearer(self, node: Node, point: Point, near_enough: F64, edit best: Found) {
+fn SegmentTree.find_nearer(
+  self,
+  node: Node,
+  stretch: Stretch,
+  point: Point,
+  near_enough: F64,
+  edit best: Found,
+) {
   claim terminates
   decreases node.to - node.from
 
+  if node.to <= stretch.first or node.from > stretch.last { return }
   if node.is_leaf() {
-    distance = @segments[node.from].distance_to(point)
+    distance = @distance_to(stretch, node.from, point)
     if distance < best.distance { best = Found { index: node.from, distance } }
     return
   }
@@ -69,7 +99,7 @@ fn SegmentTree.find_nearer(self, node: Node, point: Point, near_enough: F64, edi
   if children[1].1 < children[0].1 { children.swap(0, 1) }
   for (child, distance) in children {
     if distance < best.distance and best.distance > near_enough {
-      @find_nearer(child, point, near_enough, edit best)
+      @find_nearer(child, stretch, point, near_enough, edit best)
     }
   }
 }

@@ -1,12 +1,15 @@
-// How far a unit's axle gets from the lead path.
+// How far a unit's axle gets from its own stretch of the lead path.
+//
+// The stretch moves along with the leader. Measuring to the whole path would let another pass hide
+// a cut, just by lying near it.
 
 import ../geometry/plane { Point }
 import ../geometry/segment { Segment }
-import ../geometry/segment_tree { Found, SegmentTree }
+import ../geometry/segment_tree { Found, SegmentTree, Stretch }
 import ../motion/chain { Unit }
 import ../motion/stepper { Step }
 
-// The furthest that the middle of a unit's axle got from the path.
+// The furthest that the middle of a unit's axle got from its stretch of the path.
 pub data Stray {
   distance: F64,
   // Where the axle was then, and how far the leader had gone.
@@ -14,70 +17,129 @@ pub data Stray {
   traveled: F64,
 }
 
-// A place on the track, and a leg that's hardly further from it than the greatest stray so far.
-data Sample { axle: Point, traveled: F64, leg: Found }
+// The path that strays are measured from. It goes straight on at both ends, for as far as any
+// unit's stretch does.
+pub type ReferencePath {
+  legs: SegmentTree,
+  // How far along the path each leg starts. The first is extended, so it starts before 0.
+  starts: List<F64>,
+  // One for each unit.
+  windows: List<Window>,
+}
+
+// How far a unit's stretch goes along the path, to each side of the leader.
+data Window { behind: F64, ahead: F64 }
+
+// A place on the track, and a leg of its stretch that's hardly further from it than the greatest
+// stray so far.
+data Sample { axle: Point, traveled: F64, stretch: Stretch, leg: Found }
 
 // A search along one unit's track, which may miss the greatest stray by `precision`.
-type Search { path: read SegmentTree, precision: F64, greatest: Stray }
+type Search { path: read ReferencePath, window: Window, precision: F64, greatest: Stray }
 
-// Returns the path that strays are measured from. A chain starts behind the path's first point,
-// and isn't astray for that, so the first leg is extended back under it. Likewise the last leg is
-// extended, if a hitch is so far forward that an axle runs ahead of the leader.
-pub fn reference_path(legs: [Segment], units: [Unit]) -> SegmentTree {
+pub fn ReferencePath.new(legs: [Segment], units: [Unit]) -> ReferencePath {
   require not legs.is_empty()
 
-  var hitch = 0.0, behind = 0.0, ahead = 0.0
-  for unit in units {
-    axle = hitch + unit.axle_distance
-    behind = max(behind, axle)
-    ahead = max(ahead, -axle)
-    hitch = axle + unit.hitch_offset
+  var starts = List<F64>(), length = 0.0
+  for leg in legs {
+    starts.push(length)
+    length += leg.length()
   }
+
+  windows = windows_of(units)
+  behind = windows.map(window => window.behind).max() else 0.0
+  ahead = windows.map(window => window.ahead).max() else 0.0
 
   var extended = copy legs
   last = legs.size - 1
   extended[0].start -= legs[0].direction() * behind
   extended[last].end += legs[last].direction() * ahead
-  SegmentTree(extended)
+  starts[0] = -behind
+  ReferencePath { legs: SegmentTree(extended), starts, windows }
+}
+
+// A unit's reach is the length of the links up to its axle, and its lead is how far that axle is
+// ahead of the leader in an aligned chain.
+fn windows_of(units: [Unit]) -> List<Window> {
+  var windows = List<Window>(), reach = 0.0, lead = 0.0
+  for unit in units {
+    reach += unit.axle_distance
+    lead -= unit.axle_distance
+    windows.push(Window { behind: 3.0 * reach, ahead: 3.0 * max(lead, 0.0) })
+    reach += unit.hitch_offset.abs()
+    lead -= unit.hitch_offset
+  }
+
+  windows
 }
 
 // An axle that cuts a corner is furthest out at a sharp peak, where its nearest leg changes. That
 // falls between steps, so this searches there too, and misses the peak by at most `precision`.
-pub fn greatest_stray(path: SegmentTree, steps: [Step], unit: Int, precision: F64) -> Stray {
+pub fn greatest_stray(path: ReferencePath, steps: [Step], unit: Int, precision: F64) -> Stray {
   require not steps.is_empty()
 
   start = Stray { distance: 0.0, axle: steps[0].poses[unit].axle, traveled: 0.0 }
-  var search = Search { path, precision, greatest: start }, samples = List<Sample>()
-  for step in steps {
-    guess = samples.last()?.leg.index else 0
-    samples.push(search.sample(step.poses[unit].axle, step.traveled, guess))
+  var search = Search { path, window: path.windows[unit], precision, greatest: start }
+
+  // The steps go first, since the greatest stray among them rules out most of the moves between.
+  var from = search.sample(start.axle, start.traveled, none), moves = List<(Sample, Sample)>()
+  for step in steps[1..] {
+    to = search.sample(step.poses[unit].axle, step.traveled, from)
+    if search.may_miss_peak(from, to) { moves.push((from, to)) }
+    from = to
   }
 
-  for index in 1..samples.size { search.between(samples[index - 1], samples[index]) }
+  for (first, last) in moves {
+    movement = (last.axle - first.axle).length() + (last.traveled - first.traveled)
+    search.between(first, last, movement)
+  }
+
   search.greatest
 }
 
-fn Search.sample(edit self, axle: Point, traveled: F64, guess: Int) -> Sample {
+// Legs are looked for onward from those of an earlier sample.
+fn Search.sample(edit self, axle: Point, traveled: F64, earlier: Sample?) -> Sample {
+  (first, start) = @path.locate(traveled - @window.behind, earlier?.stretch.first else 0)
+  (last, end) = @path.locate(traveled + @window.ahead, earlier?.stretch.last else 0)
+  stretch = Stretch { first, start, last, end }
+  guess = max(earlier?.leg.index else 0, first)
+
   // In a steady turn every step all but ties with the greatest, and to settle each tie would take a
-  // look at every lap. The margin has to be less than the precision, or `between` wouldn't end.
+  // look at every leg of the stretch. The margin has to be well under the precision, or `between`
+  // would halve every move.
   near_enough = @greatest.distance + @precision / 4.0
-  leg = @path.nearest(axle, near_enough, guess)
+  leg = @path.legs.nearest(stretch, axle, near_enough, guess)
   if leg.distance > near_enough { @greatest = Stray { distance: leg.distance, axle, traveled } }
-  Sample { axle, traveled, leg }
+  Sample { axle, traveled, stretch, leg }
 }
 
-fn Search.between(edit self, from: Sample, to: Sample) {
-  // Along a straight move, the distance to any one leg is greatest at an end.
+// Along a straight move, the distance to any one leg's part of the stretch is greatest at an end.
+// That's so even if the part grows or shrinks, since the stretch moves at a steady rate.
+fn Search.may_miss_peak(self, from: Sample, to: Sample) -> Bool {
   bound = min(
-    max(from.leg.distance, @path.segments[from.leg.index].distance_to(to.axle)),
-    max(to.leg.distance, @path.segments[to.leg.index].distance_to(from.axle)),
+    max(from.leg.distance, @path.legs.distance_to(to.stretch, from.leg.index, to.axle)),
+    max(to.leg.distance, @path.legs.distance_to(from.stretch, to.leg.index, from.axle)),
   )
 
-  if bound <= @greatest.distance + @precision { return }
+  bound > @greatest.distance + @precision
+}
 
-  middle = @sample(from.axle.mix(to.axle, 0.5), (from.traveled + to.traveled) / 2.0, from.leg.index)
+// `movement` is how far the axle moves plus how far its stretch does, so the distance between them
+// changes by no more than that. It ends the search where no one leg is near for the whole move.
+fn Search.between(edit self, from: Sample, to: Sample, movement: F64) {
+  if movement <= @precision or not @may_miss_peak(from, to) { return }
 
-  // allow(may-not-terminate): each call halves the move, and one far under `precision` returns.
-  @between(from, middle)
-  @between(middle, to)
+  middle = @sample(from.axle.mix(to.axle, 0.5), (from.traveled + to.traveled) / 2.0, from)
+
+  // allow(may-not-terminate): each call halves `movement`, and one within `precision` returns.
+  @between(from, middle, movement / 2.0)
+  @between(middle, to, movement / 2.0)
+}
+
+// Returns the leg and the point that are this far along the path. That's no earlier than
+// `from_leg`.
+fn ReferencePath.locate(self, along: F64, from_leg: Int) -> (Int, Point) {
+  var leg = from_leg
+  while leg + 1 < @starts.size and @starts[leg + 1] <= along { leg += 1 }
+  (leg, @legs.segments[leg].point_at(along - @starts[leg]))
 }

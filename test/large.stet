@@ -37,6 +37,17 @@ fn strays_of_many_passes() {
   }))
 }
 
+// On a long straight, one step takes the stretch along by thousands of times its own length.
+fn strays_of_long_roads() {
+  check_time_of_stray("a winding road", List.filled_by(200_000, index => {
+    point(F64(index), 30.0 * (F64(index) / 50.0).sin())
+  }))
+
+  check_time_of_stray("long straights", List.filled_by(3000, index => {
+    point(F64(index) * 3e4, F64(index % 2) * 3e3)
+  }))
+}
+
 fn spiral(from: F64, to: F64) -> List<Point> {
   List.filled_by(40_000, index => {
     share = F64(index) / 40_000.0
@@ -48,9 +59,14 @@ fn spiral(from: F64, to: F64) -> List<Point> {
 fn many_laps() {
   outline = rectangle(front: 4.0, rear: 1.0, width: 2.0)
   van = Unit { axle_distance: 5.0, outline, start_angle: (5.0 / 13.0).asin() }
-  run = follow(arc(point(0.0, 0.0), 13.0, 0.0, 314.0, 50_000), [van])
-  check("the stray of 50 laps", run.stray(0).distance, 1.0, 0.01)
+  laps = arc(point(0.0, 0.0), 13.0, 0.0, 314.0, 50_000)
+  run = follow(laps, [van])
   check("the area of 50 laps", run.swept().area, pi * (13.0 * 13.0 + 4.0 * 4.0 - 11.0 * 11.0), 0.5)
+
+  // Behind its start the path goes straight on, so a van that starts bent is furthest out there.
+  check("the stray of 50 laps, starting bent", run.stray(0).distance, 5.0 * 5.0 / 13.0, 0.01)
+  aligned = follow(laps, [Unit { ..van, start_angle: 0.0 }])
+  check("the stray of 50 laps", aligned.stray(0).distance, 1.0, 0.01)
 }
 
 // Where each hitch offset equals the axle distance, every axle settles on the same circle.
@@ -81,6 +97,7 @@ fn gentle_curve() {
 fn main() {
   gentle_curve()
   strays_of_many_passes()
+  strays_of_long_roads()
   many_laps()
   long_chain()
 }

@@ -138,19 +138,19 @@ test "a unit that starts off to one side has strayed already" {
   expect stray.distance.is_near(2.0, 1e-12) and stray.traveled == 0.0
 }
 
-test "the path is extended only as far as the aligned chain's axles reach" {
-  // The first unit is swung right round, which puts the second axle 18 behind the start. Aligned,
-  // it would be 2 ahead, and the first axle would be the hindmost, 4 behind.
+test "a stretch goes past the leader only by three times the unit's own lead" {
+  // The first unit is swung right round, which puts its axle 4 ahead of the leader. Aligned, the
+  // second axle would be 2 ahead, and it's swung round to be 18 ahead, or 18 behind.
+  (first_angle, first_stray, second_stray) = each((pi, 4.0, 0.0), (0.0, 0.0, 18.0 - 3.0 * 2.0))
   units = [
-    Unit { axle_distance: 4.0, hitch_offset: -14.0, start_angle: pi, turning_limit: 1.0 },
-    Unit { axle_distance: 8.0, start_angle: pi },
+    Unit { axle_distance: 4.0, hitch_offset: -14.0, start_angle: first_angle },
+    Unit { axle_distance: 8.0, start_angle: pi, turning_limit: 1.0 },
   ]
 
-  run = follow([point(0.0, 0.0), point(1.0, 0.0)], units)
-  expect run.stray(1).distance.is_near(18.0 - 4.0, 1e-12)
-
-  // The first axle is 4 ahead of the start, and so 1 past where the second would end up.
-  expect run.stray(0).distance.is_near(1.0, 1e-12)
+  // It's the same whether the path is there, or is only taken to go straight on.
+  run = follow([point(0.0, 0.0), point(each(1.0, 100.0), 0.0)], units)
+  expect run.stray(0).distance.is_near(first_stray, 1e-12)
+  expect run.stray(1).distance.is_near(second_stray, 1e-12)
 }
 
 test "an axle that runs ahead of the leader isn't astray, even if the last one doesn't" {
@@ -159,12 +159,12 @@ test "an axle that runs ahead of the leader isn't astray, even if the last one d
   expect run.stray(each(0..3)).distance < 1e-13
 }
 
-test "a stray is measured from the whole path, even the part after a fold" {
+test "a stray isn't measured from the part of the path after a fold" {
   // The axle starts 3 from the first leg, and 1 from the last.
   unit = Unit { axle_distance: 3.0, start_angle: -pi / 2.0, turning_limit: 1.0 }
   path = [point(0.0, 0.0), point(9.0, 0.0), point(9.0, -4.0), point(-9.0, -4.0)]
   run = follow(path, [unit])
-  expect run.ending == :folded(0) and run.stray(0).distance.is_near(1.0, 1e-12)
+  expect run.ending == :folded(0) and run.stray(0).distance.is_near(3.0, 1e-12)
 }
 
 test "path that the leader never reaches doesn't hide a cut" {
@@ -218,4 +218,12 @@ test "the truck in README.md strays and sweeps as much as is known" {
   run = follow(arc(point(0.0, 12.0), 12.0, -pi / 2.0, 0.0, 90) + [point(12.0, 42.0)], truck)
   expect run.stray(0).distance.is_near(0.608, 0.01) and run.stray(1).distance.is_near(2.745, 0.01)
   expect run.swept().area.is_near(233.5, 0.05)
+}
+
+test "a pass still counts while it's within three reaches of the leader" {
+  // The cart is pushed back over the way out, and is astray once the stretch has let go of that.
+  // It's then 3 ahead of the leader, and the stretch begins 9 - 2 * back ahead.
+  (back, expected) = each((3.0, 0.0), (3.5, 1.0), (4.0, 2.0))
+  run = follow(path_of([(0.0, 0.0), (50.0, 0.0), (50.0 - back, 0.0)]), [cart])
+  expect run.stray(0).distance.is_near(expected, 0.01)
 }
