@@ -56,6 +56,20 @@ pub fn snapshots(
   all
 }
 
+// Returns the points of a path that a run follows.
+pub fn remaining_points(path: [Point], tolerance: F64) -> List<Point> {
+  var kept: List<Point> = [path[0]]
+  for index in 1..path.size {
+    if (path[index] - kept[kept.size - 1]).length() > tolerance / 4.0 {
+      kept.push(path[index])
+    } else if index == path.size - 1 {
+      kept[kept.size - 1] = path[index]
+    }
+  }
+
+  kept
+}
+
 // Returns how far a spot is from a unit's own stretch of the path, when the leader has gone as far
 // as `traveled`.
 pub fn distance_to_stretch(
