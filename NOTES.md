@@ -7,9 +7,6 @@
   half turn. That goes toward the side that the first hitch is already bent to, and so folds it if its
   limit is under pi. A free hitch is pushed straight back, until rounding swings it round after about
   35 axle distances.
-- **How small a kink in the path is noise?** Here, only one within 1e-13 of the scene's size. So two
-  pieces of a path that overlap by a micrometer make a half turn, and fold the first hitch. That could
-  happen with rounded coordinates. Anything within the tolerance could be ignored instead.
 
 ## Rules that must always hold
 1. No link stretches or shrinks, beyond rounding.
@@ -23,13 +20,17 @@
 8. So long as the run ends at the same place, a unit's stray doesn't depend on the units behind it, or
    on path outside its stretch, beyond the tolerance.
 9. Units that start aligned on a straight path have no stray, beyond rounding.
+10. A repeat put after any kept point but the last changes no answer, beyond rounding.
 
 ## Other rules
 - A hitch may reach its limit exactly. A run ends within a quarter of the tolerance, along the path,
   of where the computed motion passes it, or at the corner that does.
 - There's a step at each corner, and its first hitch angle is measured from the leg that follows.
-- Points that repeat, or lie in line, to within 1e-13 of the scene's size aren't corners, and get no
-  step. The scene's size is the path's largest coordinate plus the chain's reach.
+- Remaining points that coincide, or lie in line, to within 1e-13 of the scene's size aren't corners,
+  and get no step. The scene's size is the path's largest coordinate plus the chain's reach. The limit
+  on the tolerance takes that from the path as given, since the tolerance decides what remains.
+- A last point that takes another's place isn't judged again. So the last leg may be shorter than a
+  quarter of the tolerance, and still starts at a real corner.
 - A free hitch's angle is from -pi to pi. One with a limit counts on past pi, so it can't go right
   round unseen.
 - A part of an outline that's too thin to leave ground, such as a line or a point, is thickened by up

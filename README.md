@@ -45,9 +45,14 @@ hitch 0 (the leader)     axle 0              hitch 1               axle 1
    o----- axle_distance -----|--- hitch_offset ---o--- axle_distance ---|
 ```
 The leader is a point that goes straight from each point of the path to the next. Give a curve as
-many points, since the first hitch bends at once by the whole angle of each corner. Where two pieces
-of a path meet, give the point once, since even a tiny step back is a half turn. Lengths are in any
+many points, since the first hitch bends at once by the whole angle of each corner. Lengths are in any
 one unit, angles are in radians, and left is from the x axis toward the y axis.
+
+The pieces of a path needn't meet exactly. The first point is kept, and each later one that's no
+further than a quarter of the tolerance from the last point kept is a *repeat*, and is left out. If the
+path's last point is a repeat, it takes the place of the point that it repeats. The run, its distances
+and its strays are those of the points that remain, and a path is refused if only one does. A larger
+step is a real corner, which can fold the first hitch, so a noisier path needs a larger tolerance.
 
 | A `Unit`'s field | What it is | Default |
 |-|-|-|
@@ -96,6 +101,8 @@ an outline can take time and memory as the square of its corners.
 
 ## What's proved
 For every run that `follow` returns:
+- **Repeats.** The points that remain are just those that the rule above gives, and there are at least
+  two. Below, the path means those points, and the scene's size is worked out from them.
 - **Poses.** Every step has exactly one pose for each unit, and every hitch and axle is finite.
 - **Links.** Their lengths are constant within rounding. The first hitch is on the leader, each
   direction has a length of 1, and each axle and hitch is its given distance along that direction from
@@ -130,6 +137,8 @@ returns at all. These are tested:
   that a half turn folds the first hitch, however the scene is turned or mirrored.
 - The scene's size, and the distance from a point to a leg, which the proofs about the path rely on.
   Also that a path which doubles back along its own line keeps its turning point.
+- That adding repeats changes no answer, and that every point given is within half the tolerance of
+  one that remains.
 - Strays and swept ground, against known answers, and against the model on runs that arrive and on
   runs that fold. Also that a stray doesn't depend on the units behind or on path outside the stretch,
   and that aligned units on a straight path have none. Also that only cracks are closed, and no wider

@@ -24,7 +24,8 @@ Problem is Shown {
   fn text(self) -> Text {
     match self {
       :bad_point(index) => "point {index} of the path needs coordinates within {longest} of 0"
-      :path_has_no_length => "the path needs two different points"
+      :path_has_no_length =>
+        "the path needs two different points, over a quarter of the tolerance apart"
       :bad_axle_distance(unit) => "unit {unit} needs an axle distance from {shortest} to {longest}"
       :bad_hitch_offset(unit) => "unit {unit} needs a hitch offset within {longest} of 0"
       :bad_outline(unit) => "unit {unit} needs an outline within {longest} of its axle"

@@ -28,7 +28,8 @@ pub type Ground = ground.Ground
 pub type Problem = problem.Problem
 
 pub data Options {
-  // How far the answers may be from the true motion. The default suits vehicles in meters.
+  // How far the answers may be from the true motion. The default suits vehicles in meters. A noisy
+  // path needs one that's at least four times its noise.
   tolerance: F64 = 0.01,
   // Set this to bound the steps of a run whose input you don't trust. Limit the size of that input
   // too, since checking an outline can take time and memory as the square of its corners.
@@ -68,14 +69,21 @@ pub fn rectangle(front: F64, rear: F64, width: F64) -> List<Point> {
 }
 
 // Tows the units, listed from front to back, behind a leader that goes straight from each point of
-// the path to the next. It stops at the first step in which a hitch is past its limit.
+// the path to the next. It stops at the first step in which a hitch is past its limit. A point
+// within a quarter of the tolerance of the last one kept is a repeat, and is left out.
 pub fn follow(path: [Point], units: [Unit], options: Options = Options {}) -> Run fails Problem {
-  // Smaller detail in the path is ignored.
-  spec rounding = input.extent_of(path, units) * 1e-13
+  spec points = paths.remaining_points(path, options.tolerance)
+
+  // Smaller detail in those points is ignored.
+  spec rounding = input.extent_of(points, units) * 1e-13
+
+  claim if succeeds {
+    paths.remain_of(points, path, options.tolerance / 4.0) and points.size >= 2
+  }
 
   claim if succeeds { starts_at(path[0], units, result.steps[0]) }
   claim if succeeds {
-    progress.keeps_to_path(path, rounding, result.steps, has_arrived: result.ending == :arrived)
+    progress.keeps_to_path(points, rounding, result.steps, has_arrived: result.ending == :arrived)
   }
 
   claim if succeeds and result.ending == :arrived {
@@ -93,23 +101,23 @@ pub fn follow(path: [Point], units: [Unit], options: Options = Options {}) -> Ru
   }
 
   claim if succeeds { stops_at_first_fold(units, result.steps, result.ending) }
-  claim if succeeds and paths.is_straight_path(path, rounding) and starts_aligned(units) {
-    stays_aligned(result.steps) and straight.stays_on_path(path, rounding, units, result.steps)
+  claim if succeeds and paths.is_straight_path(points, rounding) and starts_aligned(units) {
+    stays_aligned(result.steps) and straight.stays_on_path(points, rounding, units, result.steps)
   }
 
   input.check_path(path)
   input.check_units(units)
-  extent = input.extent_of(path, units)
-  input.check_tolerance(options.tolerance, extent)
-  finest_detail = extent * 1e-13
-  legs = paths.legs_through(path, rounding: finest_detail)
+  input.check_tolerance(options.tolerance, input.extent_of(path, units))
+  remaining = paths.remaining_points(path, options.tolerance)
+  finest_detail = input.extent_of(remaining, units) * 1e-13
+  legs = paths.legs_through(remaining, rounding: finest_detail)
   if legs.is_empty() { fail :path_has_no_length }
 
   // No leg is shorter than the rounding, so none is too short for the proofs about floats.
   prove every leg in legs { leg.is_ordinary() } by { prove rounding >= 1e-34 }
   (steps, ending) = drive(legs, finest_detail, units, options)
   prove if legs.size == 1 and starts_aligned(units) {
-    straight.stays_on_path(path, rounding, units, steps)
+    straight.stays_on_path(points, rounding, units, steps)
   } by {
     straight.aligned_run_is_lined_up(legs, units, steps, has_arrived: ending == :arrived)
   }

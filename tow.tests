@@ -152,8 +152,11 @@ test "the run ends within a quarter of the tolerance of where the hitch folds" {
 test "a brief swing past the limit is caught, even with a coarse tolerance" {
   peak = second_hitch_angle(1.25)
   options = Options { tolerance: each(100.0, 0.01) }
-  expect follow(road, [cart, Unit { ..cart, turning_limit: peak - 0.001 }], options).ending
+
+  // Its corner is too far from its ends to be a repeat.
+  long_road = road.map(corner => corner * 2.0)
+  expect follow(long_road, [cart, Unit { ..cart, turning_limit: peak - 0.001 }], options).ending
     == :folded(1)
-  expect follow(road, [cart, Unit { ..cart, turning_limit: peak + 0.001 }], options).ending
+  expect follow(long_road, [cart, Unit { ..cart, turning_limit: peak + 0.001 }], options).ending
     == :arrived
 }

@@ -3,11 +3,31 @@
 import ../geometry/plane { Point, is_within }
 import ../geometry/segment { Segment }
 
+// Leaves out each point that's within a quarter of the tolerance of the last one kept. Where two
+// pieces of a path don't quite meet, the tiny leg between them could point any way, and fold the
+// first hitch.
+pub fn remaining_points(points: [Point], tolerance: F64) -> List<Point> {
+  claim if points.is_empty() {
+    result.is_empty()
+  } else {
+    remain_of(result, points, tolerance / 4.0)
+  }
+
+  kept = without_repeats(points, tolerance / 4.0)
+
+  // If the path's last point is a repeat, it takes the place of the point that it repeats.
+  remaining = List.filled_by(kept.size, at => {
+    points[if at == kept.size - 1 { points.size - 1 } else { kept[at] }]
+  })
+
+  prove if not points.is_empty() { remain_by(kept, remaining, points, tolerance / 4.0) }
+  remaining
+}
+
 // Joins the points into legs, and ignores any detail that's smaller than `rounding`.
 //
-// Such detail would do harm. Where an arc meets a line, two points that are meant to be the same
-// can make a tiny leg that points backward, and folds the first hitch. And a chain whose hitches
-// are far behind its axles magnifies the wobble in points that are meant to be in line.
+// Such detail would do harm, since a chain whose hitches are far behind its axles magnifies the
+// wobble in points that are meant to be in line.
 pub fn legs_through(points: [Point], rounding: F64) -> List<Segment> {
   claim if points.is_empty() { result.is_empty() } else { traces(result, points, rounding) }
   claim if is_straight_path(points, rounding) { result.size <= 1 }
@@ -74,13 +94,13 @@ fn corners_of(points: [Point], rounding: F64) -> List<Int> {
   corners
 }
 
-// Returns the position of each point that isn't a repeat of the last such point.
-fn without_repeats(points: [Point], rounding: F64) -> List<Int> {
-  claim leaves_out_repeats(result, points, points.size, rounding)
+// Returns the position of each point that's further than `gap` from the last such point.
+fn without_repeats(points: [Point], gap: F64) -> List<Int> {
+  claim leaves_out_repeats(result, points, points.size, gap)
 
   var distinct = List<Int>()
   for index, point in points {
-    if distinct.last() is some(last) and (point - points[last]).length() <= rounding { continue }
+    if distinct.last() is some(last) and (point - points[last]).length() <= gap { continue }
     distinct.push(index)
   }
 
@@ -181,22 +201,41 @@ spec fn lie_in_line(points: [Point], from: Int, to: Int, rounding: F64) -> Bool 
   }
 }
 
-// Whether the points in `from..to` are all in the same place as the first of them.
-spec fn are_repeats(points: [Point], from: Int, to: Int, rounding: F64) -> Bool {
+// Whether the points in `from..to` are all within `gap` of the first of them.
+spec fn are_repeats(points: [Point], from: Int, to: Int, gap: F64) -> Bool {
   0 <= from < to <= points.size
-    and every index in from + 1..to { (points[index] - points[from]).length() <= rounding }
+    and every index in from + 1..to { (points[index] - points[from]).length() <= gap }
 }
 
 // Whether `distinct` has the positions of the first `count` points, apart from repeats.
-spec fn leaves_out_repeats(distinct: [Int], points: [Point], count: Int, rounding: F64) -> Bool {
+spec fn leaves_out_repeats(distinct: [Int], points: [Point], count: Int, gap: F64) -> Bool {
   last = distinct.last() else return count == 0
   distinct[0] == 0
     and (every at in distinct { 0 <= at < count })
     and (every a in 0..distinct.size {
       every b in a + 1..distinct.size { distinct[a] < distinct[b] }
     })
-    and (every at in 1..distinct.size { is_leg(points, distinct[at - 1], distinct[at], rounding) })
-    and are_repeats(points, last, count, rounding)
+    and (every at in 1..distinct.size { is_next_kept(points, distinct[at - 1], distinct[at], gap) })
+    and are_repeats(points, last, count, gap)
+}
+
+// Whether the point at `to` is the first since the one at `from` that doesn't repeat it.
+spec fn is_next_kept(points: [Point], from: Int, to: Int, gap: F64) -> Bool {
+  are_repeats(points, from, to, gap)
+    and to < points.size
+    and not ((points[to] - points[from]).length() <= gap)
+}
+
+// Whether these are the points that aren't repeats, with the path's last point in the last place.
+pub spec fn remain_of(remaining: [Point], points: [Point], gap: F64) -> Bool {
+  any kept: List<Int> { remain_by(kept, remaining, points, gap) }
+}
+
+spec fn remain_by(kept: [Int], remaining: [Point], points: [Point], gap: F64) -> Bool {
+  leaves_out_repeats(kept, points, points.size, gap)
+    and remaining.size == kept.size
+    and identical(remaining.last(), points.last())
+    and every at in 0..kept.size - 1 { identical(remaining[at], points[kept[at]]) }
 }
 
 // Whether each point is on the way from the first to any later one, within rounding.

@@ -19,10 +19,16 @@ test "on a map, a bend is a corner unless it's within 1e-13 of the scene's size"
   expect has_step_at([depot, bend, depot + point(70.0, 0.0)], bend) == is_corner
 }
 
-test "on a map, a step back folds the hitch unless it's within 1e-13 of the scene's size" {
-  (back, is_fold) = each((0.4, true), (6e-7, true), (5e-7, false))
+test "on a map, a step back folds the hitch unless it's within a quarter of the tolerance" {
+  (back, is_fold) = each((0.4, true), (0.002501, true), (0.002499, false), (5e-7, false))
   path = [0.0, 30.0, 30.0 - back, 70.0].map(x => depot + point(x, 0.0))
   expect (follow(path, [Unit { ..cart, turning_limit: 1.0 }]).ending == :folded(0)) == is_fold
+}
+
+test "a point that's exactly a quarter of the tolerance away is a repeat" {
+  path = [road[0], point(0.0, 0.25)]
+  expect follow(path, [cart], Options { tolerance: 1.0 }) fails :path_has_no_length
+  expect follow(path, [cart], Options { tolerance: 0.999_999 }) succeeds
 }
 
 test "on a map, a hairpin goes the short way round unless it's within 1e-13 of the scene's size" {

@@ -39,9 +39,15 @@ test "a long boom on a short axle is within the tolerance, though a step is seve
 }
 
 fn expect_motion_of_model(scene: Scene, tolerance: F64, spacing: F64) {
+  path = model.remaining_points(scene.path, tolerance)
+  if path.size == 1 {
+    expect follow(scene.path, scene.units, Options { tolerance }) fails :path_has_no_length
+    return
+  }
+
   run = follow(scene.path, scene.units, Options { tolerance })
   expect run.ending == :arrived and run.last_step().leader == scene.path.last()
-  for snapshot in model.snapshots(scene.path, scene.units, spacing) {
+  for snapshot in model.snapshots(path, scene.units, spacing) {
     for index, unit in scene.units {
       for spot in unit.outline + [point(0.0, 0.0)] {
         expected = snapshot.axles[index] + spot.rotate(model.toward(snapshot.headings[index]))

@@ -85,3 +85,14 @@ test "however a path creeps, the leader goes by the points that remain" (seed: u
   expect corners[0] == path[0] and corners.last() == path.last()
   expect path.all(spot => corners.any(corner => (spot - corner).length() <= 0.01 / 2.0))
 }
+
+test "an aligned chain stays on a straight path, however close together its points are" (
+  heading: u8,
+  spacing: u8,
+) {
+  span = model.toward(F64(heading)) * (F64(spacing) + 1.0) * 2e-5
+  path = List.filled_by(1000, index => point(70.3, -0.1) + span * F64(index))
+  run = follow(path, truck)
+  expect run.ending == :arrived and run.last_step().leader == path[999]
+  expect run.steps.all(step => step.poses.all(pose => pose.hitch_angle == 0.0))
+}
