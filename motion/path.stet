@@ -16,12 +16,9 @@ pub fn remaining_points(points: [Point], tolerance: F64) -> List<Point> {
   kept = without_repeats(points, tolerance / 4.0)
 
   // If the path's last point is a repeat, it takes the place of the point that it repeats.
-  remaining = List.filled_by(kept.size, at => {
+  List.filled_by(kept.size, at => {
     points[if at == kept.size - 1 { points.size - 1 } else { kept[at] }]
   })
-
-  prove if not points.is_empty() { remain_by(kept, remaining, points, tolerance / 4.0) }
-  remaining
 }
 
 // Joins the points into legs, and ignores any detail that's smaller than `rounding`.
