@@ -1,13 +1,5 @@
 # Notes
 
-## Open questions about the spec
-- **What is the leader?** The spec gives it only a path, so here it's a point, and the first unit is
-  hitched right on it. A tractor is the first unit, with its front axle on the path.
-- **May the leader reverse?** Here it always faces the way it moves, so a path that doubles back is a
-  half turn. That goes toward the side that the first hitch is already bent to, and so folds it if its
-  limit is under pi. A free hitch is pushed straight back, until rounding swings it round after about
-  35 axle distances.
-
 ## Rules that must always hold
 1. No link stretches or shrinks, beyond rounding.
 2. Every step has exactly one pose for each unit.
@@ -25,6 +17,7 @@
 ## Other rules
 - A hitch may reach its limit exactly. A run ends within a quarter of the tolerance, along the path,
   of where the computed motion passes it, or at the corner that does.
+- A half turn goes toward the side that the first hitch is already bent to.
 - There's a step at each corner, and its first hitch angle is measured from the leg that follows.
 - Remaining points that coincide, or lie in line, to within 1e-13 of the scene's size aren't corners,
   and get no step. The scene's size is the path's largest coordinate plus the chain's reach. The limit

@@ -44,9 +44,14 @@ fn main() {
 hitch 0 (the leader)     axle 0              hitch 1               axle 1
    o----- axle_distance -----|--- hitch_offset ---o--- axle_distance ---|
 ```
-The leader is a point that goes straight from each point of the path to the next. Give a curve as
-many points, since the first hitch bends at once by the whole angle of each corner. Lengths are in any
-one unit, angles are in radians, and left is from the x axis toward the y axis.
+The leader is a point that goes straight from each point of the path to the next. A tractor is unit 0,
+with its front axle on the path. Give a curve as many points, since the first hitch bends at once by
+the whole angle of each corner. Lengths are in any one unit, angles are in radians, and left is from
+the x axis toward the y axis.
+
+The leader never reverses, so a path that doubles back is a half turn, which folds the first hitch if
+its limit is under pi. A free hitch is then pushed straight back, and may swing round from rounding
+alone.
 
 The pieces of a path needn't meet exactly. The first point is kept, and each later one that's no
 further than a quarter of the tolerance from the last point kept is a *repeat*, and is left out. If the
@@ -137,8 +142,8 @@ returns at all. These are tested:
   that a half turn folds the first hitch, however the scene is turned or mirrored.
 - The scene's size, and the distance from a point to a leg, which the proofs about the path rely on.
   Also that a path which doubles back along its own line keeps its turning point.
-- That adding repeats changes no answer, and that every point given is within half the tolerance of
-  one that remains.
+- That repeats after any kept point but the last change no answer, that every point given is within
+  half the tolerance of one that remains, and that what remains of a straight path is straight.
 - Strays and swept ground, against known answers, and against the model on runs that arrive and on
   runs that fold. Also that a stray doesn't depend on the units behind or on path outside the stretch,
   and that aligned units on a straight path have none. Also that only cracks are closed, and no wider
