@@ -13,6 +13,12 @@
    on path outside its stretch, beyond the tolerance.
 9. Units that start aligned on a straight path have no stray, beyond rounding.
 10. A repeat put after any kept point but the last changes no answer, beyond rounding.
+11. No real contact is missed or reported late, however thin the obstacle or long the step.
+12. The chain that's given for any moment has one pose for each unit, with every link at its length,
+    within rounding.
+13. Whether an obstacle has a contact, and when, doesn't depend on the other obstacles.
+14. If the clearance that's reported is at most the margin, there's a contact.
+15. Obstacles never stop or change a run, and a footprint changes no other answer beyond the tolerance.
 
 ## Other rules
 - A hitch may reach its limit exactly. A run ends within a quarter of the tolerance, along the path,
@@ -35,4 +41,14 @@
   length, a tolerance under 1e-10 of the scene's size, and a swing too abrupt for floats to follow.
 - An outline is twisted if it goes round some ground one way and some the other, or if it crosses
   itself over 1000 times more than it has corners.
+- A footprint is refused for the same faults as an outline, and counts toward the chain's reach as an
+  outline does. So one that reaches further than the rest of its unit makes the steps shorter.
+- A block is twisted as an outline is, judged by its own size, wherever it stands. Ground that a block,
+  an outline or a footprint goes round more than once is solid.
+- A contact comes when the computed gap falls to about the margin plus half the tolerance. The run is cut
+  into slices in which nothing moves by more than 1/64 of the tolerance, and contacts in one slice tie.
+- The clearance is exactly 0 if the computed motion touches an obstacle, and may be if it comes within
+  1/64 of the tolerance. Both nearest points are then the same point of the obstacle.
+- Obstacles are checked before the margin, and even if no unit could meet them. A post's radius is held
+  to 1e10 tolerances too, and a margin isn't.
 - A chain may have no units. Asking about a unit that it doesn't have is a panic.
