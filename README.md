@@ -64,6 +64,7 @@ step is a real corner, which can fold the first hitch, so a noisier path needs a
 | `axle_distance` | From the hitch that pulls it back to its axle | |
 | `hitch_offset` | From its axle back to the next hitch, or negative if that's ahead of the axle | 0 |
 | `outline` | Its corners, with the axle at the origin, x forward and y left. It may be concave, or just a line | no body |
+| `footprint` | A second outline, for what's near the ground, such as its wheels. It sweeps no ground | none |
 | `turning_limit` | How far the hitch that pulls it may bend to either side | free |
 | `start_angle` | How far that hitch is bent at the start, positive as in a left turn | 0 |
 

@@ -12,6 +12,8 @@ pub type Problem =
   | bad_hitch_offset(Int)
   | bad_outline(Int)
   | twisted_outline(Int)
+  | bad_footprint(Int)
+  | twisted_footprint(Int)
   | bad_turning_limit(Int)
   | bad_start_angle(Int)
   // Holds the finest tolerance that this path and chain allow.
@@ -30,6 +32,8 @@ Problem is Shown {
       :bad_hitch_offset(unit) => "unit {unit} needs a hitch offset within {longest} of 0"
       :bad_outline(unit) => "unit {unit} needs an outline within {longest} of its axle"
       :twisted_outline(unit) => "unit {unit} has an outline that crosses itself"
+      :bad_footprint(unit) => "unit {unit} needs a footprint within {longest} of its axle"
+      :twisted_footprint(unit) => "unit {unit} has a footprint that crosses itself"
       :bad_turning_limit(unit) => "unit {unit} needs a turning limit from 0 to pi radians"
       :bad_start_angle(unit) => "unit {unit} needs a start angle from -pi to pi radians"
       :bad_tolerance(finest) => "the tolerance has to be from {finest} to {longest}"

@@ -13,18 +13,21 @@ pub data Unit {
   hitch_offset: F64 = 0.0,
   // The corners of the body in the unit's own frame, in order, either way round.
   outline: List<Point> = [],
+  // A second outline, for what's near the ground. If there is one, low obstacles meet only that.
+  footprint: List<Point> = [],
   // How far the hitch that pulls this unit may bend to either side. With none it swivels freely.
   turning_limit: F64? = none,
   // How far that hitch is bent when the run starts.
   start_angle: F64 = 0.0,
 }
 
-// Returns how far the unit's hitches and outline reach from the middle of its axle.
+// Returns how far the unit's hitches, outline and footprint reach from the middle of its axle.
 pub fn Unit.radius(self) -> F64 {
   claim if @is_ordinary() { result >= 0.0 }
 
   var radius = max(@axle_distance, @hitch_offset.abs())
   for corner in @outline { radius = max(radius, corner.length()) }
+  for corner in @footprint { radius = max(radius, corner.length()) }
   radius
 }
 
@@ -139,7 +142,8 @@ fn direction_behind(ahead: Point, hitch_angle: F64) -> Point {
 pub spec fn Unit.is_ordinary(self) -> Bool {
   1e-20 <= @axle_distance <= 1e20
     and @hitch_offset.abs() <= 1e20
-    and every corner in @outline { is_within(corner, 1e20) }
+    and (every corner in @outline { is_within(corner, 1e20) })
+    and every corner in @footprint { is_within(corner, 1e20) }
 }
 
 pub spec fn is_linked(units: [Unit], leader: Point, poses: [Pose]) -> Bool {

@@ -25,6 +25,8 @@ pub fn check_units(units: [Unit]) fails Problem {
     if not (unit.hitch_offset.abs() <= longest) { fail :bad_hitch_offset(index) }
     if not unit.outline.all(is_in_range) { fail :bad_outline(index) }
     if is_twisted(unit.outline) { fail :twisted_outline(index) }
+    if not unit.footprint.all(is_in_range) { fail :bad_footprint(index) }
+    if is_twisted(unit.footprint) { fail :twisted_footprint(index) }
 
     // A larger angle was most likely given in degrees, and as a limit it would never stop a run.
     if unit.turning_limit is some(limit) and not (0.0 <= limit <= pi) {
@@ -65,6 +67,8 @@ pub fn extent_of(path: [Point], units: [Unit]) -> F64 {
 // Whether an outline goes round some ground one way and some the other, as a rectangle does if two
 // of its corners are swapped. Its sweep would leave out part of the real body.
 fn is_twisted(outline: [Point]) -> Bool {
+  if outline.is_empty() { return false }
+
   var reach = shortest
   for corner in outline { reach = max(reach, corner.max_abs_component()) }
   ring = outline.map(corner => Dot.nearest(corner / reach * 1e11))

@@ -38,6 +38,14 @@ test "a long boom on a short axle is within the tolerance, though a step is seve
   expect_motion_of_model(scene, 1e-4 * 1.1.powi(each(0..20)), spacing: 0.02)
 }
 
+test "a footprint is within the tolerance too, however far it reaches past the outline" (
+  seed: u64,
+) {
+  var scene = scene_for(seed)
+  for edit unit in scene.units { unit.footprint = unit.outline.map(corner => corner * 30.0) }
+  expect_motion_of_model(scene, 0.02, spacing: 0.05)
+}
+
 fn expect_motion_of_model(scene: Scene, tolerance: F64, spacing: F64) {
   path = model.remaining_points(scene.path, tolerance)
   if path.size == 1 {
@@ -49,7 +57,7 @@ fn expect_motion_of_model(scene: Scene, tolerance: F64, spacing: F64) {
   expect run.ending == :arrived and run.last_step().leader == scene.path.last()
   for snapshot in model.snapshots(path, scene.units, spacing) {
     for index, unit in scene.units {
-      for spot in unit.outline + [point(0.0, 0.0)] {
+      for spot in unit.outline + unit.footprint + [point(0.0, 0.0)] {
         expected = snapshot.axles[index] + spot.rotate(model.toward(snapshot.headings[index]))
         expect (interpolated(run, snapshot.traveled, index, spot) - expected).length() <= tolerance
       }

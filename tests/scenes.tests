@@ -1,7 +1,7 @@
 // Paths and chains for the other tests.
 import math { pi }
 import random
-import tow { Point, Unit, point, rectangle }
+import tow { Point, Unit, arc, point, rectangle }
 import ./model
 
 pub data Scene { path: List<Point>, units: List<Unit> }
@@ -20,6 +20,15 @@ pub const truck: List<Unit> = [
     turning_limit: 60.0.to_radians(),
   },
 ]
+
+pub const truck_with_wheels: List<Unit> = [
+  Unit { ..truck[0], footprint: rectangle(front: 4.3, rear: 0.5, width: 2.5) },
+  Unit { ..truck[1], footprint: rectangle(front: 1.8, rear: 1.8, width: 2.55) },
+]
+
+// The one in README.md.
+pub const left_turn: List<Point> =
+  arc(point(0.0, 12.0), 12.0, -pi / 2.0, 0.0, 90) + [point(12.0, 42.0)]
 
 pub fn path_of(pairs: [(F64, F64)]) -> List<Point> { pairs.map(((x, y)) => point(x, y)) }
 
