@@ -32,6 +32,55 @@ pub fn Segment.distance_to(self, point: Point) -> F64 {
   span.cross(offset).abs() / span.length()
 }
 
+// Returns how far along the segment its nearest point to this one is, from 0 to 1.
+pub fn Segment.share_nearest(self, point: Point) -> F64 {
+  (along, whole) = ((point - @start).dot(@span()), @span().length_squared())
+  if along <= 0.0 { 0.0 } else if along >= whole { 1.0 } else { along / whole }
+}
+
+pub fn Segment.nearest_to(self, point: Point) -> Point { @start.mix(@end, @share_nearest(point)) }
+
+// Returns the point where another segment crosses this one, or none if they only touch or don't
+// meet.
+pub fn Segment.crossing(self, other: Segment) -> Point? {
+  (start_side, end_side) = (other.side_of(@start), other.side_of(@end))
+  if start_side * end_side >= 0.0 or @side_of(other.start) * @side_of(other.end) >= 0.0 {
+    return none
+  }
+
+  // If the two are in line, their sides are just rounding, and they may be far apart.
+  point = @start.mix(@end, start_side / (start_side - end_side))
+  rounding = 1e-14 * (point.max_abs_component() + @length() + other.length())
+  if other.distance_to(point) <= rounding { point } else { none }
+}
+
+// It's positive to the left of the segment's line, and negative to the right.
+fn Segment.side_of(self, point: Point) -> F64 { @span().cross(point - @start) }
+
+// Returns the least distance between two segments.
+pub fn Segment.gap_to(self, other: Segment) -> F64 {
+  if @crossing(other) is not none { return 0.0 }
+
+  min(
+    min(@distance_to(other.start), @distance_to(other.end)),
+    min(other.distance_to(@start), other.distance_to(@end)),
+  )
+}
+
+// Returns the shortest segment from a point of this one to a point of the other.
+pub fn Segment.bridge_to(self, other: Segment) -> Segment {
+  if @crossing(other) is some(point) { return Segment { start: point, end: point } }
+
+  bridges = [
+    Segment { start: @start, end: other.nearest_to(@start) },
+    Segment { start: @end, end: other.nearest_to(@end) },
+    Segment { start: @nearest_to(other.start), end: other.start },
+    Segment { start: @nearest_to(other.end), end: other.end },
+  ]
+
+  bridges.min_by(bridge => bridge.span().length_squared()) else panic("there are four")
+}
+
 // The claims are written in terms of these definitions, which are never compiled.
 
 // Whether its numbers are far from those where a float overflows or loses precision.

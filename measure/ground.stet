@@ -1,5 +1,6 @@
 // A region of the ground.
 
+import ../geometry/figure { winding_number }
 import ../geometry/grid { Ring, double_area }
 import ../geometry/plane { Point }
 
@@ -32,15 +33,4 @@ pub fn Ground.covers(self, point: Point) -> Bool {
 }
 
 // From inside a polygon, a line to the right crosses an odd number of its edges.
-pub fn is_inside(polygon: [Point], point: Point) -> Bool {
-  var crossings = 0
-  for index, from in polygon {
-    to = polygon[(index + 1) % polygon.size]
-    side = (to - from).cross(point - from)
-    if (from.y <= point.y < to.y and side > 0.0) or (to.y <= point.y < from.y and side < 0.0) {
-      crossings += 1
-    }
-  }
-
-  crossings % 2 == 1
-}
+pub fn is_inside(polygon: [Point], point: Point) -> Bool { winding_number(polygon, point) % 2 != 0 }
