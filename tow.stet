@@ -45,6 +45,8 @@ pub type Run {
   // The first is at the start of the path, and there's one at each corner.
   pub readonly steps: List<Step>,
   pub readonly ending: Ending,
+  // How far the leader goes from each step to the next. That may be lost in rounding in `traveled`.
+  distances: List<F64>,
   units: List<Unit>,
   reference_path: strays.ReferencePath,
   tolerance: F64,
@@ -115,7 +117,7 @@ pub fn follow(path: [Point], units: [Unit], options: Options = Options {}) -> Ru
 
   // No leg is shorter than the rounding, so none is too short for the proofs about floats.
   prove every leg in legs { leg.is_ordinary() } by { prove rounding >= 1e-34 }
-  (steps, ending) = drive(legs, finest_detail, units, options)
+  (steps, ending, distances) = drive(legs, finest_detail, units, options)
   prove if legs.size == 1 and starts_aligned(units) {
     straight.stays_on_path(points, rounding, units, steps)
   } by {
@@ -123,11 +125,15 @@ pub fn follow(path: [Point], units: [Unit], options: Options = Options {}) -> Ru
   }
 
   reference_path = strays.ReferencePath(legs, units)
-  Run { steps, ending, units, reference_path, tolerance: options.tolerance }
+  Run { steps, ending, distances, units, reference_path, tolerance: options.tolerance }
 }
 
-fn drive(legs: [Segment], rounding: F64, units: [Unit], options: Options) -> (List<Step>, Ending)
-    fails Problem {
+fn drive(
+  legs: [Segment],
+  rounding: F64,
+  units: [Unit],
+  options: Options,
+) -> (List<Step>, Ending, List<F64>) fails Problem {
   spec is_ordinary = (every leg in legs { leg.is_ordinary() })
     and every unit in units { unit.is_ordinary() }
 
@@ -148,6 +154,7 @@ fn drive(legs: [Segment], rounding: F64, units: [Unit], options: Options) -> (Li
   }
 
   var motion = Stepper.new(units, legs, rounding, options.tolerance), steps = List<Step>()
+  var distances = List<F64>()
   spec var stations: [progress.Station] = [motion.station()]
   loop {
     // `stations` has one for each step so far, and then one for where the leader is now.
@@ -181,9 +188,9 @@ fn drive(legs: [Segment], rounding: F64, units: [Unit], options: Options) -> (Li
     fold = chain.first_fold(units, step.poses)
     steps.push(step)
     prove if is_ordinary { progress.stops_at(stations, legs, steps) }
-    if fold is some(hitch) { return (steps, :folded(hitch)) }
-    if motion.has_arrived() { return (steps, :arrived) }
-    motion.advance()
+    if fold is some(hitch) { return (steps, :folded(hitch), distances) }
+    if motion.has_arrived() { return (steps, :arrived, distances) }
+    distances.push(motion.advance())
     spec stations = stations + [motion.station()]
   }
 }

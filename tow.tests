@@ -1,4 +1,5 @@
 import math { pi }
+import ./motion/timeline { Instant, Timeline }
 
 const road: List<Point> = [point(0.0, 0.0), point(20.0, 0.0), point(20.0, 20.0)]
 const cart = Unit { axle_distance: 2.0 }
@@ -159,4 +160,35 @@ test "a brief swing past the limit is caught, even with a coarse tolerance" {
     == :folded(1)
   expect follow(long_road, [cart, Unit { ..cart, turning_limit: peak + 0.001 }], options).ending
     == :arrived
+}
+
+fn Run.timeline(self) -> Timeline {
+  Timeline { units: @units, steps: @steps, distances: @distances }
+}
+
+test "between steps, the chain is on the classic tractrix too, however short its axle is" {
+  axle_distance = each(2.0, 1e-20)
+  run = follow(road, [Unit { axle_distance }])
+  corner = try run.steps.find_where(step => step.leader == road[1])
+  for step in corner..corner + 40 {
+    t = (run.distances[corner..step].sum() + 0.3 * run.distances[step]) / axle_distance
+    chain = run.timeline().chain_at(Instant { step, share: 0.3 })
+    expect (chain.poses[0].direction - point(1.0 / t.cosh(), t.tanh())).length() < 1e-12
+    expect (chain.leader - point(20.0, t * axle_distance)).length() < 1e-12
+    expect chain.traveled.is_near(20.0 + t * axle_distance, 1e-12)
+  }
+}
+
+test "at each step's own instant, the chain is that step" {
+  run = follow(road, [cart, cart])
+  expect every index, step in run.steps {
+    run.timeline().chain_at(Instant { step: index, share: 0.0 }) == step
+  }
+}
+
+test "between steps too, a free hitch's angle never counts whole turns" {
+  run = wind_up(1, each(1.0, -1.0), none)
+  for step in 0..run.steps.size - 1 {
+    expect run.timeline().chain_at(Instant { step, share: 0.999 }).poses[1].hitch_angle.abs() <= pi
+  }
 }

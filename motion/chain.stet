@@ -2,7 +2,7 @@
 //
 // A chain's state is just its hitch angles. Positions are worked out afresh from those at each
 // step, so no error can build up in the length of a link.
-import ../geometry/plane { Point, direction_at, is_direction, is_within }
+import ../geometry/plane { Point, direction_at, is_direction, is_within, without_whole_turns }
 
 // One trailer. Its own frame has the origin in the middle of its axle, x forward and y to the left.
 pub data Unit {
@@ -37,6 +37,12 @@ pub fn Unit.folds_at(self, hitch_angle: F64) -> Bool {
   @turning_limit is some(limit) and hitch_angle.abs() > limit
 }
 
+// Returns the angle that's kept for the hitch that pulls this unit. One that has a limit keeps its
+// whole turns, so that it can't pass the limit unseen.
+pub fn Unit.counted(self, hitch_angle: F64) -> F64 {
+  if @turning_limit is none { without_whole_turns(hitch_angle) } else { hitch_angle }
+}
+
 // Where one unit stands.
 pub data Pose {
   // The hitch that pulls it.
@@ -54,6 +60,9 @@ pub fn Pose.heading(self) -> F64 { @direction.y.atan2(@direction.x) }
 
 // Returns where a point of the unit's own frame lies on the ground.
 pub fn Pose.to_ground(self, point: Point) -> Point { @axle + point.rotate(@direction) }
+
+// Returns the direction of whatever pulls the unit.
+pub fn Pose.direction_ahead(self) -> Point { direction_behind(@direction, -@hitch_angle) }
 
 // Lays the chain out behind a leader that's at `leader` and faces `facing`.
 pub fn place(units: [Unit], leader: Point, facing: Point, hitch_angles: [F64]) -> List<Pose> {

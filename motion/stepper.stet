@@ -4,7 +4,7 @@
 // between its two ends would put it. So whoever uses the steps can join them with straight lines.
 
 import math { tau }
-import ../geometry/plane { Point, angle_between, without_whole_turns }
+import ../geometry/plane { Point, angle_between }
 import ../geometry/segment { Segment }
 import ../problem { Problem }
 import ./chain { Pose, Unit, are_in_range, first_fold, is_linked, place }
@@ -85,8 +85,8 @@ pub fn Stepper.has_arrived(self) -> Bool {
   @leg_index == @legs.size - 1 and @along == @leg().length()
 }
 
-// Takes one step, which never goes past a corner.
-pub fn Stepper.advance(edit self) fails Problem {
+// Takes one step, which never goes past a corner, and returns how far the leader went.
+pub fn Stepper.advance(edit self) -> F64 fails Problem {
   claim if (old self).is_on(old @legs) {
     @is_on(old @legs) and (old self).station().leads_to(@station())
   }
@@ -120,7 +120,8 @@ pub fn Stepper.advance(edit self) fails Problem {
       @distance = distance / 2.0
     } else {
       @distance = min(ideal, 2.0 * @distance)
-      return @move_to(goal, moved.end)
+      @move_to(goal, moved.end)
+      return distance
     }
   }
 }
@@ -158,13 +159,7 @@ fn Stepper.move_to(edit self, along: F64, take hitch_angles: List<F64>) {
   @along = along
   @hitch_angles = hitch_angles
   if along == @leg().length() and not @has_arrived() { @turn_corner() }
-
-  // A hitch that has a limit keeps its whole angle, so that it can't pass the limit unseen.
-  for index, unit in @units {
-    if unit.turning_limit is none {
-      @hitch_angles[index] = without_whole_turns(@hitch_angles[index])
-    }
-  }
+  for index, unit in @units { @hitch_angles[index] = unit.counted(@hitch_angles[index]) }
 }
 
 // The leader turns on the spot, which bends the first hitch and moves nothing.

@@ -1,0 +1,36 @@
+// The chain at any moment of a run, between steps too.
+
+import ./chain { Unit, place }
+import ./drag { stride }
+import ./stepper { Step }
+
+// The moment that's this share of the way from a step to the next.
+pub data Instant { step: Int, share: F64 }
+
+pub fn Instant.is_before(self, other: Instant) -> Bool {
+  @step < other.step or (@step == other.step and @share < other.share)
+}
+
+// A finished run. `distances` has how far the leader goes from each step to the next.
+pub data Timeline { units: [Unit], steps: [Step], distances: [F64] }
+
+// This drags the chain on from the step before. Mixing two steps' poses would shorten the links,
+// and mixing their hitch angles would add up errors along a long chain.
+pub fn Timeline.chain_at(self, instant: Instant) -> Step {
+  require not @units.is_empty()
+
+  from = @steps[instant.step]
+  if instant.share == 0.0 { return from }
+
+  to = @steps[instant.step + 1]
+  distance = @distances[instant.step] * instant.share
+  var hitch_angles = stride(@units, from.poses.map(pose => pose.hitch_angle), distance).end
+  for index, unit in @units { hitch_angles[index] = unit.counted(hitch_angles[index]) }
+
+  leader = from.leader.mix(to.leader, instant.share)
+  Step {
+    traveled: from.traveled + (to.traveled - from.traveled) * instant.share,
+    leader,
+    poses: place(@units, leader, from.poses[0].direction_ahead(), hitch_angles),
+  }
+}
