@@ -1,10 +1,10 @@
-// Why a run was refused.
+// Why a run, or a question about it, was refused.
 
 // A float can't hold the products of lengths that are far outside this range.
 pub const longest = 1e20
 pub const shortest = 1e-20
 
-// Each Int but the last is a position in the path or in the list of units.
+// Each Int but that of `too_many_steps` is a position in the path, the units or the obstacles.
 pub type Problem =
   | bad_point(Int)
   | path_has_no_length
@@ -21,6 +21,10 @@ pub type Problem =
   // Holds how far the leader had gone.
   | too_abrupt(F64)
   | too_many_steps(Int)
+  | too_few_points(Int)
+  | twisted_block(Int)
+  | negative_radius(Int)
+  | obstacle_out_of_range(Int)
 
 Problem is Shown {
   fn text(self) -> Text {
@@ -39,6 +43,12 @@ Problem is Shown {
       :bad_tolerance(finest) => "the tolerance has to be from {finest} to {longest}"
       :too_abrupt(traveled) => "the chain swings too abruptly to follow, {traveled} along the path"
       :too_many_steps(max_steps) => "the run needs more than max_steps, which is {max_steps}"
+      :too_few_points(obstacle) =>
+        "obstacle {obstacle} needs two points for a line, or three for a block"
+      :twisted_block(obstacle) => "obstacle {obstacle} is a block that crosses itself"
+      :negative_radius(obstacle) => "obstacle {obstacle} needs a radius of 0 or more"
+      :obstacle_out_of_range(obstacle) =>
+        "obstacle {obstacle} needs numbers within 1e10 tolerances of 0"
     }
   }
 }

@@ -17,6 +17,7 @@ import ./motion/path as paths
 import ./motion/progress
 import ./motion/stepper { Stepper }
 import ./motion/straight { starts_aligned, stays_aligned }
+import ./obstacles/obstacle
 import ./problem
 
 pub type Point = plane.Point
@@ -25,6 +26,8 @@ pub type Pose = chain.Pose
 pub type Step = stepper.Step
 pub type Stray = strays.Stray
 pub type Ground = ground.Ground
+pub type Obstacle = obstacle.Obstacle
+pub type Shape = obstacle.Shape
 pub type Problem = problem.Problem
 
 pub data Options {
@@ -68,6 +71,21 @@ pub fn arc(center: Point, radius: F64, from: F64, to: F64, pieces: Int) -> List<
 pub fn rectangle(front: F64, rear: F64, width: F64) -> List<Point> {
   left = width / 2.0
   [point(front, left), point(-rear, left), point(-rear, -left), point(front, -left)]
+}
+
+// A low obstacle, such as a curb, meets only a unit's footprint, or its outline if it has none.
+pub fn post(center: Point, radius: F64 = 0.0, is_low: Bool = false) -> Obstacle {
+  Obstacle { shape: :post(center, radius), is_low }
+}
+
+// Returns a wall or a curb, which joins the points in order. It has no thickness and no inside.
+pub fn line(points: [Point], is_low: Bool = false) -> Obstacle {
+  Obstacle { shape: :line(points), is_low }
+}
+
+// Returns a solid polygon, such as a building. It may be concave, and run either way.
+pub fn block(corners: [Point], is_low: Bool = false) -> Obstacle {
+  Obstacle { shape: :block(corners), is_low }
 }
 
 // Tows the units, listed from front to back, behind a leader that goes straight from each point of

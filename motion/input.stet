@@ -66,7 +66,7 @@ pub fn extent_of(path: [Point], units: [Unit]) -> F64 {
 
 // Whether an outline goes round some ground one way and some the other, as a rectangle does if two
 // of its corners are swapped. Its sweep would leave out part of the real body.
-fn is_twisted(outline: [Point]) -> Bool {
+pub fn is_twisted(outline: [Point]) -> Bool {
   if outline.is_empty() { return false }
 
   var reach = shortest
