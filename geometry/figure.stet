@@ -35,6 +35,14 @@ pub fn Figure.encloses(self, point: Point) -> Bool {
   @is_solid and winding_number(@points, point) != 0
 }
 
+pub fn Figure.is_crossed_by(self, segment: Segment) -> Bool {
+  for index in 0..@edge_count() {
+    if @edge(index).crossing(segment) is not none { return true }
+  }
+
+  false
+}
+
 // Returns the least distance from any edge to a segment, even if that's inside the figure.
 pub fn Figure.gap_from_edges(self, segment: Segment) -> F64 {
   var gap = F64.infinity()
