@@ -17,7 +17,10 @@ import ./motion/path as paths
 import ./motion/progress
 import ./motion/stepper { Stepper }
 import ./motion/straight { starts_aligned, stays_aligned }
-import ./obstacles/obstacle
+import ./motion/timeline { Timeline }
+import ./obstacles/clearance
+import ./obstacles/encounter
+import ./obstacles/obstacle { check_obstacles }
 import ./problem
 
 pub type Point = plane.Point
@@ -28,6 +31,7 @@ pub type Stray = strays.Stray
 pub type Ground = ground.Ground
 pub type Obstacle = obstacle.Obstacle
 pub type Shape = obstacle.Shape
+pub type Encounter = encounter.Encounter
 pub type Problem = problem.Problem
 
 pub data Options {
@@ -241,6 +245,25 @@ pub fn Run.swept_by(self, unit: Int) -> Ground {
 // Returns the ground that any unit's outline passes over. It's worked out at each call.
 pub fn Run.swept(self) -> Ground {
   sweep.swept_ground(@units, @steps, 0, @units.size, @tolerance)
+}
+
+// Returns where the chain comes nearest to any obstacle, between steps too. Returns none if there's
+// no obstacle, or no unit with an outline or a footprint.
+pub fn Run.clearance(self, obstacles: [Obstacle]) -> Encounter? fails Problem {
+  check_obstacles(obstacles, @tolerance)
+  clearance.clearance(@timeline(), 0, @units.size, obstacles, @tolerance)
+}
+
+// Returns the clearance of one unit alone.
+pub fn Run.clearance_of(self, unit: Int, obstacles: [Obstacle]) -> Encounter? fails Problem {
+  require 0 <= unit < @units.size
+
+  check_obstacles(obstacles, @tolerance)
+  clearance.clearance(@timeline(), unit, unit + 1, obstacles, @tolerance)
+}
+
+fn Run.timeline(self) -> Timeline {
+  Timeline { units: @units, steps: @steps, distances: @distances }
 }
 
 // The claims are written in terms of these definitions, which are never compiled.

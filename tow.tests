@@ -1,5 +1,5 @@
 import math { pi }
-import ./motion/timeline { Instant, Timeline }
+import ./motion/timeline { Instant }
 
 const road: List<Point> = [point(0.0, 0.0), point(20.0, 0.0), point(20.0, 20.0)]
 const cart = Unit { axle_distance: 2.0 }
@@ -160,10 +160,6 @@ test "a brief swing past the limit is caught, even with a coarse tolerance" {
     == :folded(1)
   expect follow(long_road, [cart, Unit { ..cart, turning_limit: peak + 0.001 }], options).ending
     == :arrived
-}
-
-fn Run.timeline(self) -> Timeline {
-  Timeline { units: @units, steps: @steps, distances: @distances }
 }
 
 test "between steps, the chain is on the classic tractrix too, however short its axle is" {

@@ -57,7 +57,7 @@ fn Glide.least_gap_to_point(self, part: Figure, trail: Segment) -> F64 {
   part.gap_from_edges(trail) * least_scale - bow
 }
 
-fn Frame.to_ground(self, point: Point) -> Point { @axle + point.rotate(@direction) }
+pub fn Frame.to_ground(self, point: Point) -> Point { @axle + point.rotate(@direction) }
 
 // Returns where a segment on the ground lies in this frame.
 fn Frame.view_of(self, segment: Segment) -> Segment {

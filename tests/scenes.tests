@@ -30,6 +30,17 @@ pub const truck_with_wheels: List<Unit> = [
 pub const left_turn: List<Point> =
   arc(point(0.0, 12.0), 12.0, -pi / 2.0, 0.0, 90) + [point(12.0, 42.0)]
 
+// Its prongs point forward, with a gap of 1.2 between them.
+pub const fork = Unit {
+  axle_distance: 3.0,
+  outline: path_of([(4.0, 1.0), (-1.0, 1.0), (-1.0, -1.0), (4.0, -1.0)])
+    + path_of([(4.0, -0.6), (1.0, -0.6), (1.0, 0.6), (4.0, 0.6)]),
+}
+
+pub const yard: List<Point> = path_of([(-30.0, -5.0), (30.0, -5.0), (30.0, 5.0), (-30.0, 5.0)])
+
+pub fn straight_road(length: F64) -> List<Point> { [point(0.0, 0.0), point(length, 0.0)] }
+
 pub fn path_of(pairs: [(F64, F64)]) -> List<Point> { pairs.map(((x, y)) => point(x, y)) }
 
 fn between(edit rng: random.Rng, low: F64, high: F64) -> F64 { low + (high - low) * rng.float() }
