@@ -25,6 +25,7 @@ pub type Problem =
   | twisted_block(Int)
   | negative_radius(Int)
   | obstacle_out_of_range(Int)
+  | bad_margin
 
 Problem is Shown {
   fn text(self) -> Text {
@@ -49,6 +50,7 @@ Problem is Shown {
       :negative_radius(obstacle) => "obstacle {obstacle} needs a radius of 0 or more"
       :obstacle_out_of_range(obstacle) =>
         "obstacle {obstacle} needs numbers within 1e10 tolerances of 0"
+      :bad_margin => "the margin has to be a finite number, and 0 or more"
     }
   }
 }

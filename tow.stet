@@ -19,6 +19,7 @@ import ./motion/stepper { Stepper }
 import ./motion/straight { starts_aligned, stays_aligned }
 import ./motion/timeline { Timeline }
 import ./obstacles/clearance
+import ./obstacles/contacts
 import ./obstacles/encounter
 import ./obstacles/obstacle { check_obstacles }
 import ./problem
@@ -260,6 +261,15 @@ pub fn Run.clearance_of(self, unit: Int, obstacles: [Obstacle]) -> Encounter? fa
 
   check_obstacles(obstacles, @tolerance)
   clearance.clearance(@timeline(), unit, unit + 1, obstacles, @tolerance)
+}
+
+// Returns the first contact of each obstacle that a unit comes within `margin` of, in order of the
+// distance traveled. A contact is never late, and its gap is at most the margin plus the tolerance.
+pub fn Run.contacts(self, obstacles: [Obstacle], margin: F64 = 0.0) -> List<Encounter>
+    fails Problem {
+  check_obstacles(obstacles, @tolerance)
+  if not (margin >= 0.0 and margin.is_finite()) { fail :bad_margin }
+  contacts.contacts(@timeline(), obstacles, margin, @tolerance)
 }
 
 fn Run.timeline(self) -> Timeline {
