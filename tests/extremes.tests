@@ -1,5 +1,5 @@
 // Input whose numbers are of wildly different sizes, and whose shapes are often degenerate.
-import tow { Options, Point, Unit, follow, point }
+import tow { Options, Point, Unit, block, follow, line, point, post }
 import ../motion/input { extent_of }
 
 type Digit = Int where -3 <= it <= 3
@@ -52,4 +52,17 @@ test "any chain is either refused or gives finite answers" (
   expect run.steps.all(step => step.poses.all(pose => pose.axle.is_finite()))
   expect run.stray(0).distance.is_finite() and run.stray(1).distance.is_finite()
   expect 0.0 <= run.swept().area < F64.infinity()
+
+  obstacles = [post(path[1], tolerance), line(path), block(path.map(corner => corner / 3.0))]
+  if run.clearance(obstacles) is some(clearance) {
+    contacts = run.contacts(obstacles, clearance.gap)
+    expect contacts.any(contact => contact.obstacle == clearance.obstacle)
+    for found in contacts + [clearance] {
+      expect 0.0 <= found.gap <= clearance.gap + tolerance
+      expect found.on_unit.is_finite() and found.on_obstacle.is_finite()
+      expect found.step.poses.all(pose => pose.axle.is_finite())
+    }
+  } else {
+    expect units.all(unit => unit.outline.is_empty())
+  }
 }

@@ -1,7 +1,7 @@
 // Paths and chains for the other tests.
 import math { pi }
 import random
-import tow { Point, Unit, arc, point, rectangle }
+import tow { Obstacle, Point, Unit, arc, block, line, point, post, rectangle }
 import ./model
 
 pub data Scene { path: List<Point>, units: List<Unit> }
@@ -121,6 +121,34 @@ pub fn tangled_scene_for(seed: u64) -> Scene {
   }
 
   Scene { path, units }
+}
+
+// Returns the scene with other bodies. Some units have a footprint, some no outline, and some an
+// outline that's just a point or a line. The first always has an outline.
+pub fn with_any_bodies(scene: Scene, edit rng: random.Rng) -> Scene {
+  var units = copy scene.units
+  for edit unit in units {
+    if unit.outline.is_empty() { unit.outline = any_unit(edit rng).outline }
+    if rng.chance(0.4) { unit.footprint = any_unit(edit rng).outline }
+    if rng.chance(0.3) { unit.outline.truncate(rng.below(3)) }
+  }
+
+  if units[0].outline.is_empty() { units[0].outline.push(point(1.0, 0.5)) }
+  Scene { ..scene, units }
+}
+
+// Returns an obstacle of any kind, within a few meters of a spot.
+pub fn any_obstacle(spot: Point, edit rng: random.Rng) -> Obstacle {
+  center = spot + model.toward(between(edit rng, -pi, pi)) * between(edit rng, 0.0, 10.0)
+  size = spread(edit rng, 0.01, 4.0)
+  corners = any_unit(edit rng).outline.map(corner => center + corner * size)
+  is_low = rng.chance(0.4)
+  match rng.below(4) {
+    0 => post(center, 0.0, is_low)
+    1 => post(center, size, is_low)
+    2 => line(corners[..rng.between(2, corners.size)], is_low)
+    else => block(corners, is_low)
+  }
 }
 
 // Each power of ten in the range is as likely as any other.
