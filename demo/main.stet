@@ -1,8 +1,9 @@
 // Drives a truck around a roundabout and into a tight loop, and a luggage train through a slalom.
-// It prints an SVG picture of each run, with a caption that says how it went.
+// In a yard, the truck's trailer hits a post. It prints an SVG picture of each run, with a caption
+// that says how it went.
 
 import math { pi }
-import tow { Point, Run, Unit, arc, point, rectangle }
+import tow { Encounter, Obstacle, Point, Run, Unit, arc, block, line, point, post, rectangle }
 import ./picture { Panel }
 
 // In meters. The leader is the middle of the tractor's front axle, so its limit is the steering
@@ -36,9 +37,20 @@ fn caption(run: Run, last_unit: Int) -> Text {
   "{ending}, strayed {run.stray(last_unit).distance.to_fixed(2)} m, swept {run.swept().area.to_fixed(0)} m²"
 }
 
-fn panel(title: Str, path: [Point], units: [Unit]) -> Panel {
+fn caption_of_contact(contact: Encounter) -> Text {
+  "unit {contact.unit} hits obstacle {contact.obstacle} after {contact.step.traveled.to_fixed(1)} m"
+}
+
+fn panel(title: Str, path: [Point], units: [Unit], obstacles: [Obstacle] = []) -> Panel {
   run = tow.follow(path, units)
-  Panel { title, caption: caption(run, units.size - 1), path, units, run }
+  contact = run.contacts(obstacles).first()
+  text = if contact is some(first) {
+    caption_of_contact(first)
+  } else {
+    caption(run, units.size - 1)
+  }
+
+  Panel { title, caption: text, path, units, run, obstacles, contact }
 }
 
 fn main() {
@@ -50,11 +62,19 @@ fn main() {
     point(x - 9.0, 7.0 * (1.0 - (x / 4.5).cos()) - 12.0)
   })
 
+  corner = arc(point(0.0, -6.0), 12.0, -pi / 2.0, 0.0, 90) + [point(12.0, 14.0)]
+  yard = [
+    post(point(7.0, -10.0), radius: 0.3),
+    line([point(15.0, -20.0), point(15.0, 16.0)]),
+    block([point(-14.0, -8.0), point(2.0, -8.0), point(2.0, 10.0), point(-14.0, 10.0)]),
+  ]
+
   Console.print(
     picture.draw([
       panel("Roundabout", roundabout, [tractor, semitrailer]),
       panel("Tight loop", tight_loop, [tractor, semitrailer]),
       panel("Luggage train", slalom, List.filled(4, luggage_cart)),
+      panel("Yard", corner, [tractor, semitrailer], yard),
     ]).text()
   )
 }
