@@ -59,6 +59,7 @@ pub type Run {
   reference_path: strays.ReferencePath,
   tolerance: F64,
 }
+  claim every step in @steps { chain.is_linked(@units, step.leader, step.poses) }
 
 pub fn point(x: F64, y: F64) -> Point { vec2(x, y) }
 
@@ -251,6 +252,8 @@ pub fn Run.swept(self) -> Ground {
 // Returns where the chain comes nearest to any obstacle, between steps too. Returns none if there's
 // no obstacle, or no unit with an outline or a footprint.
 pub fn Run.clearance(self, obstacles: [Obstacle]) -> Encounter? fails Problem {
+  claim if succeeds and result is some(found) { @links(found.step) }
+
   check_obstacles(obstacles, @tolerance)
   clearance.clearance(@timeline(), 0, @units.size, obstacles, @tolerance)
 }
@@ -258,6 +261,8 @@ pub fn Run.clearance(self, obstacles: [Obstacle]) -> Encounter? fails Problem {
 // Returns the clearance of one unit alone.
 pub fn Run.clearance_of(self, unit: Int, obstacles: [Obstacle]) -> Encounter? fails Problem {
   require 0 <= unit < @units.size
+
+  claim if succeeds and result is some(found) { @links(found.step) }
 
   check_obstacles(obstacles, @tolerance)
   clearance.clearance(@timeline(), unit, unit + 1, obstacles, @tolerance)
@@ -267,6 +272,10 @@ pub fn Run.clearance_of(self, unit: Int, obstacles: [Obstacle]) -> Encounter? fa
 // distance traveled. A contact is never late, and its gap is at most the margin plus the tolerance.
 pub fn Run.contacts(self, obstacles: [Obstacle], margin: F64 = 0.0) -> List<Encounter>
     fails Problem {
+  claim if succeeds {
+    every contact in result { @links(contact.step) }
+  }
+
   check_obstacles(obstacles, @tolerance)
   if not (margin >= 0.0 and margin.is_finite()) { fail :bad_margin }
   contacts.contacts(@timeline(), obstacles, margin, @tolerance)
@@ -277,6 +286,9 @@ fn Run.timeline(self) -> Timeline {
 }
 
 // The claims are written in terms of these definitions, which are never compiled.
+
+// Whether a step has one pose for each unit, with every link at its length.
+spec fn Run.links(self, step: Step) -> Bool { chain.is_linked(@units, step.leader, step.poses) }
 
 spec fn starts_at(start: Point, units: [Unit], step: Step) -> Bool {
   identical(step.leader, start)

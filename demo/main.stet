@@ -43,7 +43,7 @@ fn caption_of_contact(contact: Encounter) -> Text {
 
 fn panel(title: Str, path: [Point], units: [Unit], obstacles: [Obstacle] = []) -> Panel {
   run = tow.follow(path, units)
-  contact = run.contacts(obstacles).first()
+  contact = copy run.contacts(obstacles).first()
   text = if contact is some(first) {
     caption_of_contact(first)
   } else {

@@ -1,6 +1,6 @@
 // The chain at any moment of a run, between steps too.
 
-import ./chain { Unit, place }
+import ./chain { Unit, is_linked, place }
 import ./drag { stride }
 import ./stepper { Step }
 
@@ -19,6 +19,8 @@ pub data Timeline { units: [Unit], steps: [Step], distances: [F64] }
 pub fn Timeline.chain_at(self, instant: Instant) -> Step {
   require not @units.is_empty()
 
+  claim if @is_linked() { @links(result) }
+
   from = @steps[instant.step]
   if instant.share == 0.0 { return from }
 
@@ -34,3 +36,12 @@ pub fn Timeline.chain_at(self, instant: Instant) -> Step {
     poses: place(@units, leader, from.poses[0].direction_ahead(), hitch_angles),
   }
 }
+
+// The claims are written in terms of these definitions, which are never compiled.
+
+pub spec fn Timeline.is_linked(self) -> Bool {
+  every step in @steps { @links(step) }
+}
+
+// Whether a step has one pose for each unit, with every link at its length.
+pub spec fn Timeline.links(self, step: Step) -> Bool { is_linked(@units, step.leader, step.poses) }

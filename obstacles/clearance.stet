@@ -23,6 +23,8 @@ pub fn clearance(
   obstacles: [Obstacle],
   tolerance: F64,
 ) -> Encounter? {
+  claim if timeline.is_linked() and result is some(given) { timeline.links(given.step) }
+
   (passages, slices) = (passages_of(timeline, first, last), slices_of(timeline, tolerance))
   var search = Search { tolerance }
   for index, obstacle in obstacles {
@@ -30,8 +32,8 @@ pub fn clearance(
     for passage in passages { search.add(Approach { passage, target, slices }, index) }
   }
 
-  nearest = try search.nearest
-  found = encounter_at(timeline, nearest.instant, nearest.unit, obstacles, nearest.obstacle)
+  Nearest { instant, unit, obstacle, .. } = try search.nearest
+  found = encounter_at(timeline, instant, unit, obstacles[obstacle], obstacle)
 
   // A collision may be found as it begins, when the chain that's drawn is still a hair short of it.
   if search.has_touched() {

@@ -21,12 +21,29 @@ pub fn contacts(
   margin: F64,
   tolerance: F64,
 ) -> List<Encounter> {
+  claim if timeline.is_linked() {
+    every contact in result { timeline.links(contact.step) }
+  }
+
+  // Each obstacle has just the contact that a search for it alone finds.
+  claim every contact in result {
+    0 <= contact.obstacle < obstacles.size
+      and touch_alone(timeline, obstacles[contact.obstacle], margin, tolerance) is some(touch)
+      and contact.unit == touch.unit
+      and identical(contact.step, timeline.chain_at(touch.instant))
+  }
+
+  claim every index, obstacle in obstacles {
+    result.count(contact => contact.obstacle == index)
+      == if touch_alone(timeline, obstacle, margin, tolerance) is none { 0 } else { 1 }
+  }
+
   passages = passages_of(timeline, 0, timeline.units.size)
   slices = slices_of(timeline, tolerance)
   var found = List<Encounter>()
   for index, obstacle in obstacles {
     if first_touch(passages, slices, obstacle, margin, tolerance) is some(touch) {
-      found.push(encounter_at(timeline, touch.instant, touch.unit, obstacles, index))
+      found.push(encounter_at(timeline, touch.instant, touch.unit, obstacle, index))
     }
   }
 
@@ -76,4 +93,10 @@ fn Search.look_in(edit self, approach: Approach, pair: Pair) {
 fn Search.would_be_earliest(self, pair: Pair) -> Bool {
   earliest = @earliest else return true
   pair.span.start.is_before(earliest.instant)
+}
+
+// The claims are written in terms of this definition, which is never compiled.
+spec fn touch_alone(timeline: Timeline, obstacle: Obstacle, margin: F64, tolerance: F64) -> Touch? {
+  passages = passages_of(timeline, 0, timeline.units.size)
+  first_touch(passages, slices_of(timeline, tolerance), obstacle, margin, tolerance)
 }

@@ -23,10 +23,13 @@ pub fn encounter_at(
   timeline: Timeline,
   instant: Instant,
   unit: Int,
-  obstacles: [Obstacle],
+  obstacle: Obstacle,
   index: Int,
 ) -> Encounter {
-  (step, obstacle) = (timeline.chain_at(instant), obstacles[index])
+  claim result.unit == unit and result.obstacle == index
+  claim identical(result.step, timeline.chain_at(instant))
+
+  step = timeline.chain_at(instant)
   figure = figure_of(obstacle.shape)
   bridges = parts_of(timeline.units[unit], obstacle.is_low).map(part => {
     part.map(corner => step.poses[unit].to_ground(corner)).bridge_to(figure)
