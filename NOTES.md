@@ -1,5 +1,11 @@
 # Notes
 
+## Open question
+- Should a question about obstacles be quicker than the swept ground even on a dead straight road? There
+  the run has a dozen steps, and its ground takes less time than it does to read the obstacles. The
+  program takes "a long road" to mean one that bends. A straight 10 km with a wall and 1,000 posts takes
+  under a millisecond, or 7 if every post is hit.
+
 ## Rules that must always hold
 1. No link stretches or shrinks, beyond rounding.
 2. Every step has exactly one pose for each unit.

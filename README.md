@@ -1,12 +1,12 @@
 # tow
 A Stet package that follows a chain of hinged trailers behind a leading path. It gives each unit's
-poses, the ground it sweeps, how far it strays from the path, and the first place a hitch folds too
-far.
+poses, the ground it sweeps, how far it strays from the path, the first place a hitch folds too far,
+and whether it clears the curbs, walls and posts.
 
 Add it with `stet add DIR scope/tow`, where DIR is this folder.
 
 ```stet
-import scope/tow { Unit, arc, point, rectangle }
+import scope/tow { Unit, arc, line, point, post, rectangle }
 import math { pi }
 
 fn main() {
@@ -34,10 +34,20 @@ fn main() {
 
   Console.print("The trailer cuts in by {run.stray(1).distance.to_fixed(2)} m.")
   Console.print("The truck sweeps {run.swept().area.to_fixed(0)} square meters.")
+
+  obstacles = [post(point(7.0, 8.0), radius: 0.15), line([point(14.0, 0.0), point(14.0, 40.0)])]
+  for contact in run.contacts(obstacles, margin: 0.5) {
+    place = contact.step.traveled.to_fixed(1)
+    Console.print("Unit {contact.unit} is too near obstacle {contact.obstacle} after {place} m.")
+  }
+
+  if run.clearance_of(0, obstacles) is some(nearest) {
+    Console.print("The tractor clears them by {nearest.gap.to_fixed(2)} m.")
+  }
 }
 ```
 
-`stet run demo/main.stet > demo.svg` draws three more runs.
+`stet run demo/main.stet > demo.svg` draws four more runs, one of them with a contact.
 
 ## The chain
 ```
@@ -78,6 +88,8 @@ step is a real corner, which can fold the first hitch, so a noisier path needs a
 | `track(unit)` | Where its axle was at each step |
 | `stray(unit)` | The greatest `distance` from its axle to its own stretch of the path, and where that was |
 | `swept_by(unit)`, `swept()` | The `Ground` that it, or the whole chain, passed over, with `outlines`, `holes`, `area` and `covers(point)` |
+| `clearance(obstacles)`, `clearance_of(unit, obstacles)` | The `Encounter` with the least gap, for the whole chain or one unit, or none if nothing can meet |
+| `contacts(obstacles, margin)` | The first `Encounter` with each obstacle that a unit comes within the margin of, which is 0 by default |
 
 Steps are short in turns and long on straights, so that joining them with straight lines stays within
 `Options { tolerance }` of the true motion. That's 0.01 by default. Strays and swept ground are as
@@ -103,7 +115,44 @@ side by side with gaps between them.
 
 Set `Options { max_steps }` for input that you don't trust: free hitches far behind short axles whip
 about, which takes very many steps. Limit the number of units and of their corners too, since checking
-an outline can take time and memory as the square of its corners.
+an outline, a footprint or a block can take time and memory as the square of its corners.
+
+## Obstacles
+Obstacles are put to a finished run, so they never stop or change it.
+
+| An `Obstacle` | What it is |
+|-|-|
+| `post(center, radius)` | A disc. The radius is 0 by default |
+| `line(points)` | A wall or a curb, of two or more points. It has no thickness and no inside, even if it closes |
+| `block(corners)` | A solid polygon of three or more corners, either way round. It may be concave |
+
+Give any of them `is_low: true` if a body may overhang it. It then meets only a unit's footprint, or
+its outline if it has no footprint. Any other obstacle meets both, and a unit with neither meets nothing.
+
+| An `Encounter`'s | What it is |
+|-|-|
+| `unit`, `obstacle` | Their positions in their lists |
+| `gap` | The least distance between them. It's 0 if they touch or overlap, or one is inside the other |
+| `on_unit`, `on_obstacle` | A nearest point on each |
+| `step` | The whole chain at that moment, as a `Step`, though it may fall between the run's steps |
+
+Every moment counts, from the start to where the run arrived or folded. The clearance is right to
+within the tolerance, and of moments that are as near, any may be given.
+
+Contacts err on the safe side. One is never later than the first moment when the true gap is at most
+the margin, and at its moment the true gap is at most the margin plus the tolerance. So a contact's
+`gap` is usually a little over the margin. If the clearance is at most the margin, there's a contact.
+Contacts are in order of the distance traveled, and ties go to the earlier obstacle and to the frontmost
+unit. Where the motion magnifies errors, it magnifies these too.
+
+A question fails with a `Problem` that names the first bad obstacle: one with too few points, a twisted
+block, a negative radius, or a number that isn't finite or is beyond 1e10 tolerances. A margin that's
+negative or not finite is refused too.
+
+A question takes under a microsecond a step for each unit, and about 5 more each time that a unit
+passes an obstacle. On a winding road of 10 km with two walls and 1,000 posts, that's about a fortieth
+of the time that the swept ground takes. A dead straight road has very few steps, so there the swept
+ground can be the quicker.
 
 ## What's proved
 For every run that `follow` returns:
@@ -129,6 +178,12 @@ For every run that `follow` returns:
   links between them. Each link may add an error of 1e-13 of the leader's largest coordinate or of the
   chain's length, whichever is greater. The positions are proved for up to 1e12 units.
 
+For every clearance and contact that a run returns:
+- **Its chain** has exactly one pose for each unit, with the links as above. That its numbers are finite
+  is only tested, and the proof about links says nothing of any that aren't.
+- **Other obstacles.** An obstacle has at most one contact. Whether it has one, and that contact's unit
+  and chain, are what a search for that obstacle alone gives. That the search is right is only tested.
+
 ## What's checked at run time
 The proofs about directions start from two facts that are checked at each step: that a leg's
 direction has a length of 1, and that a hitch angle's cosine and sine do. If either didn't, `follow`
@@ -149,5 +204,10 @@ returns at all. These are tested:
   runs that fold. Also that a stray doesn't depend on the units behind or on path outside the stretch,
   and that aligned units on a straight path have none. Also that only cracks are closed, and no wider
   holes, and that a thin outline's ground is in one piece.
+- Clearance and contacts, against known answers, and against the model on runs that arrive and on runs
+  that fold: that no contact is missed or late, even where the model only grazes the margin, that none
+  is too early, and that the chain and the nearest points are right. Also the order of contacts and their
+  ties, what a low obstacle meets, and that there's a contact at a margin of the clearance.
+- That a footprint sweeps no ground, and moves no stray or last pose by more than the tolerance.
 - That good input is accepted, that bad input is refused and doesn't panic, and that a run keeps to
   `max_steps`.
