@@ -1,11 +1,5 @@
 # Notes
 
-## Open question
-- Should a question about obstacles be quicker than the swept ground even on a dead straight road? There
-  the run has a dozen steps, and its ground takes less time than it does to read the obstacles. The
-  program takes "a long road" to mean one that bends. A straight 10 km with a wall and 1,000 posts takes
-  under a millisecond, or 7 if every post is hit.
-
 ## Rules that must always hold
 1. No link stretches or shrinks, beyond rounding.
 2. Every step has exactly one pose for each unit.
@@ -25,17 +19,27 @@
 13. Whether an obstacle has a contact, and when, doesn't depend on the other obstacles.
 14. If the clearance that's reported is at most the margin, there's a contact.
 15. Obstacles never stop or change a run, and a footprint changes no other answer beyond the tolerance.
+16. At every step, the leader is within the tolerance of the path, as the corner radius rounds it.
+17. A run starts at the path's first point and, if it arrives, ends at its last.
+18. No corner is taken more tightly than the corner radius. A path with no room for that is refused.
 
 ## Other rules
 - A hitch may reach its limit exactly. A run ends within a quarter of the tolerance, along the path,
-  of where the computed motion passes it, or at the corner that does.
-- A half turn goes toward the side that the first hitch is already bent to.
-- There's a step at each corner, and its first hitch angle is measured from the leg that follows.
+  of where the computed motion passes it, or at the sharp corner that does. On an arc, however small,
+  the leader has turned by at most 0.005 radians since then.
+- With no corner radius, a half turn goes toward the side that the first hitch is already bent to.
+- There's a step at each sharp corner, and its first hitch angle is measured from the leg that follows.
+  A rounded corner has a step at each end of its arc.
 - Remaining points that coincide, or lie in line, to within 1e-13 of the scene's size aren't corners,
   and get no step. The scene's size is the path's largest coordinate plus the chain's reach. The limit
   on the tolerance takes that from the path as given, since the tolerance decides what remains.
 - A last point that takes another's place isn't judged again. So the last leg may be shorter than a
   quarter of the tolerance, and still starts at a real corner.
+- Corners are rounded once repeats and points in line are left out, so those take no room from an arc.
+  A leg that's too short is named by the point that was kept at its start, and not by a repeat of it.
+- Arcs may overrun their leg by 1e-11 of the scene's size, since a very gentle or very sharp corner
+  magnifies the rounding of its points. A turn within 1e-13 of that size of doubling back is a half turn.
+- A bad corner radius is refused even on a path that has no corners.
 - A free hitch's angle is from -pi to pi. One with a limit counts on past pi, so it can't go right
   round unseen.
 - A part of an outline that's too thin to leave ground, such as a line or a point, is thickened by up
@@ -57,4 +61,6 @@
   1/64 of the tolerance. Both nearest points are then the same point of the obstacle.
 - Obstacles are checked before the margin, and even if no unit could meet them. A post's radius is held
   to 1e10 tolerances too, and a margin isn't.
+- On a long road that bends, a question about obstacles is quicker than the swept ground. On a dead
+  straight one it needn't be.
 - A chain may have no units. Asking about a unit that it doesn't have is a panic.
