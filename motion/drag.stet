@@ -1,8 +1,8 @@
-// How a chain bends when its leader moves straight ahead.
+// How a chain bends when its leader moves, straight ahead or along an arc.
 //
 // A unit whose hitch moves in a straight line follows a tractrix, which has an exact formula.
-// That's stable for a move of any length. Only the first hitch really moves in a line, so the
-// others are taken to move along their chords, and `stride` cancels most of the error in that.
+// That's stable for a move of any length. Only the first hitch ever moves in a line, so each is
+// taken to move along its chord, and `stride` cancels most of the error in that.
 //
 // Everything is worked out in each unit's own frame, so the answer doesn't depend on where the
 // chain is or which way it points.
@@ -10,6 +10,7 @@
 import vectors { vec2 }
 import ../geometry/plane { Point, direction_at }
 import ./chain { Unit }
+import ./move { Move }
 
 pub data Stride {
   // The hitch angles in the middle of a move, and at its end.
@@ -19,16 +20,16 @@ pub data Stride {
   errors: List<F64>,
 }
 
-// Moves the leader straight ahead by `distance`.
-pub fn stride(units: [Unit], hitch_angles: [F64], distance: F64) -> Stride {
-  claim if is_straight(hitch_angles) { is_straight(result.end) }
+pub fn stride(units: [Unit], hitch_angles: [F64], move: Move) -> Stride {
+  claim if move.turn == 0.0 and is_straight(hitch_angles) { is_straight(result.end) }
 
-  if hitch_angles.all(angle => angle == 0.0) {
+  if move.turn == 0.0 and hitch_angles.all(angle => angle == 0.0) {
     return Stride { halfway: hitch_angles, end: hitch_angles, errors: List.filled(units.size, 0.0) }
   }
 
-  halfway = drag(units, hitch_angles, distance / 2.0)
-  var in_two = drag(units, halfway, distance / 2.0), in_one = drag(units, hitch_angles, distance)
+  half = move.part(0.5)
+  halfway = drag(units, hitch_angles, half)
+  var in_two = drag(units, halfway, half), in_one = drag(units, hitch_angles, move)
 
   // Two half moves have a quarter of the error of a whole one, which shows how large that error is
   // (Richardson extrapolation). That's less true of a unit that's shorter than the move, so the
@@ -50,12 +51,12 @@ pub spec fn is_straight(hitch_angles: [F64]) -> Bool {
   every angle in hitch_angles { angle == 0.0 }
 }
 
-fn drag(units: [Unit], hitch_angles: [F64], distance: F64) -> List<F64> {
+fn drag(units: [Unit], hitch_angles: [F64], move: Move) -> List<F64> {
   var dragged = List<F64>()
   dragged.reserve(units.size)
 
   // How far the next hitch moves, in the frame that the unit ahead of it started in.
-  var hitch_move = vec2(distance, 0.0), turn_ahead = 0.0
+  var hitch_move = move.span(), turn_ahead = move.turn
   for index, unit in units {
     pull = hitch_move.rotate(direction_at(hitch_angles[index]))
     turn = tractrix_turn(pull, unit.axle_distance)

@@ -9,6 +9,7 @@ import ../geometry/segment { Segment }
 import ../problem { Problem }
 import ./chain { Pose, Unit, are_in_range, first_fold, is_linked, place }
 import ./drag { is_straight, stride }
+import ./move { Move }
 import ./path { doubles_back, length_of }
 import ./progress { Station, is_at }
 
@@ -106,7 +107,7 @@ pub fn Stepper.advance(edit self) -> F64 fails Problem {
     // The leader never goes back, or past the end of its leg.
     prove if 0.0 <= @along <= @leg().length() { @along <= goal <= @leg().length() }
     distance = goal - @along
-    moved = stride(@units, @hitch_angles, distance)
+    moved = stride(@units, @hitch_angles, Move { distance })
     halfway = @poses_at(@along + distance / 2.0, moved.halfway)
     end = @poses_at(goal, moved.end)
     error = @error_in(start, halfway, end, moved.errors)

@@ -2,6 +2,7 @@
 
 import ./chain { Unit, is_linked, place }
 import ./drag { stride }
+import ./move { Move }
 import ./stepper { Step }
 
 // The moment that's this share of the way from a step to the next.
@@ -26,7 +27,7 @@ pub fn Timeline.chain_at(self, instant: Instant) -> Step {
 
   to = @steps[instant.step + 1]
   distance = @distances[instant.step] * instant.share
-  var hitch_angles = stride(@units, from.poses.map(pose => pose.hitch_angle), distance).end
+  var hitch_angles = stride(@units, from.poses.map(pose => pose.hitch_angle), Move { distance }).end
   for index, unit in @units { hitch_angles[index] = unit.counted(hitch_angles[index]) }
 
   leader = from.leader.mix(to.leader, instant.share)
