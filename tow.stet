@@ -7,14 +7,15 @@ pub module
 
 import vectors { vec2 }
 import ./geometry/plane
-import ./geometry/segment { Segment }
 import ./measure/ground
 import ./measure/stray as strays
 import ./measure/sweep
 import ./motion/chain
 import ./motion/input
+import ./motion/move { Move }
 import ./motion/path as paths
 import ./motion/progress
+import ./motion/section { Section }
 import ./motion/stepper { Stepper }
 import ./motion/straight { starts_aligned, stays_aligned }
 import ./motion/timeline { Timeline }
@@ -53,8 +54,8 @@ pub type Run {
   // The first is at the start of the path, and there's one at each corner.
   pub readonly steps: List<Step>,
   pub readonly ending: Ending,
-  // How far the leader goes from each step to the next. That may be lost in rounding in `traveled`.
-  distances: List<F64>,
+  // How the leader goes from each step to the next. How far may be lost in rounding in `traveled`.
+  moves: List<Move>,
   units: List<Unit>,
   reference_path: strays.ReferencePath,
   tolerance: F64,
@@ -141,7 +142,8 @@ pub fn follow(path: [Point], units: [Unit], options: Options = Options {}) -> Ru
 
   // No leg is shorter than the rounding, so none is too short for the proofs about floats.
   prove every leg in legs { leg.is_ordinary() } by { prove rounding >= 1e-34 }
-  (steps, ending, distances) = drive(legs, finest_detail, units, options)
+  sections = legs.map(leg => Section.of_leg(leg))
+  (steps, ending, moves) = drive(sections, finest_detail, units, options)
   prove if legs.size == 1 and starts_aligned(units) {
     straight.stays_on_path(points, rounding, units, steps)
   } by {
@@ -149,21 +151,21 @@ pub fn follow(path: [Point], units: [Unit], options: Options = Options {}) -> Ru
   }
 
   reference_path = strays.ReferencePath(legs, units)
-  Run { steps, ending, distances, units, reference_path, tolerance: options.tolerance }
+  Run { steps, ending, moves, units, reference_path, tolerance: options.tolerance }
 }
 
 fn drive(
-  legs: [Segment],
+  sections: [Section],
   rounding: F64,
   units: [Unit],
   options: Options,
-) -> (List<Step>, Ending, List<F64>) fails Problem {
-  spec is_ordinary = (every leg in legs { leg.is_ordinary() })
+) -> (List<Step>, Ending, List<Move>) fails Problem {
+  spec is_ordinary = (every section in sections { section.is_ordinary() })
     and every unit in units { unit.is_ordinary() }
 
   claim if succeeds and is_ordinary {
-    starts_at(legs[0].start, units, result.0[0])
-      and progress.keeps_to(legs, result.0, has_arrived: result.1 == :arrived)
+    starts_at(sections[0].chord.start, units, result.0[0])
+      and progress.keeps_to(sections, result.0, has_arrived: result.1 == :arrived)
       and every step in result.0 { chain.are_in_range(step.poses) }
   }
 
@@ -172,35 +174,35 @@ fn drive(
   }
 
   claim if succeeds { stops_at_first_fold(units, result.0, result.1) }
-  claim if succeeds and legs.size == 1 and starts_aligned(units) { stays_aligned(result.0) }
+  claim if succeeds and sections.size == 1 and starts_aligned(units) { stays_aligned(result.0) }
   claim if succeeds and is_ordinary and result.1 == :arrived {
-    identical(result.0[result.0.size - 1].leader, legs[legs.size - 1].end)
+    identical(result.0[result.0.size - 1].leader, sections[sections.size - 1].chord.end)
   }
 
-  var motion = Stepper.new(units, legs, rounding, options.tolerance), steps = List<Step>()
-  var distances = List<F64>()
+  var motion = Stepper.new(units, sections, rounding, options.tolerance), steps = List<Step>()
+  var moves = List<Move>()
   spec var stations: [progress.Station] = [motion.station()]
   loop {
     // `stations` has one for each step so far, and then one for where the leader is now.
     invariant stations.size == steps.size + 1 and identical(stations[steps.size], motion.station())
-    invariant if is_ordinary { motion.is_on(legs) and progress.are_in_order(stations) }
+    invariant if is_ordinary { motion.is_on(sections) and progress.are_in_order(stations) }
     invariant if is_ordinary {
       every index, step in steps {
-        progress.is_at(step, stations[index], legs) and chain.are_in_range(step.poses)
+        progress.is_at(step, stations[index], sections) and chain.are_in_range(step.poses)
       }
     }
 
     invariant if steps.is_empty() {
       motion.is_at_start_angles(units)
     } else {
-      not is_ordinary or starts_at(legs[0].start, units, steps[0])
+      not is_ordinary or starts_at(sections[0].chord.start, units, steps[0])
     }
 
     invariant every step in steps { chain.is_linked(units, step.leader, step.poses) }
 
     // The loop only goes round again after a step that had no fold.
     invariant every step in steps { chain.is_within_limits(units, step.poses) }
-    invariant if legs.size == 1 and starts_aligned(units) {
+    invariant if sections.size == 1 and starts_aligned(units) {
       motion.runs_straight() and stays_aligned(steps)
     }
 
@@ -211,10 +213,10 @@ fn drive(
     step = motion.step()
     fold = chain.first_fold(units, step.poses)
     steps.push(step)
-    prove if is_ordinary { progress.stops_at(stations, legs, steps) }
-    if fold is some(hitch) { return (steps, :folded(hitch), distances) }
-    if motion.has_arrived() { return (steps, :arrived, distances) }
-    distances.push(motion.advance())
+    prove if is_ordinary { progress.stops_at(stations, sections, steps) }
+    if fold is some(hitch) { return (steps, :folded(hitch), moves) }
+    if motion.has_arrived() { return (steps, :arrived, moves) }
+    moves.push(motion.advance())
     spec stations = stations + [motion.station()]
   }
 }
@@ -281,9 +283,7 @@ pub fn Run.contacts(self, obstacles: [Obstacle], margin: F64 = 0.0) -> List<Enco
   contacts.contacts(@timeline(), obstacles, margin, @tolerance)
 }
 
-fn Run.timeline(self) -> Timeline {
-  Timeline { units: @units, steps: @steps, distances: @distances }
-}
+fn Run.timeline(self) -> Timeline { Timeline { units: @units, steps: @steps, moves: @moves } }
 
 // The claims are written in terms of these definitions, which are never compiled.
 

@@ -167,7 +167,8 @@ test "between steps, the chain is on the classic tractrix too, however short its
   run = follow(road, [Unit { axle_distance }])
   corner = try run.steps.find_where(step => step.leader == road[1])
   for step in corner..corner + 40 {
-    t = (run.distances[corner..step].sum() + 0.3 * run.distances[step]) / axle_distance
+    distance = run.moves[corner..step].sum(move => move.distance) + 0.3 * run.moves[step].distance
+    t = distance / axle_distance
     chain = run.timeline().chain_at(Instant { step, share: 0.3 })
     expect (chain.poses[0].direction - point(1.0 / t.cosh(), t.tanh())).length() < 1e-12
     expect (chain.leader - point(20.0, t * axle_distance)).length() < 1e-12

@@ -148,11 +148,6 @@ fn chord(points: [Point], from: Int, to: Int) -> Segment {
 
 // The claims are written in terms of these definitions, which are never compiled.
 
-pub spec fn length_of(legs: [Segment]) -> F64 {
-  last = legs.last() else return 0.0
-  length_of(legs[..legs.size - 1]) + last.length()
-}
-
 pub spec fn is_at_end(point: Point, points: [Point], rounding: F64) -> Bool {
   end = points.last() else return false
   identical(point, end) or (end - point).length() <= rounding

@@ -5,13 +5,13 @@
 
 import math { tau }
 import ../geometry/plane { Point, angle_between }
-import ../geometry/segment { Segment }
 import ../problem { Problem }
 import ./chain { Pose, Unit, are_in_range, first_fold, is_linked, place }
 import ./drag { is_straight, stride }
 import ./move { Move }
-import ./path { doubles_back, length_of }
+import ./path { doubles_back }
 import ./progress { Station, is_at }
+import ./section { Section, length_of }
 
 // The halfway point isn't always the worst one, and the stray and the swept ground add errors of
 // their own, so a step may use only this share of the tolerance.
@@ -32,32 +32,33 @@ pub data Step {
 
 pub type Stepper {
   units: [Unit],
-  legs: [Segment],
+  sections: [Section],
   // Smaller detail in the path is ignored.
   rounding: F64,
   tolerance: F64,
   radii: List<F64>,
-  // The leader is `along` the leg at `leg_index`, which starts `before_leg` along the path.
-  leg_index: Size = 0,
+  // The leader is `along` the section at `section_index`, which starts `before_section` along the
+  // path.
+  section_index: Size = 0,
   along: F64 = 0.0,
-  before_leg: F64 = 0.0,
+  before_section: F64 = 0.0,
   hitch_angles: List<F64>,
   // How far to try to go next.
   distance: F64,
 }
 
-pub fn Stepper.new(units: [Unit], legs: [Segment], rounding: F64, tolerance: F64) -> Stepper {
-  require not legs.is_empty()
+pub fn Stepper.new(units: [Unit], sections: [Section], rounding: F64, tolerance: F64) -> Stepper {
+  require not sections.is_empty()
 
-  claim identical(result.station(), Station { leg: 0, along: 0.0 })
-  claim if (every leg in legs { leg.is_ordinary() }) { result.is_on(legs) }
-  claim if legs.size == 1 and (every unit in units { unit.start_angle == 0.0 }) {
+  claim identical(result.station(), Station { section: 0, along: 0.0 })
+  claim if (every section in sections { section.is_ordinary() }) { result.is_on(sections) }
+  claim if sections.size == 1 and (every unit in units { unit.start_angle == 0.0 }) {
     result.runs_straight()
   }
 
   Stepper {
     units,
-    legs,
+    sections,
     rounding,
     tolerance,
     radii: units.map(unit => unit.radius()),
@@ -68,28 +69,28 @@ pub fn Stepper.new(units: [Unit], legs: [Segment], rounding: F64, tolerance: F64
 
 pub fn Stepper.step(self) -> Step {
   claim is_linked(@units, result.leader, result.poses)
-  claim if @is_on(@legs) and (every unit in @units { unit.is_ordinary() }) {
+  claim if @is_on(@sections) and (every unit in @units { unit.is_ordinary() }) {
     are_in_range(result.poses)
   }
 
-  claim if @is_on(@legs) { is_at(result, @station(), @legs) }
+  claim if @is_on(@sections) { is_at(result, @station(), @sections) }
   claim if @runs_straight() {
     every pose in result.poses { pose.hitch_angle == 0.0 }
   }
 
-  leader = @leg().point_at(@along)
-  poses = place(@units, leader, @facing(), @hitch_angles)
-  Step { traveled: @before_leg + @along, leader, poses }
+  leader = @section().point_at(@along)
+  poses = place(@units, leader, @section().facing_at(@along), @hitch_angles)
+  Step { traveled: @before_section + @along, leader, poses }
 }
 
 pub fn Stepper.has_arrived(self) -> Bool {
-  @leg_index == @legs.size - 1 and @along == @leg().length()
+  @section_index == @sections.size - 1 and @along == @section().length()
 }
 
-// Takes one step, which never goes past a corner, and returns how far the leader went.
-pub fn Stepper.advance(edit self) -> F64 fails Problem {
-  claim if (old self).is_on(old @legs) {
-    @is_on(old @legs) and (old self).station().leads_to(@station())
+// Takes one step, which never goes past the end of a section, and returns how the leader moved.
+pub fn Stepper.advance(edit self) -> Move fails Problem {
+  claim if (old self).is_on(old @sections) {
+    @is_on(old @sections) and (old self).station().leads_to(@station())
   }
 
   claim if (old self).runs_straight() { @runs_straight() }
@@ -100,14 +101,15 @@ pub fn Stepper.advance(edit self) -> F64 fails Problem {
     invariant identical(self, Stepper { ..old self, distance: @distance })
 
     // A step this short would be lost in rounding.
-    if not (@distance > 8.0 * F64.epsilon() * @along) { fail :too_abrupt(@before_leg + @along) }
+    if not (@distance > 8.0 * F64.epsilon() * @along) { fail :too_abrupt(@before_section + @along) }
 
-    goal = min(@along + @distance, @leg().length())
+    goal = min(@along + @distance, @section().length())
 
-    // The leader never goes back, or past the end of its leg.
-    prove if 0.0 <= @along <= @leg().length() { @along <= goal <= @leg().length() }
+    // The leader never goes back, or past the end of its section.
+    prove if 0.0 <= @along <= @section().length() { @along <= goal <= @section().length() }
     distance = goal - @along
-    moved = stride(@units, @hitch_angles, Move { distance })
+    move = @section().move_by(distance)
+    moved = stride(@units, @hitch_angles, move)
     halfway = @poses_at(@along + distance / 2.0, moved.halfway)
     end = @poses_at(goal, moved.end)
     error = @error_in(start, halfway, end, moved.errors)
@@ -122,7 +124,7 @@ pub fn Stepper.advance(edit self) -> F64 fails Problem {
     } else {
       @distance = min(ideal, 2.0 * @distance)
       @move_to(goal, moved.end)
-      return distance
+      return move
     }
   }
 }
@@ -151,33 +153,34 @@ fn Stepper.error_in(
 }
 
 fn Stepper.move_to(edit self, along: F64, take hitch_angles: List<F64>) {
-  claim if (old self).is_on(old @legs) and old @along <= along <= (old self).leg().length() {
-    @is_on(old @legs) and (old self).station().leads_to(@station())
+  claim if (old self).is_on(old @sections)
+      and old @along <= along <= (old self).section().length() {
+    @is_on(old @sections) and (old self).station().leads_to(@station())
   }
 
   claim if (old self).runs_straight() and is_straight(old hitch_angles) { @runs_straight() }
 
   @along = along
   @hitch_angles = hitch_angles
-  if along == @leg().length() and not @has_arrived() { @turn_corner() }
+  if along == @section().length() and not @has_arrived() { @turn_corner() }
   for index, unit in @units { @hitch_angles[index] = unit.counted(@hitch_angles[index]) }
 }
 
 // The leader turns on the spot, which bends the first hitch and moves nothing.
 fn Stepper.turn_corner(edit self) {
   if not @units.is_empty() { @hitch_angles[0] += @turn_at_corner() }
-  @before_leg += @along
+  @before_section += @along
   @along = 0.0
-  @leg_index += 1
+  @section_index += 1
   @distance = min(@distance, cautious_distance(@units))
 }
 
 // A half turn could be to either side, and rounding mustn't choose. It's taken to bend the first
 // hitch further, since the other way might leave that within its limit.
 fn Stepper.turn_at_corner(self) -> F64 {
-  next = @legs[@leg_index + 1]
-  turn = angle_between(@leg().span(), next.span())
-  if turn.sign() == -@hitch_angles[0].sign() and doubles_back(@leg(), next, @rounding) {
+  (leg, next) = (@section().chord, @sections[@section_index + 1].chord)
+  turn = angle_between(leg.span(), next.span())
+  if turn.sign() == -@hitch_angles[0].sign() and doubles_back(leg, next, @rounding) {
     turn - tau.copysign(turn)
   } else {
     turn
@@ -191,30 +194,28 @@ fn cautious_distance(units: [Unit]) -> F64 {
   distance
 }
 
-fn Stepper.leg(self) -> Segment { @legs[@leg_index] }
-
-fn Stepper.facing(self) -> Point { @leg().direction() }
+fn Stepper.section(self) -> Section { @sections[@section_index] }
 
 fn Stepper.poses_at(self, along: F64, hitch_angles: [F64]) -> List<Pose> {
-  place(@units, @leg().point_at(along), @facing(), hitch_angles)
+  place(@units, @section().point_at(along), @section().facing_at(along), hitch_angles)
 }
 
 // The claims are written in terms of these definitions, which are never compiled.
 
-pub spec fn Stepper.station(self) -> Station { Station { leg: @leg_index, along: @along } }
+pub spec fn Stepper.station(self) -> Station { Station { section: @section_index, along: @along } }
 
-pub spec fn Stepper.is_on(self, legs: [Segment]) -> Bool {
-  leg = legs.get(@leg_index) else return false
-  identical(@legs, legs)
-    and (every each_leg in legs { each_leg.is_ordinary() })
-    and 0.0 <= @along <= leg.length()
-    and (@along < leg.length() or @leg_index == legs.size - 1)
-    and identical(@before_leg, length_of(legs[..@leg_index]))
+pub spec fn Stepper.is_on(self, sections: [Section]) -> Bool {
+  section = sections.get(@section_index) else return false
+  identical(@sections, sections)
+    and (every each_section in sections { each_section.is_ordinary() })
+    and 0.0 <= @along <= section.length()
+    and (@along < section.length() or @section_index == sections.size - 1)
+    and identical(@before_section, length_of(sections[..@section_index]))
 }
 
 // Whether the chain is straight, on a path that has no corners.
 pub spec fn Stepper.runs_straight(self) -> Bool {
-  @legs.size == 1 and @leg_index == 0 and is_straight(@hitch_angles)
+  @sections.size == 1 and @section_index == 0 and is_straight(@hitch_angles)
 }
 
 pub spec fn Stepper.is_at_start_angles(self, units: [Unit]) -> Bool {

@@ -8,6 +8,7 @@ import ../geometry/segment { Segment }
 import ./chain { Pose, Unit, differ_by, has_true_angles, is_linked }
 import ./path { traces }
 import ./progress { keeps_to }
+import ./section { as_sections }
 import ./stepper { Step }
 
 pub spec fn starts_aligned(units: [Unit]) -> Bool {
@@ -25,7 +26,7 @@ pub spec fn stays_on_path(path: [Point], rounding: F64, units: [Unit], steps: [S
   any legs: List<Segment> {
     legs.size == 1
       and traces(legs, path, rounding)
-      and keeps_to(legs, steps, has_arrived: false)
+      and keeps_to(as_sections(legs), steps, has_arrived: false)
       and every step in steps { is_lined_up(units, step, legs[0].direction()) }
   }
 }

@@ -9,10 +9,10 @@ pub proof fn aligned_run_is_lined_up(
   steps: [Step],
   has_arrived: Bool,
 ) {
-  require legs.size == 1, keeps_to(legs, steps, has_arrived), stays_aligned(steps)
+  require legs.size == 1, keeps_to(as_sections(legs), steps, has_arrived), stays_aligned(steps)
   require every step in steps { is_linked(units, step.leader, step.poses) }
 
-  claim keeps_to(legs, steps, has_arrived: false)
+  claim keeps_to(as_sections(legs), steps, has_arrived: false)
   claim every step in steps { is_lined_up(units, step, legs[0].direction()) }
 
   prove every step in steps { is_lined_up(units, step, legs[0].direction()) } by {

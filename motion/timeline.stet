@@ -12,8 +12,8 @@ pub fn Instant.is_before(self, other: Instant) -> Bool {
   @step < other.step or (@step == other.step and @share < other.share)
 }
 
-// A finished run. `distances` has how far the leader goes from each step to the next.
-pub data Timeline { units: [Unit], steps: [Step], distances: [F64] }
+// A finished run. `moves` has how the leader goes from each step to the next.
+pub data Timeline { units: [Unit], steps: [Step], moves: [Move] }
 
 // This drags the chain on from the step before. Mixing two steps' poses would shorten the links,
 // and mixing their hitch angles would add up errors along a long chain.
@@ -26,8 +26,8 @@ pub fn Timeline.chain_at(self, instant: Instant) -> Step {
   if instant.share == 0.0 { return from }
 
   to = @steps[instant.step + 1]
-  distance = @distances[instant.step] * instant.share
-  var hitch_angles = stride(@units, from.poses.map(pose => pose.hitch_angle), Move { distance }).end
+  move = @moves[instant.step].part(instant.share)
+  var hitch_angles = stride(@units, from.poses.map(pose => pose.hitch_angle), move).end
   for index, unit in @units { hitch_angles[index] = unit.counted(hitch_angles[index]) }
 
   leader = from.leader.mix(to.leader, instant.share)

@@ -1,0 +1,49 @@
+// A part of the leader's way that has no corner in it.
+
+import ../geometry/plane { Point }
+import ../geometry/segment { Segment }
+import ./move { Move }
+
+pub data Section {
+  // From where it starts to where it ends.
+  chord: Segment,
+  // The way that the leader faces at its start.
+  direction: Point,
+  move: Move,
+}
+
+pub fn Section.of_leg(leg: Segment) -> Section {
+  Section { chord: leg, direction: leg.direction(), move: Move { distance: leg.length() } }
+}
+
+pub fn Section.length(self) -> F64 { @move.distance }
+
+// Returns the move that goes this far along it, from anywhere.
+pub fn Section.move_by(self, distance: F64) -> Move {
+  Move { distance, turn: @move.turn * (distance / @length()) }
+}
+
+// Returns the point that's this far from the start. Both ends are exact.
+pub fn Section.point_at(self, along: F64) -> Point { @chord.point_at(along) }
+
+// Returns the way that the leader faces when it's this far from the start.
+pub fn Section.facing_at(self, _along: F64) -> Point { @direction }
+
+// The claims are written in terms of these definitions, which are never compiled.
+
+pub spec fn Section.is_ordinary(self) -> Bool {
+  @chord.is_ordinary() and identical(self, Section.of_leg(@chord))
+}
+
+// Whether a point is on the section, and this far from its start, within rounding.
+pub spec fn Section.has_point(self, point: Point, along: F64) -> Bool {
+  @chord.has_point(point, along)
+}
+
+// Returns the sections of a path whose corners are sharp.
+pub spec fn as_sections(legs: [Segment]) -> [Section] { legs.map(leg => Section.of_leg(leg)) }
+
+pub spec fn length_of(sections: [Section]) -> F64 {
+  last = sections.last() else return 0.0
+  length_of(sections[..sections.size - 1]) + last.length()
+}
