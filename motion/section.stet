@@ -1,19 +1,22 @@
-// A part of the leader's way that has no corner in it.
+// A part of the leader's way that has no corner in it, and is either straight or an arc.
 
-import ../geometry/plane { Point }
+import ../geometry/plane { Point, direction_at }
 import ../geometry/segment { Segment }
 import ./move { Move }
 
 pub data Section {
   // From where it starts to where it ends.
   chord: Segment,
-  // The way that the leader faces at its start.
+  // The way that the leader faces at its start. A chord may be too short to show that.
   direction: Point,
   move: Move,
+  // Whether it's a leg of a path whose corners are sharp. Any other runs smoothly into the next.
+  is_whole_leg: Bool = false,
 }
 
 pub fn Section.of_leg(leg: Segment) -> Section {
-  Section { chord: leg, direction: leg.direction(), move: Move { distance: leg.length() } }
+  move = Move { distance: leg.length() }
+  Section { chord: leg, direction: leg.direction(), move, is_whole_leg: true }
 }
 
 pub fn Section.length(self) -> F64 { @move.distance }
@@ -24,10 +27,18 @@ pub fn Section.move_by(self, distance: F64) -> Move {
 }
 
 // Returns the point that's this far from the start. Both ends are exact.
-pub fn Section.point_at(self, along: F64) -> Point { @chord.point_at(along) }
+pub fn Section.point_at(self, along: F64) -> Point {
+  if @is_whole_leg { return @chord.point_at(along) }
+  if along == 0.0 { return @chord.start }
+  if along == @length() { return @chord.end }
+  @chord.start + @move_by(along).span().rotate(@direction)
+}
 
 // Returns the way that the leader faces when it's this far from the start.
-pub fn Section.facing_at(self, _along: F64) -> Point { @direction }
+pub fn Section.facing_at(self, along: F64) -> Point {
+  if @move.turn == 0.0 { return @direction }
+  @direction.rotate(direction_at(@move_by(along).turn))
+}
 
 // The claims are written in terms of these definitions, which are never compiled.
 

@@ -1,0 +1,56 @@
+// Rounds a path's corners, with arcs that are tangent to its legs.
+
+import ../geometry/plane { angle_between }
+import ../geometry/segment { Segment }
+import ./move { Move }
+import ./path { doubles_back }
+import ./section { Section }
+
+// How far arcs may overrun their leg, as a multiple of the path's rounding. A very gentle or very
+// sharp corner magnifies the rounding of its points. This is a tenth of the finest tolerance.
+const overrun = 100.0
+
+// An arc that's shorter would underflow when it's cut into steps. To any unit, this is a turn on
+// the spot.
+const shortest_arc = 1e-34
+
+// Holds the position of the first leg that has no room for its arcs.
+pub data ShortLeg { leg: Int }
+
+// Returns what's left of each leg, and the arcs between them. A leg that its arcs use up, within
+// `rounding`, has no section.
+pub fn sections_of(legs: [Segment], radius: F64, rounding: F64) -> List<Section> fails ShortLeg {
+  require not legs.is_empty()
+
+  if radius == 0.0 or legs.size == 1 { return legs.map(leg => Section.of_leg(leg)) }
+
+  // The sections so far end at `here`, which is `used` along the next leg.
+  var sections = List<Section>(), here = legs[0].start, used = 0.0
+  for index, leg in legs {
+    next = legs.get(index + 1)
+    turn = if next is some(onward) { angle_between(leg.span(), onward.span()) } else { 0.0 }
+    setback = radius * (turn.abs() / 2.0).tan()
+    spare = leg.length() - used - setback
+    is_half_turn = next is some(onward) and doubles_back(leg, onward, rounding)
+    if is_half_turn or spare < -overrun * rounding { fail ShortLeg { leg: index } }
+
+    if spare > rounding {
+      chord = Segment { start: here, end: leg.point_at(leg.length() - setback) }
+      sections.push(Section { chord, direction: leg.direction(), move: Move { distance: spare } })
+      here = chord.end
+    }
+
+    if next is some(onward) {
+      chord = Segment { start: here, end: onward.point_at(setback) }
+      move = Move { distance: max(radius * turn.abs(), shortest_arc), turn }
+      sections.push(Section { chord, direction: leg.direction(), move })
+      here = chord.end
+    }
+
+    used = setback
+  }
+
+  // An arc that uses up the last leg may have missed its end by rounding.
+  sections[sections.size - 1].chord.end = legs[legs.size - 1].end
+  sections
+}
