@@ -18,6 +18,9 @@ pub type Problem =
   | bad_start_angle(Int)
   // Holds the finest tolerance that this path and chain allow.
   | bad_tolerance(F64)
+  | bad_corner_radius
+  // Holds the position of the point that the leg starts at.
+  | leg_too_short(Int)
   // Holds how far the leader had gone.
   | too_abrupt(F64)
   | too_many_steps(Int)
@@ -42,6 +45,9 @@ Problem is Shown {
       :bad_turning_limit(unit) => "unit {unit} needs a turning limit from 0 to pi radians"
       :bad_start_angle(unit) => "unit {unit} needs a start angle from -pi to pi radians"
       :bad_tolerance(finest) => "the tolerance has to be from {finest} to {longest}"
+      :bad_corner_radius => "the corner radius has to be from 0 to {longest}"
+      :leg_too_short(index) =>
+        "the leg that starts at point {index} of the path is too short for the corner radius"
       :too_abrupt(traveled) => "the chain swings too abruptly to follow, {traveled} along the path"
       :too_many_steps(max_steps) => "the run needs more than max_steps, which is {max_steps}"
       :too_few_points(obstacle) =>

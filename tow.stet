@@ -11,6 +11,7 @@ import ./measure/ground
 import ./measure/stray as strays
 import ./measure/sweep
 import ./motion/chain
+import ./motion/corners
 import ./motion/input
 import ./motion/move { Move }
 import ./motion/path as paths
@@ -43,6 +44,9 @@ pub data Options {
   // Set this to bound the steps of a run whose input you don't trust. Limit the size of that input
   // too, since checking an outline can take time and memory as the square of its corners.
   max_steps: Int? = none,
+  // The leader takes each corner along an arc of this radius, which is tangent to both legs. With 0
+  // it turns on the spot.
+  corner_radius: F64 = 0.0,
 }
 
 // Why a run ended. A hitch is named by the position of the unit that it pulls, so hitch 0 is on the
@@ -51,7 +55,7 @@ pub type Ending = arrived | folded(Int)
 
 // What happened when a chain followed a path.
 pub type Run {
-  // The first is at the start of the path, and there's one at each corner.
+  // The first is at the start of the path, and there's one at each corner, or each end of its arc.
   pub readonly steps: List<Step>,
   pub readonly ending: Ending,
   // How the leader goes from each step to the next. How far may be lost in rounding in `traveled`.
@@ -96,8 +100,9 @@ pub fn block(corners: [Point], is_low: Bool = false) -> Obstacle {
 }
 
 // Tows the units, listed from front to back, behind a leader that goes straight from each point of
-// the path to the next. It stops at the first step in which a hitch is past its limit. A point
-// within a quarter of the tolerance of the last one kept is a repeat, and is left out.
+// the path to the next, and rounds the corners if it's given a radius. It stops at the first step
+// in which a hitch is past its limit. A point within a quarter of the tolerance of the last one
+// kept is a repeat, and is left out.
 pub fn follow(path: [Point], units: [Unit], options: Options = Options {}) -> Run fails Problem {
   spec points = paths.remaining_points(path, options.tolerance)
 
@@ -109,7 +114,7 @@ pub fn follow(path: [Point], units: [Unit], options: Options = Options {}) -> Ru
   }
 
   claim if succeeds { starts_at(path[0], units, result.steps[0]) }
-  claim if succeeds {
+  claim if succeeds and options.corner_radius == 0.0 {
     progress.keeps_to_path(points, rounding, result.steps, has_arrived: result.ending == :arrived)
   }
 
@@ -135,6 +140,7 @@ pub fn follow(path: [Point], units: [Unit], options: Options = Options {}) -> Ru
   input.check_path(path)
   input.check_units(units)
   input.check_tolerance(options.tolerance, input.extent_of(path, units))
+  input.check_corner_radius(options.corner_radius)
   remaining = paths.remaining_points(path, options.tolerance)
   finest_detail = input.extent_of(remaining, units) * 1e-13
   legs = paths.legs_through(remaining, rounding: finest_detail)
@@ -142,7 +148,10 @@ pub fn follow(path: [Point], units: [Unit], options: Options = Options {}) -> Ru
 
   // No leg is shorter than the rounding, so none is too short for the proofs about floats.
   prove every leg in legs { leg.is_ordinary() } by { prove rounding >= 1e-34 }
-  sections = legs.map(leg => Section.of_leg(leg))
+  sections = corners.sections_of(legs, options.corner_radius, finest_detail) catch short {
+    fail :leg_too_short(paths.start_of_leg(path, options.tolerance, finest_detail, short.leg))
+  }
+
   (steps, ending, moves) = drive(sections, finest_detail, units, options)
   prove if legs.size == 1 and starts_aligned(units) {
     straight.stays_on_path(points, rounding, units, steps)
@@ -150,7 +159,9 @@ pub fn follow(path: [Point], units: [Unit], options: Options = Options {}) -> Ru
     straight.aligned_run_is_lined_up(legs, units, steps, has_arrived: ending == :arrived)
   }
 
-  reference_path = strays.ReferencePath(legs, units)
+  traveled = steps[steps.size - 1].traveled
+  reference_path =
+    strays.ReferencePath(sections, units, traveled, precision: options.tolerance / 16.0)
   Run { steps, ending, moves, units, reference_path, tolerance: options.tolerance }
 }
 

@@ -7,6 +7,7 @@ import ../geometry/plane { Point }
 import ../geometry/segment { Segment }
 import ../geometry/segment_tree { Found, SegmentTree, Stretch }
 import ../motion/chain { Unit }
+import ../motion/section { Section }
 import ../motion/stepper { Step }
 
 // The furthest that the middle of a unit's axle got from its stretch of the path.
@@ -21,7 +22,8 @@ pub data Stray {
 // unit's stretch does.
 pub type ReferencePath {
   legs: SegmentTree,
-  // How far along the path each leg starts. The first is extended, so it starts before 0.
+  // How far along the path each leg starts, by the true arcs. The first is extended, so it starts
+  // before 0.
   starts: List<F64>,
   // One for each unit.
   windows: List<Window>,
@@ -37,25 +39,52 @@ data Sample { axle: Point, traveled: F64, stretch: Stretch, leg: Found }
 // A search along one unit's track, which may miss the greatest stray by `precision`.
 type Search { path: read ReferencePath, window: Window, precision: F64, greatest: Stray }
 
-pub fn ReferencePath.new(legs: [Segment], units: [Unit]) -> ReferencePath {
-  require not legs.is_empty()
-
-  var starts = List<F64>(), length = 0.0
-  for leg in legs {
-    starts.push(length)
-    length += leg.length()
-  }
+// The run ended when the leader had gone as far as `traveled`. Each arc is cut into legs that are
+// within `precision` of it.
+pub fn ReferencePath.new(
+  sections: [Section],
+  units: [Unit],
+  traveled: F64,
+  precision: F64,
+) -> ReferencePath {
+  require not sections.is_empty()
 
   windows = windows_of(units)
   behind = windows.map(window => window.behind).max() else 0.0
   ahead = windows.map(window => window.ahead).max() else 0.0
 
-  var extended = copy legs
-  last = legs.size - 1
-  extended[0].start -= legs[0].direction() * behind
-  extended[last].end += legs[last].direction() * ahead
+  var legs = List<Segment>(), starts = List<F64>(), length = 0.0
+  for section in sections {
+    // No stretch reaches a later arc, and its pieces could be far more than the run's steps.
+    pieces = if length <= traveled + ahead { section.pieces_within(precision) } else { 1 }
+    var start = section.chord.start, along = 0.0
+    for piece in 1..=pieces {
+      starts.push(length + along)
+      along = section.length() * (F64(piece) / F64(pieces))
+      end = section.point_at(along)
+      legs.push(Segment { start, end })
+      start = end
+    }
+
+    length += section.length()
+  }
+
+  // The path goes on along an arc's tangent, so that takes a leg of its own.
+  (first, last) = (sections[0], sections[sections.size - 1])
+  if first.is_arc() {
+    legs.insert(0, Segment { start: first.chord.start, end: first.chord.start })
+    starts.insert(0, 0.0)
+  }
+
+  if last.is_arc() {
+    legs.push(Segment { start: last.chord.end, end: last.chord.end })
+    starts.push(length)
+  }
+
+  legs[0].start -= first.direction * behind
+  legs[legs.size - 1].end += last.facing_at(last.length()) * ahead
   starts[0] = -behind
-  ReferencePath { legs: SegmentTree(extended), starts, windows }
+  ReferencePath { legs: SegmentTree(legs), starts, windows }
 }
 
 // A unit's reach is the length of the links up to its axle, and its lead is how far that axle is
@@ -141,5 +170,11 @@ fn Search.between(edit self, from: Sample, to: Sample, movement: F64) {
 fn ReferencePath.locate(self, along: F64, from_leg: Int) -> (Int, Point) {
   var leg = from_leg
   while leg + 1 < @starts.size and @starts[leg + 1] <= along { leg += 1 }
-  (leg, @legs.segments[leg].point_at(along - @starts[leg]))
+
+  // The ends of a tiny arc may be the same point.
+  segment = @legs.segments[leg]
+  (
+    leg,
+    if segment.length() == 0.0 { segment.start } else { segment.point_at(along - @starts[leg]) },
+  )
 }

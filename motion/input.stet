@@ -43,6 +43,10 @@ pub fn check_tolerance(tolerance: F64, extent: F64) fails Problem {
   if not (finest <= tolerance <= longest) { fail :bad_tolerance(finest) }
 }
 
+pub fn check_corner_radius(radius: F64) fails Problem {
+  if not (0.0 <= radius <= longest) { fail :bad_corner_radius }
+}
+
 // Returns a bound on every coordinate that any part of the chain can reach.
 pub fn extent_of(path: [Point], units: [Unit]) -> F64 {
   claim if are_ordinary(path, units) { result >= 1e-20 }

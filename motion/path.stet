@@ -47,6 +47,12 @@ pub fn legs_through(points: [Point], rounding: F64) -> List<Segment> {
   legs
 }
 
+// Returns the position in a path, as it was given, of the point that one of its legs starts at.
+pub fn start_of_leg(path: [Point], tolerance: F64, rounding: F64, leg: Int) -> Int {
+  corners = corners_of(remaining_points(path, tolerance), rounding)
+  without_repeats(path, tolerance / 4.0)[corners[leg]]
+}
+
 // Whether the next leg goes back along the line of the one before it, within `rounding`.
 pub fn doubles_back(leg: Segment, next: Segment, rounding: F64) -> Bool {
   leg.span().dot(next.span()) < 0.0

@@ -21,6 +21,8 @@ pub fn Section.of_leg(leg: Segment) -> Section {
 
 pub fn Section.length(self) -> F64 { @move.distance }
 
+pub fn Section.is_arc(self) -> Bool { @move.turn != 0.0 }
+
 // Returns the move that goes this far along it, from anywhere.
 pub fn Section.move_by(self, distance: F64) -> Move {
   Move { distance, turn: @move.turn * (distance / @length()) }
@@ -36,8 +38,14 @@ pub fn Section.point_at(self, along: F64) -> Point {
 
 // Returns the way that the leader faces when it's this far from the start.
 pub fn Section.facing_at(self, along: F64) -> Point {
-  if @move.turn == 0.0 { return @direction }
+  if not @is_arc() { return @direction }
   @direction.rotate(direction_at(@move_by(along).turn))
+}
+
+// Returns how many equal pieces to cut it into, for their chords to be within `precision` of it.
+pub fn Section.pieces_within(self, precision: F64) -> Int {
+  pieces = (@move.bow() / precision).sqrt().ceil().to_int() else panic("a section is finite")
+  max(pieces, 1)
 }
 
 // The claims are written in terms of these definitions, which are never compiled.

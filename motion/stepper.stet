@@ -21,6 +21,9 @@ const share_of_tolerance = 0.25
 // angles accurate even if the tolerance is coarse.
 const direction_tolerance = 0.00025
 
+// How far the leader may turn on an arc, in radians, in the step that ends a run with a fold.
+const turn_at_fold = 0.005
+
 // The whole chain at one moment.
 pub data Step {
   // How far the leader has gone along the path.
@@ -112,13 +115,14 @@ pub fn Stepper.advance(edit self) -> Move fails Problem {
     moved = stride(@units, @hitch_angles, move)
     halfway = @poses_at(@along + distance / 2.0, moved.halfway)
     end = @poses_at(goal, moved.end)
-    error = @error_in(start, halfway, end, moved.errors)
+    error = @error_in(move, start, halfway, end, moved.errors)
+    is_short = distance <= @tolerance * share_of_tolerance and move.turn.abs() <= turn_at_fold
 
     // The error grows as the square of the distance.
     ideal = 0.9 * distance / error.sqrt()
     if error > 1.0 {
       @distance = max(ideal, distance / 8.0)
-    } else if distance > @tolerance * share_of_tolerance and first_fold(@units, end) is not none {
+    } else if not is_short and first_fold(@units, end) is not none {
       // Close in on the fold, so that the run ends where it happens and not a long step later.
       @distance = distance / 2.0
     } else {
@@ -132,12 +136,14 @@ pub fn Stepper.advance(edit self) -> Move fails Problem {
 // Returns the error of a step, as a multiple of what's allowed.
 fn Stepper.error_in(
   self,
+  move: Move,
   start: [Pose],
   halfway: [Pose],
   end: [Pose],
   stride_errors: [F64],
 ) -> F64 {
-  var error = 0.0
+  // The leader's own error is part of its first unit's, but it may tow nothing.
+  var error = move.bow() / (@tolerance * share_of_tolerance)
   for index, pose in halfway {
     axle_error = (pose.axle - start[index].axle.mix(end[index].axle, 0.5)).length()
     off_line = (pose.direction - start[index].direction.mix(end[index].direction, 0.5)).length()
@@ -162,17 +168,23 @@ fn Stepper.move_to(edit self, along: F64, take hitch_angles: List<F64>) {
 
   @along = along
   @hitch_angles = hitch_angles
-  if along == @section().length() and not @has_arrived() { @turn_corner() }
+  if along == @section().length() and not @has_arrived() { @start_next_section() }
   for index, unit in @units { @hitch_angles[index] = unit.counted(@hitch_angles[index]) }
 }
 
-// The leader turns on the spot, which bends the first hitch and moves nothing.
-fn Stepper.turn_corner(edit self) {
-  if not @units.is_empty() { @hitch_angles[0] += @turn_at_corner() }
+fn Stepper.start_next_section(edit self) {
+  if @section().is_whole_leg {
+    // The leader turns on the spot, which bends the first hitch and moves nothing.
+    if not @units.is_empty() { @hitch_angles[0] += @turn_at_corner() }
+    @distance = min(@distance, cautious_distance(@units))
+  } else {
+    // The steps of a tiny arc are no guide to those that follow it.
+    @distance = cautious_distance(@units)
+  }
+
   @before_section += @along
   @along = 0.0
   @section_index += 1
-  @distance = min(@distance, cautious_distance(@units))
 }
 
 // A half turn could be to either side, and rounding mustn't choose. It's taken to bend the first

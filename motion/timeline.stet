@@ -1,5 +1,6 @@
 // The chain at any moment of a run, between steps too.
 
+import ../geometry/plane { direction_at }
 import ./chain { Unit, is_linked, place }
 import ./drag { stride }
 import ./move { Move }
@@ -30,11 +31,17 @@ pub fn Timeline.chain_at(self, instant: Instant) -> Step {
   var hitch_angles = stride(@units, from.poses.map(pose => pose.hitch_angle), move).end
   for index, unit in @units { hitch_angles[index] = unit.counted(hitch_angles[index]) }
 
-  leader = from.leader.mix(to.leader, instant.share)
+  ahead = from.poses[0].direction_ahead()
+  (leader, facing) = if move.turn == 0.0 {
+    (from.leader.mix(to.leader, instant.share), ahead)
+  } else {
+    (from.leader + move.span().rotate(ahead), ahead.rotate(direction_at(move.turn)))
+  }
+
   Step {
     traveled: from.traveled + (to.traveled - from.traveled) * instant.share,
     leader,
-    poses: place(@units, leader, from.poses[0].direction_ahead(), hitch_angles),
+    poses: place(@units, leader, facing, hitch_angles),
   }
 }
 

@@ -1,0 +1,107 @@
+// Runs with a corner radius, whose answers are known.
+import math { pi }
+import tow { Options, Point, Run, Unit, follow, point, post }
+import ./scenes { path_of, truck }
+
+const street = path_of([(0.0, 0.0), (32.0, 0.0), (32.0, 42.0)])
+
+fn follow_rounded(path: [Point], corner_radius: F64, units: [Unit] = truck) -> Run {
+  follow(path, units, Options { corner_radius })
+}
+
+fn expect_arrival(run: Run, path: [Point], traveled: F64, strays: [F64]) {
+  expect run.ending == :arrived and run.last_step().traveled.is_near(traveled, 0.01)
+  expect run.steps[0].leader == path[0] and run.last_step().leader == path.last()
+  for unit, stray in strays { expect run.stray(unit).distance.is_near(stray, 0.002) }
+}
+
+test "the truck takes a street corner" {
+  run = follow_rounded(street, 12.0)
+  expect_arrival(run, street, 68.85, [0.608, 2.751])
+  expect run.swept().area.is_near(284.9, 0.2)
+
+  (obstacle, gap, unit) =
+    each((post(point(25.0, 9.0), 0.15), 1.998, 1), (post(point(32.0, 0.0)), 3.341, 0))
+  clearance = try run.clearance([obstacle])
+  expect clearance.gap.is_near(gap, 0.003) and clearance.unit == unit
+}
+
+test "a sharp corner folds the first hitch at once, and a tight one part of the way round" {
+  sharp = follow_rounded(street, each(0.0, -0.0))
+  expect sharp.ending == :folded(0) and sharp.last_step().traveled == 32.0
+  expect sharp.steps == follow(street, truck).steps
+
+  tight = follow_rounded(street, 4.0)
+  expect tight.ending == :folded(0) and 33.82 <= tight.last_step().traveled <= 34.16
+}
+
+test "an arc may begin at the first point, and no earlier" {
+  run = follow_rounded(street, 32.0)
+  expect_arrival(run, street, 60.27, [0.226, 1.162])
+  expect run.steps[0] == follow(street, truck).steps[0]
+  expect follow_rounded(street, 33.0) fails :leg_too_short(0)
+}
+
+test "the truck turns right and then left" {
+  path = path_of([(0.0, 0.0), (40.0, 0.0), (60.0, -15.0), (100.0, -15.0)])
+  run = follow_rounded(path, 20.0)
+  expect_arrival(run, path, 104.07, [0.342, 1.314])
+  expect run.swept().area.is_near(359.3, 0.2)
+}
+
+fn u_turn(width: F64) -> List<Point> {
+  path_of([(0.0, 0.0), (40.0, 0.0), (40.0, width), (0.0, width)])
+}
+
+test "two arcs may meet, and not overlap" {
+  expect_arrival(follow_rounded(u_turn(24.0), 12.0), u_turn(24.0), 93.70, [0.618, 3.416])
+  expect follow_rounded(u_turn(24.0), 12.1) fails :leg_too_short(1)
+
+  tight = follow_rounded(u_turn(14.0), 7.0)
+  expect tight.ending == :folded(1) and 52.33 <= tight.last_step().traveled <= 52.87
+}
+
+test "a path that closes isn't rounded at its ends" {
+  square = path_of([(0.0, 0.0), (50.0, 0.0), (50.0, 50.0), (0.0, 50.0), (0.0, 0.0)])
+  carts = List.filled(3, Unit { axle_distance: 2.8, hitch_offset: 0.6 })
+  expect_arrival(follow_rounded(square, 10.0, carts), square, 187.12, [0.397, 0.778, 1.147])
+}
+
+test "a half turn is refused" {
+  expect follow_rounded(path_of([(0.0, 0.0), (50.0, 0.0), (30.0, 0.0)]), 1.0) fails :leg_too_short(
+    0
+  )
+}
+
+test "a bad radius is refused, even where there's no corner" {
+  radius = each(-1.0, -5e-324, 1.001e20, 1e21, F64.nan(), F64.infinity())
+  expect follow_rounded(each(street, street[..2]), radius) fails :bad_corner_radius
+  expect follow_rounded(street[..2], 1e20) succeeds
+}
+
+test "the truck climbs a staircase of 1,001 legs" {
+  stairs = List.filled_by(1002, index => point(F64((index + 1) / 2), F64(index / 2)) * 50.0)
+  expect stairs.last() == point(25_050.0, 25_000.0)
+  traveled = 50_050.0 - 1000.0 * (24.0 - 6.0 * pi)
+  expect traveled.is_near(44_899.6, 0.05)
+  expect_arrival(follow_rounded(stairs, 12.0), stairs, traveled, [0.608, 2.751])
+}
+
+test "a short leg is named by its place in the path as given, among repeats and points in line" {
+  first_leg = path_of([(0.0, 0.0), (0.001, 0.001), (10.0, 0.0), (39.0, 0.0)])
+  second_leg = path_of([(40.0, 0.0), (40.0, 0.0), (40.002, 0.0), (40.0, 1.0)])
+  path = first_leg + second_leg + path_of([(40.0, 24.0), (0.0, 24.0)])
+  expect follow_rounded(path, 12.0).steps == follow_rounded(u_turn(24.0), 12.0).steps
+  expect follow_rounded(path, 12.1) fails problem
+    and problem == :leg_too_short(4)
+    and "{problem}".contains("point 4 ")
+}
+
+test "a short leg is named by its own start, though the path has been there before" {
+  square = path_of([(0.0, 0.0), (50.0, 0.0), (50.0, 50.0), (0.0, 50.0), (0.0, 0.0)])
+  expect follow_rounded(square + [point(5.0, 0.0)], 10.0) fails :leg_too_short(4)
+}
+
+test "a short leg is refused even if a hitch would fold before it" {
+  expect follow_rounded(street + [point(33.0, 42.0)], 4.0) fails :leg_too_short(2)
+}
