@@ -10,13 +10,76 @@ pub data Snapshot {
   hitch_angles: List<F64>,
 }
 
-// Returns the chain at least every `spacing` along the path, and on both sides of each corner.
-// It stops when the leader has gone as far as `until`.
+// A part of the leader's way. It's an arc round `center` if it turns, and straight otherwise.
+pub data Piece { start: Point, forward: Point, length: F64, turn: F64 = 0.0, center: Point? = none }
+
+pub fn pieces_of(path: [Point], radius: F64) -> List<Piece> {
+  var pieces = List<Piece>()
+  for at in 0..path.size - 1 {
+    leg = path[at + 1] - path[at]
+    forward = leg / leg.length()
+    (from, to) = (radius * room_at(path, at), leg.length() - radius * room_at(path, at + 1))
+    pieces.push(Piece { start: path[at] + forward * from, forward, length: max(to - from, 0.0) })
+
+    turn = turn_at(path, at + 1)
+    if radius > 0.0 and turn != 0.0 {
+      start = path[at] + forward * to
+      center = start + forward.perpendicular() * radius.copysign(turn)
+      pieces.push(Piece { start, forward, length: radius * turn.abs(), turn, center })
+    }
+  }
+
+  pieces
+}
+
+// Returns the greatest corner radius that each leg has room for.
+pub fn greatest_radii(path: [Point]) -> List<F64> {
+  List.filled_by(path.size - 1, at => {
+    (path[at + 1] - path[at]).length() / (room_at(path, at) + room_at(path, at + 1))
+  })
+}
+
+// Returns how much of each leg a corner takes, for a radius of 1.
+fn room_at(path: [Point], at: Int) -> F64 { (turn_at(path, at) / 2.0).tan().abs() }
+
+fn turn_at(path: [Point], at: Int) -> F64 {
+  if at == 0 or at == path.size - 1 { return 0.0 }
+  (before, after) = (path[at] - path[at - 1], path[at + 1] - path[at])
+  before.cross(after).atan2(before.dot(after))
+}
+
+pub fn Piece.point_at(self, along: F64) -> Point {
+  center = @center else return @start + @forward * along
+  center + (@start - center).rotate(toward(@turned_at(along)))
+}
+
+fn Piece.turned_at(self, along: F64) -> F64 {
+  if @turn == 0.0 { 0.0 } else { @turn * along / @length }
+}
+
+// Returns how far a spot is from the part that's from `low` to `high` along the piece.
+fn Piece.distance_to(self, spot: Point, low: F64, high: F64) -> F64 {
+  abreast = if @center is some(center) {
+    (from, to) = (@start - center, spot - center)
+    from.cross(to).atan2(from.dot(to)) / @turn * @length
+  } else {
+    (spot - @start).dot(@forward)
+  }
+
+  min(
+    (@point_at(abreast.clamp(low, high)) - spot).length(),
+    min((@point_at(low) - spot).length(), (@point_at(high) - spot).length()),
+  )
+}
+
+// Returns the chain at least every `spacing` along the path and every 0.02 radians round an arc,
+// and on both sides of each corner. It stops when the leader has gone as far as `until`.
 pub fn snapshots(
   path: [Point],
   units: [Unit],
   spacing: F64,
   until: F64 = F64.infinity(),
+  radius: F64 = 0.0,
 ) -> List<Snapshot> {
   var course = course_of(path[1] - path[0]), headings = List<F64>()
   for unit in units {
@@ -24,22 +87,24 @@ pub fn snapshots(
   }
 
   var all = List<Snapshot>(), before = 0.0
-  for index in 1..path.size {
+  for piece in pieces_of(path, radius) {
     if before > until { break }
 
-    leg = path[index] - path[index - 1]
-    course += course_of(leg.rotate(toward(-course)))
-    span = leg * min((until - before) / leg.length(), 1.0)
-    ticks = max((span.length() / spacing).ceil(), 1.0).to_int() else panic("a path is finite")
+    course += course_of(piece.forward.rotate(toward(-course)))
+    length = min(until - before, piece.length)
+    turn = piece.turned_at(length)
+    ticks = max(max(length / spacing, turn.abs() / 0.02).ceil(), 1.0).to_int()
+      else panic("a path is finite")
     for tick in 0..=ticks {
       if tick > 0 {
-        headings = runge_kutta(units, course, headings, span.length() / F64(ticks))
+        headings = runge_kutta(units, course, turn / F64(ticks), headings, length / F64(ticks))
+        course += turn / F64(ticks)
       }
 
-      share = F64(tick) / F64(ticks)
-      leader = path[index - 1] + span * share
+      along = length * (F64(tick) / F64(ticks))
+      leader = piece.point_at(along)
       all.push(Snapshot {
-        traveled: before + span.length() * share,
+        traveled: before + along,
         headings,
         leader,
         axles: axles_of(units, leader, headings),
@@ -50,7 +115,7 @@ pub fn snapshots(
       })
     }
 
-    before += leg.length()
+    before += piece.length
   }
 
   all
@@ -73,7 +138,7 @@ pub fn remaining_points(path: [Point], tolerance: F64) -> List<Point> {
 // Returns how far a spot is from a unit's own stretch of the path, when the leader has gone as far
 // as `traveled`.
 pub fn distance_to_stretch(
-  path: [Point],
+  pieces: [Piece],
   units: [Unit],
   unit: Int,
   traveled: F64,
@@ -85,19 +150,12 @@ pub fn distance_to_stretch(
   (from, to) = (traveled - 3.0 * reach, traveled + 3.0 * max(lead, 0.0))
 
   var nearest = F64.infinity(), before = 0.0
-  for index in 1..path.size {
-    span = path[index] - path[index - 1]
-    length = span.length()
-
+  for index, piece in pieces {
     // The part of this piece that's in the stretch. The first and last pieces go straight on.
-    low = if index == 1 { from - before } else { max(from - before, 0.0) }
-    high = if index == path.size - 1 { to - before } else { min(to - before, length) }
-    if low <= high {
-      along = ((spot - path[index - 1]).dot(span) / length).clamp(low, high)
-      nearest = min(nearest, (path[index - 1] + span * (along / length) - spot).length())
-    }
-
-    before += length
+    low = if index == 0 { from - before } else { max(from - before, 0.0) }
+    high = if index == pieces.size - 1 { to - before } else { min(to - before, piece.length) }
+    if low <= high { nearest = min(nearest, piece.distance_to(spot, low, high)) }
+    before += piece.length
   }
 
   nearest
@@ -130,11 +188,12 @@ fn turn_rates(units: [Unit], course: F64, headings: [F64]) -> List<F64> {
   rates
 }
 
-fn runge_kutta(units: [Unit], course: F64, headings: [F64], distance: F64) -> List<F64> {
+// The leader's course changes by `turn` on the way.
+fn runge_kutta(units: [Unit], course: F64, turn: F64, headings: [F64], distance: F64) -> List<F64> {
   a = turn_rates(units, course, headings)
-  b = turn_rates(units, course, nudged(headings, a, distance / 2.0))
-  c = turn_rates(units, course, nudged(headings, b, distance / 2.0))
-  d = turn_rates(units, course, nudged(headings, c, distance))
+  b = turn_rates(units, course + turn / 2.0, nudged(headings, a, distance / 2.0))
+  c = turn_rates(units, course + turn / 2.0, nudged(headings, b, distance / 2.0))
+  d = turn_rates(units, course + turn, nudged(headings, c, distance))
   nudged(
     headings,
     List.filled_by(units.size, i => a[i] + 2.0 * (b[i] + c[i]) + d[i]),

@@ -1,7 +1,8 @@
 // The rules of the motion, on generated scenes.
+import random
 import tow { Options, Point, Run, Unit, follow, point }
 import ./model
-import ./scenes { Scene, folding_scene_for, scene_for, uneven_scene_for }
+import ./scenes { Scene, folding_scene_for, scene_for, uneven_scene_for, with_corner_radius }
 
 // Where a point of a unit is, if it's taken to move in a straight line from each step to the next.
 fn interpolated(run: Run, traveled: F64, unit: Int, spot: Point) -> Point {
@@ -46,6 +47,50 @@ test "a footprint is within the tolerance too, however far it reaches past the o
   expect_motion_of_model(scene, 0.02, spacing: 0.05)
 }
 
+test "with a corner radius, the motion is that of the true arcs" (seed: u64, is_fine: Bool) {
+  tolerance = if is_fine { 0.001 } else { 0.02 }
+  expect_motion_of_model(with_corner_radius(scene_for(seed), seed), tolerance, spacing: 0.05)
+}
+
+test "that holds too where units, legs and arcs are of very different sizes" (
+  seed: u64,
+  fineness: u8,
+) {
+  tolerance = 1e-4.pow(F64(fineness) / 255.0)
+  scene = with_corner_radius(uneven_scene_for(seed), seed, tolerance)
+  expect_motion_of_model(scene, tolerance, spacing: 0.02)
+}
+
+test "on rounded corners, each step's leader and hitch angles are the model's" (seed: u64) {
+  scene = with_corner_radius(scene_for(seed), seed)
+  steps = scene.run(tolerance: 0.1).steps
+  expect steps[0].leader == scene.path[0] and steps.last()?.leader == scene.path.last()
+
+  var rng = random.new(seed)
+  path = model.remaining_points(scene.path, 0.1)
+  for _ in 0..8 {
+    step = steps[rng.below(steps.size)]
+    snapshot = try model.snapshots(path, scene.units, 0.1, step.traveled, scene.corner_radius).pop()
+    expect (step.leader - snapshot.leader).length() < 1e-8
+    expect every index, pose in step.poses {
+      (model.toward(pose.hitch_angle) - model.toward(snapshot.hitch_angles[index])).length() < 0.001
+    }
+  }
+}
+
+test "a leader that tows nothing is within the tolerance of its arcs, even between steps" (
+  seed: u64,
+) {
+  scene = with_corner_radius(Scene { ..scene_for(seed), units: [] }, seed)
+  steps = scene.run().steps
+  for snapshot in model.snapshots(scene.path, scene.units, 0.05, radius: scene.corner_radius) {
+    next = steps.partition_point(step => step.traveled < snapshot.traveled).clamp(1, steps.size - 1)
+    (from, to) = (steps[next - 1], steps[next])
+    share = (snapshot.traveled - from.traveled) / (to.traveled - from.traveled)
+    expect (from.leader.mix(to.leader, share) - snapshot.leader).length() <= 0.01
+  }
+}
+
 fn expect_motion_of_model(scene: Scene, tolerance: F64, spacing: F64) {
   path = model.remaining_points(scene.path, tolerance)
   if path.size == 1 {
@@ -53,9 +98,9 @@ fn expect_motion_of_model(scene: Scene, tolerance: F64, spacing: F64) {
     return
   }
 
-  run = follow(scene.path, scene.units, Options { tolerance })
+  run = scene.run(tolerance)
   expect run.ending == :arrived and run.last_step().leader == scene.path.last()
-  for snapshot in model.snapshots(path, scene.units, spacing) {
+  for snapshot in model.snapshots(path, scene.units, spacing, radius: scene.corner_radius) {
     for index, unit in scene.units {
       for spot in unit.outline + unit.footprint + [point(0.0, 0.0)] {
         expected = snapshot.axles[index] + spot.rotate(model.toward(snapshot.headings[index]))
@@ -147,16 +192,32 @@ test "a run ends where the model's hitch first passes its limit" (seed: u64, lim
 }
 
 test "the model folds too, in the place and at the hitch where a run says it does" (seed: u64) {
-  scene = folding_scene_for(seed) else return
-  run = follow(scene.path, scene.units)
-  hitch = try scene.units.find_where(unit => unit.turning_limit is not none)
-  limit = try scene.units[hitch].turning_limit
+  expect_fold_of_model(folding_scene_for(seed) else return, rounding: 1e-12)
+}
+
+test "it does with a corner radius too, and the hitch is then hardly past its limit" (seed: u64) {
+  scene = folding_scene_for(seed, is_rounded: true) else return
+
+  // The model finds a point of a wide arc from its center, which is far away.
+  expect_fold_of_model(scene, rounding: 1e-8)
+  end = scene.run().last_step()
+  expect end.traveled == 0.0 or every index, unit in scene.units {
+    end.poses[index].hitch_angle.abs() <= (unit.turning_limit else F64.infinity()) + 0.01
+  }
+}
+
+fn expect_fold_of_model(scene: Scene, rounding: F64) {
+  run = scene.run()
+  hitch =
+    scene.units.find_where(unit => unit.turning_limit is not none) else panic("one has a limit")
+  limit = scene.units[hitch].turning_limit else panic("it has a limit")
   expect run.ending == :folded(hitch)
 
   end = run.last_step()
-  snapshots = model.snapshots(scene.path, scene.units, 0.02, until: end.traveled)
-  expect (end.leader - (try snapshots.last()).leader).length() < 1e-12
-  expect (try snapshots.last()).hitch_angles[hitch].abs() > limit - 0.001
+  snapshots = model.snapshots(scene.path, scene.units, 0.02, end.traveled, scene.corner_radius)
+  last = snapshots[snapshots.size - 1]
+  expect (end.leader - last.leader).length() < rounding
+  expect last.hitch_angles[hitch].abs() > limit - 0.001
   for snapshot in snapshots.filter(snapshot => snapshot.traveled < end.traveled - 0.01 / 4.0) {
     expect snapshot.hitch_angles[hitch].abs() <= limit + 0.001
   }

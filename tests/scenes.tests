@@ -1,10 +1,14 @@
 // Paths and chains for the other tests.
 import math { pi }
 import random
-import tow { Obstacle, Point, Unit, arc, block, line, point, post, rectangle }
+import tow { Obstacle, Options, Point, Run, Unit, arc, block, follow, line, point, post, rectangle }
 import ./model
 
-pub data Scene { path: List<Point>, units: List<Unit> }
+pub data Scene { path: List<Point>, units: List<Unit>, corner_radius: F64 = 0.0 }
+
+pub fn Scene.run(self, tolerance: F64 = 0.01) -> Run {
+  follow(@path, @units, Options { tolerance, corner_radius: @corner_radius })
+}
 
 // The one in README.md.
 pub const truck: List<Unit> = [
@@ -65,12 +69,21 @@ pub fn scene_for(seed: u64) -> Scene {
   Scene { path, units }
 }
 
+// Returns the scene with a corner radius, which often uses up a leg, and is sometimes tiny.
+pub fn with_corner_radius(scene: Scene, seed: u64, tolerance: F64 = 0.01) -> Scene {
+  var rng = random.new(seed ^ 1)
+  greatest = model.greatest_radii(model.remaining_points(scene.path, tolerance)).min() else 1.0
+  share = [1.0, between(edit rng, 0.1, 1.0), spread(edit rng, 1e-6, 0.1)][rng.below(3)]
+  Scene { ..scene, corner_radius: min(greatest, 1e6) * share }
+}
+
 // Returns the same scene with a limit on one hitch, which the model passes by at least 0.002
 // radians. Returns none if that hitch hardly bends.
-pub fn folding_scene_for(seed: u64) -> Scene? {
+pub fn folding_scene_for(seed: u64, is_rounded: Bool = false) -> Scene? {
   var scene = scene_for(seed), rng = random.new(~seed)
+  if is_rounded { scene = with_corner_radius(scene, seed) }
   hitch = rng.below(scene.units.size)
-  snapshots = model.snapshots(scene.path, scene.units, 0.1)
+  snapshots = model.snapshots(scene.path, scene.units, 0.1, radius: scene.corner_radius)
   peak = try snapshots.map(snapshot => snapshot.hitch_angles[hitch].abs()).max()
   if peak < 0.1 { return none }
   scene.units[hitch].turning_limit = min(peak * between(edit rng, 0.5, 0.98), pi)

@@ -1,7 +1,9 @@
 import math { pi }
 import tow { Options, Point, Run, Unit, arc, follow, point }
 import ./model
-import ./scenes { Scene, folding_scene_for, path_of, scene_for, tangled_scene_for, truck }
+import ./scenes {
+  Scene, folding_scene_for, path_of, scene_for, tangled_scene_for, truck, with_corner_radius,
+}
 
 const cart = Unit { axle_distance: 3.0 }
 
@@ -17,15 +19,32 @@ test "a run that folds has strayed as far as the model had by then" (seed: u64) 
   expect_strays_of_model(scene, run, run.last_step().traveled)
 }
 
+test "with a corner radius, a stray is measured to the true arcs" (seed: u64, has_limit: Bool) {
+  scene = if has_limit {
+    folding_scene_for(seed, is_rounded: true) else return
+  } else {
+    with_corner_radius(scene_for(seed), seed)
+  }
+
+  run = scene.run()
+  expect_strays_of_model(scene, run, run.last_step().traveled)
+}
+
+// An arc is measured by its chords, which are within a sixteenth of the tolerance of it.
+fn rounding_of(scene: Scene) -> F64 {
+  if scene.corner_radius == 0.0 { 1e-9 } else { 0.01 / 16.0 }
+}
+
 fn expect_strays_of_model(scene: Scene, run: Run, until: F64) {
-  snapshots = model.snapshots(scene.path, scene.units, 0.01, until)
+  pieces = model.pieces_of(scene.path, scene.corner_radius)
+  snapshots = model.snapshots(scene.path, scene.units, 0.01, until, scene.corner_radius)
   for unit in 0..scene.units.size {
     var sampled = 0.0, widest_gap = 0.0
     for index, snapshot in snapshots {
       sampled = max(
         sampled,
         model.distance_to_stretch(
-          scene.path,
+          pieces,
           scene.units,
           unit,
           snapshot.traveled,
@@ -39,8 +58,8 @@ fn expect_strays_of_model(scene: Scene, run: Run, until: F64) {
     // The true peak may be up to half a gap above what the samples show.
     stray = run.stray(unit)
     expect sampled - 0.01 <= stray.distance <= sampled + widest_gap / 2.0 + 0.01
-    expect model.distance_to_stretch(scene.path, scene.units, unit, stray.traveled, stray.axle)
-      .is_near(stray.distance, 1e-9)
+    expect model.distance_to_stretch(pieces, scene.units, unit, stray.traveled, stray.axle)
+      .is_near(stray.distance, rounding_of(scene))
   }
 }
 
@@ -48,32 +67,42 @@ fn expect_strays_of_model(scene: Scene, run: Run, until: F64) {
 test "on a tangled path, a stray is the greatest distance from the axle to its stretch" (
   seed: u64,
 ) {
-  Scene { path, units } = tangled_scene_for(seed)
-  run = follow(path, units)
+  expect_strays_of_track(tangled_scene_for(seed), slack: 0.0)
+}
+
+test "that holds too if its corners are rounded" (seed: u64) {
+  scene = with_corner_radius(tangled_scene_for(seed), seed)
+  expect_strays_of_track(scene, slack: rounding_of(scene))
+}
+
+fn expect_strays_of_track(scene: Scene, slack: F64) {
+  (run, units) = (scene.run(), scene.units)
+  pieces = model.pieces_of(scene.path, scene.corner_radius)
   for unit in 0..units.size {
     var sampled = 0.0
     for index in 1..run.steps.size {
       (from, to) = (run.steps[index - 1], run.steps[index])
       (start, end) = (from.poses[unit].axle, to.poses[unit].axle)
-      ticks = try ((to.traveled - from.traveled + (end - start).length()) / 0.01).ceil().to_int()
+      ticks = ((to.traveled - from.traveled + (end - start).length()) / 0.01).ceil().to_int()
+        else panic("a move is finite")
       for tick in 0..=ticks {
         share = F64(tick) / F64(ticks)
         traveled = from.traveled + (to.traveled - from.traveled) * share
-        distance = model.distance_to_stretch(path, units, unit, traveled, start.mix(end, share))
+        distance = model.distance_to_stretch(pieces, units, unit, traveled, start.mix(end, share))
         sampled = max(sampled, distance)
       }
     }
 
     // The search may use a quarter of the tolerance, and a peak may be 0.005 above the samples.
     stray = run.stray(unit)
-    expect sampled - 0.0025 <= stray.distance <= sampled + 0.005
-    expect model.distance_to_stretch(path, units, unit, stray.traveled, stray.axle)
-      .is_near(stray.distance, 1e-9)
+    expect sampled - 0.0025 - slack <= stray.distance <= sampled + 0.005 + slack
+    expect model.distance_to_stretch(pieces, units, unit, stray.traveled, stray.axle)
+      .is_near(stray.distance, rounding_of(scene))
   }
 }
 
 test "a stray doesn't depend on the units behind" (seed: u64) {
-  Scene { path, units } = scene_for(seed)
+  Scene { path, units, .. } = scene_for(seed)
   run = follow(path, units + List.filled(6, cart))
   for unit in 0..units.size {
     expect run.stray(unit).distance
