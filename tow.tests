@@ -176,6 +176,16 @@ test "between steps, the chain is on the classic tractrix too, however short its
   }
 }
 
+test "between steps too, the leader is on its arc and faces along it" {
+  run = follow(road, [cart], Options { corner_radius: 20.0 })
+  for step in 0..run.steps.size - 1 {
+    chain = run.timeline().chain_at(Instant { step, share: 0.3 })
+    facing = plane.direction_at(chain.traveled / 20.0)
+    expect (chain.leader - point(facing.y, 1.0 - facing.x) * 20.0).length() < 1e-12
+    expect (chain.poses[0].direction_ahead() - facing).length() < 1e-12
+  }
+}
+
 test "at each step's own instant, the chain is that step" {
   run = follow(road, [cart, cart])
   expect every index, step in run.steps {

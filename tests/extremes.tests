@@ -36,12 +36,28 @@ test "any chain is either refused or gives finite answers" (
   odd: [OddUnit; 2],
   fineness: Digit,
 ) {
-  path = scaled(corners, size)
-  units = odd.map(unit => unit.to_unit())
+  expect_finite_answers(scaled(corners, size), odd.map(unit => unit.to_unit()), fineness)
+}
 
+// From a radius that underflows to one that's the size of the path.
+type Smallness = Int where 0 <= it <= 330
+
+test "that holds too with any corner radius" (
+  corners: [[Digit; 2]; 4],
+  size: Exponent,
+  odd: [OddUnit; 2],
+  fineness: Digit,
+  smallness: Smallness,
+) {
+  radius = 10.0.powi(size) * 0.1.powi(smallness)
+  expect_finite_answers(scaled(corners, size), odd.map(unit => unit.to_unit()), fineness, radius)
+}
+
+fn expect_finite_answers(path: [Point], units: [Unit], fineness: Digit, corner_radius: F64 = 0.0) {
   // The tolerance ranges from the finest that's allowed to about the size of the whole scene.
   tolerance = min(extent_of(path, units) * 1e-10 * 50.0.powi(fineness + 3), 1e20)
-  run = follow(path, units, Options { tolerance, max_steps: 300 }) catch problem {
+  run = follow(path, units, Options { tolerance, max_steps: 300, corner_radius }) catch problem {
+    if corner_radius > 0.0 and problem is :leg_too_short(_) { return }
     expect problem is :path_has_no_length
       | :twisted_outline(_)
       | :too_many_steps(_)
@@ -53,7 +69,7 @@ test "any chain is either refused or gives finite answers" (
   expect run.stray(0).distance.is_finite() and run.stray(1).distance.is_finite()
   expect 0.0 <= run.swept().area < F64.infinity()
 
-  obstacles = [post(path[1], tolerance), line(path), block(path.map(corner => corner / 3.0))]
+  obstacles = [post(path[1], tolerance), line(path), block(path[..3].map(corner => corner / 3.0))]
   if run.clearance(obstacles) is some(clearance) {
     contacts = run.contacts(obstacles, clearance.gap)
     expect contacts.any(contact => contact.obstacle == clearance.obstacle)

@@ -5,28 +5,29 @@ import ./gap_model { bodies_of, region_of }
 import ./model { Snapshot, toward }
 import ./scenes {
   Scene, any_obstacle, folding_scene_for, scene_for, tangled_scene_for, uneven_scene_for,
-  with_any_bodies,
+  with_any_bodies, with_corner_radius,
 }
 
 // A run, and the model of it.
 data Trial { scene: Scene, tolerance: F64, run: Run, spacing: F64 }
 
 fn trial_of(scene: Scene, tolerance: F64, spacing: F64) -> Trial {
-  run = follow(scene.path, scene.units, Options { tolerance })
+  run = scene.run(tolerance)
   path = model.remaining_points(scene.path, tolerance)
   Trial { scene: Scene { ..scene, path }, tolerance, run, spacing }
 }
 
 type Kind = arriving | folding | uneven
 
-fn any_trial(kind: Kind, seed: u64, edit rng: random.Rng) -> Trial {
-  scene = match kind {
+fn any_trial(kind: Kind, seed: u64, edit rng: random.Rng, is_rounded: Bool = false) -> Trial {
+  var scene = match kind {
     :arriving => scene_for(seed)
-    :folding => folding_scene_for(seed) else scene_for(seed)
+    :folding => folding_scene_for(seed, is_rounded) else scene_for(seed)
     :uneven => uneven_scene_for(seed)
   }
 
   tolerance = 0.001 * 100.0.pow(rng.float())
+  if is_rounded { scene = with_corner_radius(scene, seed, tolerance) }
   trial_of(
     with_any_bodies(scene, edit rng),
     tolerance,
@@ -39,7 +40,7 @@ fn any_obstacles(run: Run, count: Int, edit rng: random.Rng) -> List<Obstacle> {
 }
 
 fn Trial.snapshots(self, until: F64) -> List<Snapshot> {
-  model.snapshots(@scene.path, @scene.units, @spacing, until)
+  model.snapshots(@scene.path, @scene.units, @spacing, until, @scene.corner_radius)
 }
 
 // Returns the model's gap, which is infinite for a unit with no body.
@@ -85,14 +86,28 @@ test "the clearance is the model's least gap, for the chain and for each unit" (
 ) {
   set_time_limit(120s)
   var rng = random.new(seed)
-  trial = any_trial(kind, seed, edit rng)
+  expect_clearance_of_model(any_trial(kind, seed, edit rng), edit rng)
+}
+
+test "with a corner radius, clearance and contacts are those of the true arcs" (
+  seed: u64,
+  kind: Kind,
+) {
+  set_time_limit(120s)
+  var rng = random.new(seed)
+  trial = any_trial(kind, seed, edit rng, is_rounded: true)
+  expect_clearance_of_model(trial, edit rng)
+  trial.expect_contacts_of_model(any_obstacles(trial.run, 1, edit rng)[0], edit rng)
+}
+
+fn expect_clearance_of_model(trial: Trial, edit rng: random.Rng) {
   obstacles = any_obstacles(trial.run, 2, edit rng)
   snapshots = trial.snapshots(until: trial.run.last_step().traveled)
   var least_of_all = F64.infinity()
   for unit in 0..trial.scene.units.size {
     gaps =
       obstacles.flat_map(obstacle => snapshots.map(snapshot => trial.gap(snapshot, unit, obstacle)))
-    least = try gaps.min()
+    least = gaps.min() else panic("the model has a start")
     least_of_all = min(least_of_all, least)
     if trial.run.clearance_of(unit, obstacles) is some(found) {
       expect found.unit == unit and found.gap <= least + trial.tolerance
@@ -102,7 +117,7 @@ test "the clearance is the model's least gap, for the chain and for each unit" (
     }
   }
 
-  found = try trial.run.clearance(obstacles)
+  found = trial.run.clearance(obstacles) else panic("the first unit has a body")
   expect found.gap <= least_of_all + trial.tolerance
   expect trial.true_gap(found, obstacles[found.obstacle]) <= least_of_all + trial.tolerance
 }

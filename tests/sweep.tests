@@ -2,7 +2,7 @@ import math { pi }
 import random
 import tow { Ground, Options, Point, Unit, arc, follow, point, rectangle }
 import ./model
-import ./scenes { Scene, folding_scene_for, scene_for }
+import ./scenes { Scene, folding_scene_for, scene_for, with_corner_radius }
 
 const van = Unit { axle_distance: 5.0, outline: rectangle(front: 4.0, rear: 1.0, width: 2.0) }
 const straight: List<Point> = [point(0.0, 0.0), point(100.0, 0.0)]
@@ -31,7 +31,7 @@ fn signed_distance(polygon: [Point], spot: Point) -> F64 {
 data Passage { outline: List<Point>, frames: List<(Point, Point)> }
 
 fn passages_of(scene: Scene, until: F64 = F64.infinity()) -> List<Passage> {
-  snapshots = model.snapshots(scene.path, scene.units, 0.01, until)
+  snapshots = model.snapshots(scene.path, scene.units, 0.01, until, scene.corner_radius)
   List.filled_by(scene.units.size, unit => Passage {
     outline: scene.units[unit].outline,
     frames: snapshots.map(
@@ -99,6 +99,13 @@ test "the whole chain's ground is where any of the model's outlines has been" (s
   scene = scene_for(seed)
   var rng = random.new(seed)
   expect_ground_of(passages_of(scene), follow(scene.path, scene.units, generated).swept(), edit rng)
+}
+
+test "with a corner radius, the ground is what's swept along the true arcs" (seed: u64) {
+  set_time_limit(120s)
+  scene = with_corner_radius(scene_for(seed), seed)
+  var rng = random.new(seed)
+  expect_ground_of(passages_of(scene), scene.run(generated.tolerance).swept(), edit rng)
 }
 
 test "a run that folds has swept the ground that the model had by then" (seed: u64) {
