@@ -61,7 +61,8 @@ pub type Run {
   // How the leader goes from each step to the next. How far may be lost in rounding in `traveled`.
   moves: List<Move>,
   units: List<Unit>,
-  reference_path: strays.ReferencePath,
+  // A leader that tows nothing has no strays to measure.
+  reference_path: strays.ReferencePath?,
   tolerance: F64,
 }
   claim every step in @steps { chain.is_linked(@units, step.leader, step.poses) }
@@ -160,8 +161,12 @@ pub fn follow(path: [Point], units: [Unit], options: Options = Options {}) -> Ru
   }
 
   traveled = steps[steps.size - 1].traveled
-  reference_path =
+  reference_path = if units.is_empty() {
+    none
+  } else {
     strays.ReferencePath(sections, units, traveled, precision: options.tolerance / 16.0)
+  }
+
   Run { steps, ending, moves, units, reference_path, tolerance: options.tolerance }
 }
 
@@ -227,7 +232,7 @@ fn drive(
     prove if is_ordinary { progress.stops_at(stations, sections, steps) }
     if fold is some(hitch) { return (steps, :folded(hitch), moves) }
     if motion.has_arrived() { return (steps, :arrived, moves) }
-    moves.push(motion.advance())
+    moves.push(motion.advance(start: steps[steps.size - 1].poses))
     spec stations = stations + [motion.station()]
   }
 }
@@ -247,7 +252,8 @@ pub fn Run.track(self, unit: Int) -> List<Point> {
 pub fn Run.stray(self, unit: Int) -> Stray {
   require 0 <= unit < @units.size
 
-  strays.greatest_stray(@reference_path, @steps, unit, precision: @tolerance / 4.0)
+  path = @reference_path else panic("a run that has a unit has a reference path")
+  strays.greatest_stray(path, @steps, unit, precision: @tolerance / 4.0)
 }
 
 // Returns the ground that one unit's outline passes over. It's worked out at each call.

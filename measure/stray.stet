@@ -54,6 +54,8 @@ pub fn ReferencePath.new(
   ahead = windows.map(window => window.ahead).max() else 0.0
 
   var legs = List<Segment>(), starts = List<F64>(), length = 0.0
+  legs.reserve(sections.size)
+  starts.reserve(sections.size)
   for section in sections {
     // No stretch reaches a later arc, and its pieces could be far more than the run's steps.
     pieces = if length <= traveled + ahead { section.pieces_within(precision) } else { 1 }

@@ -91,14 +91,14 @@ pub fn Stepper.has_arrived(self) -> Bool {
 }
 
 // Takes one step, which never goes past the end of a section, and returns how the leader moved.
-pub fn Stepper.advance(edit self) -> Move fails Problem {
+// `start` is where the chain stands now, which the caller has already worked out.
+pub fn Stepper.advance(edit self, start: [Pose]) -> Move fails Problem {
   claim if (old self).is_on(old @sections) {
     @is_on(old @sections) and (old self).station().leads_to(@station())
   }
 
   claim if (old self).runs_straight() { @runs_straight() }
 
-  start = @poses_at(@along, @hitch_angles)
   loop {
     // Until a step is taken, only the distance to try changes.
     invariant identical(self, Stepper { ..old self, distance: @distance })
