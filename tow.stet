@@ -16,7 +16,7 @@ import ./motion/input
 import ./motion/move { Move }
 import ./motion/path as paths
 import ./motion/progress
-import ./motion/section { Section }
+import ./motion/section { Section, is_one_leg }
 import ./motion/stepper { Stepper }
 import ./motion/straight { starts_aligned, stays_aligned }
 import ./motion/timeline { Timeline }
@@ -119,6 +119,13 @@ pub fn follow(path: [Point], units: [Unit], options: Options = Options {}) -> Ru
     progress.keeps_to_path(points, rounding, result.steps, has_arrived: result.ending == :arrived)
   }
 
+  // With a corner radius, that the leader keeps to its arcs and faces along them is only tested.
+  claim if succeeds {
+    every step in result.steps {
+      any facing: Point { chain.has_true_angles(facing, step.poses) }
+    }
+  }
+
   claim if succeeds and result.ending == :arrived {
     paths.is_at_end(result.last_step().leader, path, rounding)
   }
@@ -190,7 +197,7 @@ fn drive(
   }
 
   claim if succeeds { stops_at_first_fold(units, result.0, result.1) }
-  claim if succeeds and sections.size == 1 and starts_aligned(units) { stays_aligned(result.0) }
+  claim if succeeds and is_one_leg(sections) and starts_aligned(units) { stays_aligned(result.0) }
   claim if succeeds and is_ordinary and result.1 == :arrived {
     identical(result.0[result.0.size - 1].leader, sections[sections.size - 1].chord.end)
   }
@@ -218,7 +225,7 @@ fn drive(
 
     // The loop only goes round again after a step that had no fold.
     invariant every step in steps { chain.is_within_limits(units, step.poses) }
-    invariant if sections.size == 1 and starts_aligned(units) {
+    invariant if is_one_leg(sections) and starts_aligned(units) {
       motion.runs_straight() and stays_aligned(steps)
     }
 

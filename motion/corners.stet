@@ -4,7 +4,7 @@ import ../geometry/plane { angle_between }
 import ../geometry/segment { Segment }
 import ./move { Move }
 import ./path { doubles_back }
-import ./section { Section }
+import ./section { Section, as_sections }
 
 // How far arcs may overrun their leg, as a multiple of the path's rounding. A very gentle or very
 // sharp corner magnifies the rounding of its points. This is a tenth of the finest tolerance.
@@ -22,11 +22,30 @@ pub data ShortLeg { leg: Int }
 pub fn sections_of(legs: [Segment], radius: F64, rounding: F64) -> List<Section> fails ShortLeg {
   require not legs.is_empty()
 
+  spec is_ordinary = rounding > 0.0 and every each_leg in legs { each_leg.is_ordinary() }
+
+  claim if radius == 0.0 or legs.size == 1 { succeeds and identical(result, as_sections(legs)) }
+  claim if succeeds {
+    not result.is_empty()
+      and identical(result[0].chord.start, legs[0].start)
+      and identical(result[result.size - 1].chord.end, legs[legs.size - 1].end)
+  }
+
+  claim if succeeds and is_ordinary {
+    every section in result { section.is_ordinary() }
+  }
+
   if radius == 0.0 or legs.size == 1 { return legs.map(leg => Section.of_leg(leg)) }
 
   // The sections so far end at `here`, which is `used` along the next leg.
   var sections = List<Section>(), here = legs[0].start, used = 0.0
   for index, leg in legs {
+    invariant if index > 0 { not sections.is_empty() }
+    invariant identical(sections.first()?.chord.start else here, legs[0].start)
+    invariant every section in sections {
+      not section.is_whole_leg and (section.length() > 0.0 or not is_ordinary)
+    }
+
     next = legs.get(index + 1)
     turn = if next is some(onward) { angle_between(leg.span(), onward.span()) } else { 0.0 }
     setback = radius * (turn.abs() / 2.0).tan()
@@ -42,7 +61,8 @@ pub fn sections_of(legs: [Segment], radius: F64, rounding: F64) -> List<Section>
 
     if next is some(onward) {
       chord = Segment { start: here, end: onward.point_at(setback) }
-      move = Move { distance: max(radius * turn.abs(), shortest_arc), turn }
+      length = radius * turn.abs()
+      move = Move { distance: if length > shortest_arc { length } else { shortest_arc }, turn }
       sections.push(Section { chord, direction: leg.direction(), move })
       here = chord.end
     }

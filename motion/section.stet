@@ -1,6 +1,6 @@
 // A part of the leader's way that has no corner in it, and is either straight or an arc.
 
-import ../geometry/plane { Point, direction_at }
+import ../geometry/plane { Point, direction_at, is_within }
 import ../geometry/segment { Segment }
 import ./move { Move }
 
@@ -25,15 +25,31 @@ pub fn Section.is_arc(self) -> Bool { @move.turn != 0.0 }
 
 // Returns the move that goes this far along it, from anywhere.
 pub fn Section.move_by(self, distance: F64) -> Move {
-  Move { distance, turn: @move.turn * (distance / @length()) }
+  Move { distance, turn: if @is_arc() { @move.turn * (distance / @length()) } else { 0.0 } }
 }
 
 // Returns the point that's this far from the start. Both ends are exact.
 pub fn Section.point_at(self, along: F64) -> Point {
+  claim if @is_ordinary() and 0.0 <= along <= @length() {
+    @has_point(result, along) and is_within(result, 1e21)
+  }
+
   if @is_whole_leg { return @chord.point_at(along) }
-  if along == 0.0 { return @chord.start }
-  if along == @length() { return @chord.end }
-  @chord.start + @move_by(along).span().rotate(@direction)
+
+  point = if along == 0.0 {
+    @chord.start
+  } else if along == @length() {
+    @chord.end
+  } else {
+    @chord.start + @move_by(along).span().rotate(@direction)
+  }
+
+  // The prover knows nothing of sines, so the proofs about poses start from this.
+  if not (point.x.abs() <= 1e21 and point.y.abs() <= 1e21) {
+    panic("a rounded path is within its corners")
+  }
+
+  point
 }
 
 // Returns the way that the leader faces when it's this far from the start.
@@ -53,16 +69,25 @@ pub fn Section.pieces_within(self, precision: F64) -> Int {
 // The claims are written in terms of these definitions, which are never compiled.
 
 pub spec fn Section.is_ordinary(self) -> Bool {
-  @chord.is_ordinary() and identical(self, Section.of_leg(@chord))
+  if not @is_whole_leg { return @length() > 0.0 }
+  @length() > 0.0 and @chord.is_ordinary() and identical(self, Section.of_leg(@chord))
 }
 
-// Whether a point is on the section, and this far from its start, within rounding.
+// Whether a point is on the section, and this far from its start, within rounding. Of a section
+// that isn't a whole leg, it only says where the ends are.
 pub spec fn Section.has_point(self, point: Point, along: F64) -> Bool {
-  @chord.has_point(point, along)
+  if @is_whole_leg { return @chord.has_point(point, along) }
+  if along == 0.0 { return identical(point, @chord.start) }
+  if along == @length() { return identical(point, @chord.end) }
+  0.0 < along < @length()
 }
 
 // Returns the sections of a path whose corners are sharp.
 pub spec fn as_sections(legs: [Segment]) -> [Section] { legs.map(leg => Section.of_leg(leg)) }
+
+pub spec fn is_one_leg(sections: [Section]) -> Bool {
+  sections.size == 1 and not sections[0].is_arc()
+}
 
 pub spec fn length_of(sections: [Section]) -> F64 {
   last = sections.last() else return 0.0

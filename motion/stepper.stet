@@ -11,7 +11,7 @@ import ./drag { is_straight, stride }
 import ./move { Move }
 import ./path { doubles_back }
 import ./progress { Station, is_at }
-import ./section { Section, length_of }
+import ./section { Section, is_one_leg, length_of }
 
 // The halfway point isn't always the worst one, and the stray and the swept ground add errors of
 // their own, so a step may use only this share of the tolerance.
@@ -55,7 +55,7 @@ pub fn Stepper.new(units: [Unit], sections: [Section], rounding: F64, tolerance:
 
   claim identical(result.station(), Station { section: 0, along: 0.0 })
   claim if (every section in sections { section.is_ordinary() }) { result.is_on(sections) }
-  claim if sections.size == 1 and (every unit in units { unit.start_angle == 0.0 }) {
+  claim if is_one_leg(sections) and (every unit in units { unit.start_angle == 0.0 }) {
     result.runs_straight()
   }
 
@@ -227,7 +227,7 @@ pub spec fn Stepper.is_on(self, sections: [Section]) -> Bool {
 
 // Whether the chain is straight, on a path that has no corners.
 pub spec fn Stepper.runs_straight(self) -> Bool {
-  @sections.size == 1 and @section_index == 0 and is_straight(@hitch_angles)
+  is_one_leg(@sections) and @section_index == 0 and is_straight(@hitch_angles)
 }
 
 pub spec fn Stepper.is_at_start_angles(self, units: [Unit]) -> Bool {
