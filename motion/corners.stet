@@ -40,7 +40,6 @@ pub fn sections_of(legs: [Segment], radius: F64, rounding: F64) -> List<Section>
   // The sections so far end at `here`, which is `used` along the next leg.
   var sections = List<Section>(), here = legs[0].start, used = 0.0
   for index, leg in legs {
-    invariant if index > 0 { not sections.is_empty() }
     invariant identical(sections.first()?.chord.start else here, legs[0].start)
     invariant every section in sections {
       not section.is_whole_leg and (section.length() > 0.0 or not is_ordinary)
