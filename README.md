@@ -6,8 +6,7 @@ and whether it clears the curbs, walls and posts.
 Add it with `stet add DIR scope/tow`, where DIR is this folder.
 
 ```stet
-import scope/tow { Unit, arc, line, point, post, rectangle }
-import math { pi }
+import scope/tow { Options, Unit, line, point, post, rectangle }
 
 fn main() {
   // The leader is the middle of the tractor's front axle, so the first limit is the steering lock.
@@ -24,9 +23,9 @@ fn main() {
     turning_limit: 60.0.to_radians(),
   }
 
-  // A left turn with a radius of 12 m, and then 30 m straight on.
-  path = arc(point(0.0, 12.0), 12.0, -pi / 2.0, 0.0, 90) + [point(12.0, 42.0)]
-  run = tow.follow(path, [tractor, trailer])
+  // A street corner, which is taken to the left with a radius of 12 m.
+  path = [point(0.0, 0.0), point(32.0, 0.0), point(32.0, 42.0)]
+  run = tow.follow(path, [tractor, trailer], Options { corner_radius: 12.0 })
   match run.ending {
     :arrived => Console.print("It gets round.")
     :folded(hitch) => Console.print("Hitch {hitch} folds at {run.last_step().leader}.")
@@ -35,7 +34,7 @@ fn main() {
   Console.print("The trailer cuts in by {run.stray(1).distance.to_fixed(2)} m.")
   Console.print("The truck sweeps {run.swept().area.to_fixed(0)} square meters.")
 
-  obstacles = [post(point(7.0, 8.0), radius: 0.15), line([point(14.0, 0.0), point(14.0, 40.0)])]
+  obstacles = [post(point(27.0, 8.0), radius: 0.15), line([point(34.0, 0.0), point(34.0, 40.0)])]
   for contact in run.contacts(obstacles, margin: 0.5) {
     place = contact.step.traveled.to_fixed(1)
     Console.print("Unit {contact.unit} is too near obstacle {contact.obstacle} after {place} m.")
@@ -55,9 +54,9 @@ hitch 0 (the leader)     axle 0              hitch 1               axle 1
    o----- axle_distance -----|--- hitch_offset ---o--- axle_distance ---|
 ```
 The leader is a point that goes straight from each point of the path to the next. A tractor is unit 0,
-with its front axle on the path. Give a curve as many points, since the first hitch bends at once by
-the whole angle of each corner. Lengths are in any one unit, angles are in radians, and left is from
-the x axis toward the y axis.
+with its front axle on the path. The first hitch bends at once by the whole angle of each corner, so
+either [round the corners](#rounded-corners), or give a curve as many points, as `arc` does. Lengths are
+in any one unit, angles are in radians, and left is from the x axis toward the y axis.
 
 The leader never reverses, so a path that doubles back is a half turn, which folds the first hitch if
 its limit is under pi. A free hitch is then pushed straight back, and may swing round from rounding
@@ -77,6 +76,27 @@ step is a real corner, which can fold the first hitch, so a noisier path needs a
 | `footprint` | A second outline, for what's near the ground, such as its wheels. It sweeps no ground | none |
 | `turning_limit` | How far the hitch that pulls it may bend to either side | free |
 | `start_angle` | How far that hitch is bent at the start, positive as in a left turn | 0 |
+
+## Rounded corners
+With `Options { corner_radius }` above 0, the leader leaves each leg before its corner, goes along the
+circular arc of that radius that's tangent to both legs, and joins the next leg. The radius is 0 by
+default, which leaves the corners sharp. The first and last points stay where they are, even if the
+path closes. Repeats, and points in line, aren't corners.
+
+The run and every question about it go by this rounded path. Answers are those of the true arcs, within
+the tolerance. Hitch angles may be off by 0.01 radians, and distances traveled by the tolerance for each
+arc begun.
+
+A leg needs room for the arcs at both its ends, and a right angle takes one radius of it. The arcs may
+use it up exactly, within rounding. Otherwise the path is refused, since a tighter turn than you asked
+for would mislead. No leg is long enough for a half turn.
+
+| A `Problem` | What's wrong |
+|-|-|
+| `:leg_too_short(n)` | The first leg that's too short starts at position n of the path as you gave it |
+| `:bad_corner_radius` | The radius is negative, not finite or beyond 1e20 |
+
+The truck above takes 1,000 rounded corners in about a tenth of a second.
 
 ## The answers
 `follow(path, units, options)` returns a `Run`, or fails with a `Problem` that says what's wrong.
@@ -163,20 +183,23 @@ For every run that `follow` returns:
   direction has a length of 1, and each axle and hitch is its given distance along that direction from
   the last.
 - **The start.** The first step is at the path's first point, with each hitch at its `start_angle`.
-- **The path.** The leader's legs join points of the path, in order, and pass every other point within
-  1e-13 of the scene's size. At each step the leader is on a leg, within rounding, and `traveled` is
-  how far along the legs that is. It never goes back, and has a step at the start of each leg it reaches.
-- **The end.** `:arrived` means that the leader has gone along every leg, and is at the path's last
-  point, within that same 1e-13.
+- **The path,** if the corner radius is 0. The leader's legs join points of the path, in order, and pass
+  every other point within 1e-13 of the scene's size. At each step the leader is on a leg, within
+  rounding, and `traveled` is how far along the legs that is. It never goes back, and has a step at the
+  start of each leg it reaches. That it keeps to a rounded path is only tested.
+- **The end.** `:arrived` means that the leader is at the path's last point, within that same 1e-13. If
+  the corner radius is 0, it also means that the leader has gone along every leg.
 - **Hitch angles.** Each is the angle from its unit's direction to that of the unit ahead, or for hitch
-  0 to that of the leader's leg, within rounding and apart from whole turns.
+  0 to that of the leader's leg, within rounding and apart from whole turns. With a corner radius, that
+  of hitch 0 is only tested.
 - **Folds.** No step but the last has a hitch angle past its limit. The ending is `:folded` exactly when
   the last has one, and names the frontmost such hitch.
 - **Straight paths.** A path is straight if each point is on the way from the first to any later one,
-  within that 1e-13. It's then one leg, and a chain that starts aligned keeps every hitch angle at
-  exactly 0. Each unit points along the leg, with its axle straight behind the leader by the sum of the
-  links between them. Each link may add an error of 1e-13 of the leader's largest coordinate or of the
-  chain's length, whichever is greater. The positions are proved for up to 1e12 units.
+  within that 1e-13. It's then one leg, whatever the corner radius, and a chain that starts aligned
+  keeps every hitch angle at exactly 0. Each unit points along the leg, with its axle straight behind
+  the leader by the sum of the links between them. Each link may add an error of 1e-13 of the leader's
+  largest coordinate or of the chain's length, whichever is greater. The positions are proved for up to
+  1e12 units.
 
 For every clearance and contact that a run returns:
 - **Its chain** has exactly one pose for each unit, with the links as above. That its numbers are finite
@@ -185,15 +208,19 @@ For every clearance and contact that a run returns:
   and chain, are what a search for that obstacle alone gives. That the search is right is only tested.
 
 ## What's checked at run time
-The proofs about directions start from two facts that are checked at each step: that a leg's
-direction has a length of 1, and that a hitch angle's cosine and sine do. If either didn't, `follow`
-would panic. No input is known to cause that.
+The proofs about directions start from two facts that are checked at each step: that the leader's
+direction has a length of 1, and that a hitch angle's cosine and sine do. On a rounded path, the proof
+that poses are finite starts from a third: that the leader's coordinates are within 1e21. If any of
+these failed, `follow` would panic. No input is known to cause that.
 
 ## What's only tested
 The proofs say nothing of how hitch angles change from step to step in a turn, or that `follow`
 returns at all. These are tested:
 - That the poses are the true motion, with no axle slipping sideways, and that a fold is found where
   it really happens. These are compared with a slow, plain model on generated paths and chains.
+- Rounded corners, against known answers, and against the model on true arcs: the leader's place, the
+  distance traveled, the poses, hitch angles, folds, strays, swept ground, clearance and contacts. Also
+  which paths are refused and which leg is named, that arcs may use up a leg, and tiny and vast radii.
 - That a free hitch's angle leaves out whole turns, and that one with a limit counts them. Also
   that a half turn folds the first hitch, however the scene is turned or mirrored.
 - The scene's size, and the distance from a point to a leg, which the proofs about the path rely on.
