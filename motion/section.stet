@@ -54,6 +54,8 @@ pub fn Section.point_at(self, along: F64) -> Point {
 
 // Returns the way that the leader faces when it's this far from the start.
 pub fn Section.facing_at(self, along: F64) -> Point {
+  claim if @move.turn == 0.0 { identical(result, @direction) }
+
   if not @is_arc() { return @direction }
   @direction.rotate(direction_at(@move_by(along).turn))
 }
@@ -82,8 +84,16 @@ pub spec fn Section.has_point(self, point: Point, along: F64) -> Bool {
   0.0 < along < @length()
 }
 
-// Returns the sections of a path whose corners are sharp.
-pub spec fn as_sections(legs: [Segment]) -> [Section] { legs.map(leg => Section.of_leg(leg)) }
+// Returns the sections of a path whose corners are sharp. It doesn't call `of_leg`, so that a slip
+// there breaks a proof.
+pub spec fn as_sections(legs: [Segment]) -> [Section] {
+  legs.map(leg => Section {
+    chord: leg,
+    direction: leg.direction(),
+    move: Move { distance: leg.length(), turn: 0.0 },
+    is_whole_leg: true,
+  })
+}
 
 pub spec fn is_one_leg(sections: [Section]) -> Bool {
   sections.size == 1 and not sections[0].is_arc()
