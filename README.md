@@ -175,43 +175,46 @@ of the time that the swept ground takes. A dead straight road has very few steps
 ground can be the quicker.
 
 ## What's proved
+The proofs are about a run's steps. That the motion is true, and that strays, swept ground and gaps are
+right, is [only tested](#whats-only-tested). Below, *on* and *at* allow for rounding, of 1e-13 of the
+scene's size. That size is about the path's largest coordinate plus the length of the chain.
+
 For every run that `follow` returns:
-- **Repeats.** The points that remain are just those that the rule above gives, and there are at least
-  two. Below, the path means those points, and the scene's size is worked out from them.
 - **Poses.** Every step has exactly one pose for each unit, and every hitch and axle is finite.
 - **Links.** Their lengths are constant within rounding. The first hitch is on the leader, each
-  direction has a length of 1, and each axle and hitch is its given distance along that direction from
-  the last.
+  direction has a length of 1, and each axle and hitch is its given distance behind the one before it,
+  along that unit's direction.
 - **The start.** The first step is at the path's first point, with each hitch at its `start_angle`.
-- **The path,** if the corner radius is 0. The leader's legs join points of the path, in order, and pass
-  every other point within 1e-13 of the scene's size. At each step the leader is on a leg, within
-  rounding, and `traveled` is how far along the legs that is. It never goes back, and has a step at the
-  start of each leg it reaches. That it keeps to a rounded path is only tested.
-- **The end.** `:arrived` means that the leader is at the path's last point, within that same 1e-13. If
-  the corner radius is 0, it also means that the leader has gone along every leg.
-- **Hitch angles.** Each is the angle from its unit's direction to that of the unit ahead, or for hitch
-  0 to that of the leader's leg, within rounding and apart from whole turns. With a corner radius, that
-  of hitch 0 is only tested.
+- **The end.** `:arrived` means that the leader is at the path's last point.
+- **Hitch angles between units.** Each is the angle from its unit's direction to that of the unit ahead,
+  within rounding and apart from whole turns.
 - **Folds.** No step but the last has a hitch angle past its limit. The ending is `:folded` exactly when
   the last has one, and names the frontmost such hitch.
-- **Straight paths.** A path is straight if each point is on the way from the first to any later one,
-  within that 1e-13. It's then one leg, whatever the corner radius, and a chain that starts aligned
-  keeps every hitch angle at exactly 0. Each unit points along the leg, with its axle straight behind
-  the leader by the sum of the links between them. Each link may add an error of 1e-13 of the leader's
-  largest coordinate or of the chain's length, whichever is greater. The positions are proved for up to
-  1e12 units.
+- **Straight paths.** A chain that starts aligned stays on a straight path, whatever the corner radius.
+  Every hitch angle is exactly 0, each unit points along the path, and each axle is in line with the
+  leader, at the distance that its links add up to. Each link may add its own rounding. A path is
+  straight if, once repeats are left out, each point is on the way from the first to any later one.
 
-For every clearance and contact that a run returns:
-- **Its chain** has exactly one pose for each unit, with the links as above. That its numbers are finite
-  is only tested, and the proof about links says nothing of any that aren't.
-- **Other obstacles.** An obstacle has at most one contact. Whether it has one, and that contact's unit
-  and chain, are what a search for that obstacle alone gives. That the search is right is only tested.
+These rules are proved **only for a corner radius of 0**. With any other radius, all that the leader
+does between the start and the end is only tested, and so is the angle that hitch 0 folds by.
+- **Repeats.** The leader goes by just the points that remain, by [the rule for repeats](#the-chain).
+- **The path.** The leader's legs join those points in order, and any point that they skip is on a leg.
+  At each step the leader is on a leg, and `traveled` is how far along the legs that is. It never goes
+  back, and has a step at the start of each leg it reaches. If it arrives, it has gone along every leg.
+- **Hitch 0's angle** is the angle from unit 0's direction to that of the leader's leg, within rounding
+  and apart from whole turns.
+
+For questions about obstacles:
+- **The chain** in a clearance or a contact has exactly one pose for each unit, with the links as above,
+  so long as its numbers are finite. That they are is only tested.
+- **Other obstacles.** An obstacle has at most one contact. The other obstacles don't change whether it
+  has one, or that contact's unit and chain. That no contact is missed or late is only tested.
 
 ## What's checked at run time
-The proofs about directions start from two facts that are checked at each step: that the leader's
-direction has a length of 1, and that a hitch angle's cosine and sine do. On a rounded path, the proof
-that poses are finite starts from a third: that the leader's coordinates are within 1e21. If any of
-these failed, `follow` would panic. No input is known to cause that.
+The proofs rely on three facts that are checked whenever the chain is placed: that the leader's
+direction has a length of 1, that each hitch angle's cosine and sine make a direction of length 1, and,
+on a rounded path, that the leader's coordinates at each step are within 1e21. If any of these failed,
+the call would panic. No input is known to cause that.
 
 ## What's only tested
 The proofs say nothing of how hitch angles change from step to step in a turn, or that `follow`
