@@ -46,3 +46,43 @@ These follow README.md or NOTES.md, but could hurt a user. The truck is the one 
 - Times for 1,000 laps, a field of 1,000 passes, 1,000 carts, a block of 100,000 corners and a tolerance
   of 1e-8. The slowest was the swept ground of the laps, at 17 s, which is as README.md says.
 - README.md's example, which runs.
+
+## 2027-01-09, a second review, at 568aa69
+One more bug was found, in time and memory. No wrong answer or panic was found. The code hasn't changed
+since the review above, so its bug and its questions are still open.
+
+### Bug: on a slanted straight road, `swept()` can take a minute and gigabytes
+It takes an outline with many corners along its sides, as one traced from a scan has, or a long train.
+This is the trailer in README.md, with 500 points on each side, on a straight kilometer:
+```stet
+box = rectangle(front: 9.3, rear: 4.3, width: 2.55)
+outline = List.filled_by(2000, at => box[at / 500].mix(box[(at / 500 + 1) % 4], F64(at % 500) / 500.0))
+run = follow([point(0.0, 0.0), point(800.0, 610.0)], [Unit { axle_distance: 7.7, outline }])
+ground = run.swept()
+```
+- **Right:** one rectangle of 2,600 square meters, in about a second. The run has 11 steps, and which way
+  the road points shouldn't matter much. To (1006, 0), it takes 0.8 s and 57 MB, and the ground has 4
+  corners. README.md warns only that *checking* many corners is costly, and that takes milliseconds here.
+- **Seen:** the right area, after **32 s and 2.9 GB**, as an outline of **448,232 corners**. With 200
+  points on each side it's 3.7 s and 500 MB. Behind the tractor, with a point every 2 cm (1,614 in all),
+  it's 73 s and 3.7 GB to (800, 600), and to (800, 610) I stopped it as it neared 5 GB.
+- **Plain rectangles do it too.** 200 carts (axle distance 2.8, offset 0.6, `rectangle(2.0, 0.4, 1.5)`)
+  follow (0, 0), (3000, 0), (3000, 3000), (6000, 3000) with a radius of 40. That takes 3.4 s and 23 MB,
+  and the ground has 836 corners. With each point turned by `.rotate(point(0.8, 0.6))`, it takes **52 s
+  and 1.4 GB**, and has **3.5 million corners**. With 100 carts it's 8.8 s and 890,000 corners.
+- Few vehicles are like these. On a slanted road of 8 km, a trailer with rounded corners (364 points)
+  takes 2 s, an ellipse of 1,000 points 6 s, and a trailer with corrugated sides (384 points) 28 s.
+
+### What was tried
+- 8,000 random scenes, each against itself at a tolerance at least 100 times finer, with tolerances up
+  to 5, bent starts, and tiny dollies with long hitch offsets. Endings agreed, poses, strays and
+  clearances were within a quarter of the tolerance, and no contact was late.
+- 3,000 scenes on whole-number points, with exact ties, half turns and chains that start doubled back.
+  Outlines were keyholed, wound twice, clockwise, pinched or starred, or had repeated corners. Swept
+  ground agreed with contacts at 80 points in each, given as posts, and as lines and blocks of no size.
+- 300 laps of a circle too tight for a free trailer to settle on. Errors stayed under half the tolerance.
+- Times for noisy and parked GPS tracks, a slanted field, a rake, a straight of a million points on a map,
+  an orchard of 56,000 posts, 300,000 scattered posts, and an outline of 1,614 corners beside a wall of
+  100,000 points. No question about obstacles took over 4 s. The slowest ground was the field's, at 30 s
+  for 1,000 passes, which is as README.md says.
+- The package added to a new project by `stet add`, README.md's example there, and the demo.
