@@ -1,0 +1,92 @@
+// Points that are all but in line, on a path with a corner radius.
+import math { pi }
+import tow { Options, Point, Run, follow, point }
+import ./model
+import ./scenes { left_turn, path_of, truck }
+
+fn drive(path: [Point], corner_radius: F64, tolerance: F64 = 0.01) -> Run {
+  follow(path, truck, Options { tolerance, corner_radius })
+}
+
+fn expect_arrival(run: Run, traveled: F64, strays: [F64], tolerance: F64 = 0.01) {
+  expect run.ending == :arrived and run.last_step().traveled.is_near(traveled, tolerance)
+  for unit, stray in strays { expect run.stray(unit).distance.is_near(stray, tolerance) }
+}
+
+// Returns a street with a point at each corner, and about every `spacing` between them.
+fn dotted(corners: [Point], spacing: F64) -> List<Point> {
+  var path: List<Point> = [corners[0]]
+  for index in 1..corners.size {
+    (from, to) = (corners[index - 1], corners[index])
+    pieces = ((to - from).length() / spacing).round().to_int() else panic("a leg is finite")
+    for piece in 1..pieces { path.push(from.mix(to, F64(piece) / F64(pieces))) }
+    path.push(to)
+  }
+
+  path
+}
+
+fn slanted(path: [Point], heading: F64 = 0.4, places: Int = 3) -> List<Point> {
+  scale = 10.0.powi(places)
+  path.map(spot => spot.rotate(model.toward(heading)).map(part => (part * scale).round() / scale))
+}
+
+const street = dotted(path_of([(0.0, 0.0), (40.0, 0.0), (40.0, 40.0)]), 5.0)
+
+test "the truck takes a surveyed street" {
+  run = drive(slanted(street), 12.0)
+  expect street.size == 17 and run.last_step().leader == point(21.266, 52.419)
+  expect_arrival(run, 74.85, [0.608, 2.751])
+  expect_arrival(drive(slanted(street, places: 2), 12.0, 0.1), 74.85, [0.608, 2.751], 0.1)
+}
+
+test "a surveyed street is taken whichever way it points" {
+  for heading in 0..200 {
+    expect_arrival(drive(slanted(street, F64(heading) * pi / 100.0), 12.0), 74.85, [0.608, 2.751])
+  }
+}
+
+fn street_through(y: F64) -> List<Point> {
+  path_of([(0.0, 0.0), (24.0, y), (32.0, 0.0), (32.0, 42.0)])
+}
+
+test "a point within a quarter of the tolerance of its leg takes no room from an arc" {
+  run = drive(street_through(each(0.001, -0.001, 1e-9, 0.00249, -0.00249)), 12.0)
+  expect_arrival(run, 68.85, [0.608, 2.751])
+  expect run.steps == drive(street_through(0.0), 12.0).steps
+}
+
+test "a point that's further from its leg is a corner" {
+  expect drive(street_through(each(0.1, 0.00251, -0.00251)), 12.0) fails :leg_too_short(1)
+}
+
+test "a street isn't refused because its corner was left out as a repeat" {
+  path = path_of([(0.0, 0.0), (31.998, 0.0), (32.0, 0.0), (32.0, 5.0), (32.0, 42.0)])
+  expect_arrival(drive(path, 12.0), 68.85, [0.608, 2.751])
+
+  coarse = drive(dotted(path_of([(0.0, 0.0), (32.0, 0.0), (32.0, 42.0)]), 0.1), 12.0, 1.0)
+  expect coarse.last_step().leader == point(32.0, 42.0)
+  expect_arrival(coarse, 68.85, [0.608, 2.751], 1.0)
+}
+
+test "a surveyed U-turn is refused only if its real corners are too close" {
+  path = slanted(dotted(path_of([(0.0, 0.0), (40.0, 0.0), (40.0, 24.0), (0.0, 24.0)]), 4.0))
+  expect path.size == 27
+  expect_arrival(drive(path, 11.9), 93.78, [0.622, 3.426])
+  expect drive(path, 12.1) fails :leg_too_short(10)
+}
+
+test "a point where the path doubles back stays, though it's in line" {
+  path = path_of([(0.0, 0.0), (50.0, 0.0), (30.0, each(0.0, 0.001)), (80.0, 0.0)])
+  expect drive(path, 1.0) fails :leg_too_short(0)
+}
+
+test "a curve that has room as it's given keeps every point, and a tighter one is refused" {
+  run = drive(left_turn, 11.0)
+  expect run.ending == :arrived and run.last_step().traveled.is_near(48.85, 0.01)
+  for piece in model.pieces_of(left_turn, 11.0) {
+    expect run.steps.any(step => (step.leader - piece.start).length() < 1e-9)
+  }
+
+  expect drive(left_turn, 13.0) fails :leg_too_short(_)
+}
