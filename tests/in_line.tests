@@ -1,8 +1,10 @@
 // Points that are all but in line, on a path with a corner radius.
 import math { pi }
-import tow { Options, Point, Run, follow, point }
+import random
+import tow { Options, Point, Run, Unit, follow, point }
+import ../geometry/segment { Segment }
 import ./model
-import ./scenes { left_turn, path_of, truck }
+import ./scenes { any_step, between, left_turn, path_of, spread, truck }
 
 fn drive(path: [Point], corner_radius: F64, tolerance: F64 = 0.01) -> Run {
   follow(path, truck, Options { tolerance, corner_radius })
@@ -89,4 +91,78 @@ test "a curve that has room as it's given keeps every point, and a tighter one i
   }
 
   expect drive(left_turn, 13.0) fails :leg_too_short(_)
+}
+
+// A street that has room for its radius, and the same street as it was surveyed.
+data Survey { corners: List<Point>, path: List<Point>, options: Options }
+
+// Each point is off by up to an eighth of the tolerance, and none is a repeat.
+fn any_survey(edit rng: random.Rng) -> Survey {
+  var here = any_step(edit rng, 1e4), heading = between(edit rng, -pi, pi)
+  var corners: List<Point> = [here]
+  for _ in 0..rng.between(2, 6) {
+    here += model.toward(heading) * between(edit rng, 20.0, 60.0)
+    heading += spread(edit rng, 0.05, 2.0) * if rng.chance(0.5) { 1.0 } else { -1.0 }
+    corners.push(here)
+  }
+
+  tolerance = spread(edit rng, 0.001, 0.1)
+  greatest = model.greatest_radii(corners).min() else panic("a street has legs")
+  exact = dotted(corners, spread(edit rng, max(tolerance, 0.02), 10.0))
+  Survey {
+    corners,
+    path: exact.map(spot => spot + any_step(edit rng, tolerance / 8.0)),
+    options: Options { tolerance, corner_radius: greatest * between(edit rng, 0.3, 0.9) },
+  }
+}
+
+// With nothing in tow, the steps are quick to work out, and show just the leader's way.
+fn way_of(path: [Point], options: Options) -> List<Segment> {
+  steps = follow(path, List<Unit>(), options).steps
+  List.filled_by(steps.size - 1, at => Segment {
+    start: steps[at].leader,
+    end: steps[at + 1].leader,
+  })
+}
+
+test "any street with room is followed, if its noise is an eighth of the tolerance" (seed: u64) {
+  var rng = random.new(seed)
+  Survey { corners, path, options } = any_survey(edit rng)
+  (way, true_way) = (way_of(path, options), way_of(corners, options))
+  expect way[0].start == path[0] and way[way.size - 1].end == path.last()
+  expect way.all(leg => true_way.any(other => other.distance_to(leg.end) <= options.tolerance))
+}
+
+test "a repeat changes no answer on a surveyed street, however far it is from its leg" (seed: u64) {
+  var rng = random.new(seed)
+  Survey { path, options, .. } = any_survey(edit rng)
+  repeated = path[..path.size - 1].flat_map(spot => {
+    [spot, spot + any_step(edit rng, options.tolerance / 4.0)]
+  })
+
+  expect way_of(repeated + path.last_items(1), options) == way_of(path, options)
+}
+
+test "however gently a road wanders, no point is over a quarter of the tolerance off the way" (
+  seed: u64,
+) {
+  var rng = random.new(seed), road: List<Point> = [point(0.0, 0.0)], heading = 0.0
+  (drift, wobble) = (spread(edit rng, 1e-6, 1e-3), spread(edit rng, 1e-5, 1e-2))
+  for _ in 0..rng.between(1, 200) {
+    heading += drift + between(edit rng, -wobble, wobble)
+    road.push(road[road.size - 1] + model.toward(heading) * spread(edit rng, 0.1, 5.0))
+  }
+
+  // The path has no room for this corner as it's given, and the arcs on the road cut under 1e-4.
+  corner = path_of([(20.0, 0.0), (39.5, 0.0005), (40.0, 0.0), (40.0, 20.0)])
+    .map(spot => road[road.size - 1] + spot.rotate(model.toward(heading)))
+  way = way_of(road + corner, Options { corner_radius: 1.0 })
+  expect road.all(spot => way.any(leg => leg.distance_to(spot) <= 0.0025 + 1e-4))
+}
+
+test "a surveyed street that steps back anywhere is refused there" (seed: u64) {
+  var rng = random.new(seed), path = slanted(street, between(edit rng, -pi, pi))
+  at = rng.between(1, 6)
+  path.insert(at + 1, path[at].mix(path[at - 1], spread(edit rng, 0.001, 0.9)))
+  expect drive(path, 12.0) fails :leg_too_short(0)
 }

@@ -1,9 +1,8 @@
 // Points of a path that are within a quarter of the tolerance of the last one that was kept.
-import math { tau }
 import random
 import tow { Options, Point, Unit, follow, point }
 import ./model
-import ./scenes { folding_scene_for, path_of, scene_for, truck }
+import ./scenes { any_step, folding_scene_for, path_of, scene_for, truck }
 
 test "a straight road whose halves don't quite meet doesn't bend the truck" {
   third = each((19.999, 0.0), (20.0, 0.002))
@@ -40,10 +39,6 @@ test "a path whose points all repeat the first has no length" {
 
 test "a bad point is named by its position in the path as given" {
   expect follow(path_of([(0.0, 0.0), (0.001, 0.0), (1e30, 0.0)]), truck) fails :bad_point(2)
-}
-
-fn any_step(edit rng: random.Rng, longest: F64) -> Point {
-  model.toward(tau * rng.float()) * (longest * rng.float())
 }
 
 test "repeats after any point but the last change no answer, whichever way they lie" (

@@ -1,5 +1,5 @@
 // Paths and chains for the other tests.
-import math { pi }
+import math { pi, tau }
 import random
 import tow { Obstacle, Options, Point, Run, Unit, arc, block, follow, line, point, post, rectangle }
 import ./model
@@ -47,7 +47,11 @@ pub fn straight_road(length: F64) -> List<Point> { [point(0.0, 0.0), point(lengt
 
 pub fn path_of(pairs: [(F64, F64)]) -> List<Point> { pairs.map(((x, y)) => point(x, y)) }
 
-fn between(edit rng: random.Rng, low: F64, high: F64) -> F64 { low + (high - low) * rng.float() }
+pub fn between(edit rng: random.Rng, low: F64, high: F64) -> F64 { low + (high - low) * rng.float() }
+
+pub fn any_step(edit rng: random.Rng, longest: F64) -> Point {
+  model.toward(tau * rng.float()) * (longest * rng.float())
+}
 
 // Returns one to four free-swiveling units, on a path of corners and curves.
 pub fn scene_for(seed: u64) -> Scene {
@@ -165,7 +169,7 @@ pub fn any_obstacle(spot: Point, edit rng: random.Rng) -> Obstacle {
 }
 
 // Each power of ten in the range is as likely as any other.
-fn spread(edit rng: random.Rng, low: F64, high: F64) -> F64 { low * (high / low).pow(rng.float()) }
+pub fn spread(edit rng: random.Rng, low: F64, high: F64) -> F64 { low * (high / low).pow(rng.float()) }
 
 // Its outline is star-shaped, so it's often concave, and it needn't contain the axle.
 fn any_unit(edit rng: random.Rng) -> Unit {
