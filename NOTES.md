@@ -1,5 +1,11 @@
 # Notes
 
+## Open question
+- **May a repeat end up over a quarter of the tolerance from its leg?** If thinning leaves out the point
+  that it repeats, it can be half the tolerance away. To prevent that, a repeat would have to change
+  which points stay, against rule 10. So rule 10 is kept, and rule 19 is about the points that remain
+  once repeats are left out.
+
 ## Rules that must always hold
 1. No link stretches or shrinks, beyond rounding.
 2. Every step has exactly one pose for each unit.
@@ -21,7 +27,10 @@
 15. Obstacles never stop or change a run, and a footprint changes no other answer beyond the tolerance.
 16. At every step, the leader is within the tolerance of the path, as the corner radius rounds it.
 17. A run starts at the path's first point and, if it arrives, ends at its last.
-18. No corner is taken more tightly than the corner radius. A path with no room for that is refused.
+18. No corner is taken more tightly than the corner radius. A path with no room for that, even once it's
+    thinned, is refused.
+19. Thinning never moves a leg by more than a quarter of the tolerance. It keeps the first and last
+    points and any where the path doubles back, and never touches a path that has room as it's given.
 
 ## Other rules
 - A hitch may reach its limit exactly. A run ends within a quarter of the tolerance, along the path,
@@ -37,6 +46,10 @@
   quarter of the tolerance, and still starts at a real corner.
 - Corners are rounded once repeats and points in line are left out, so those take no room from an arc.
   A leg that's too short is named by the point that was kept at its start, and not by a repeat of it.
+- One short leg has the whole path thinned, curves too. A point doubles back if the path goes backward
+  there along the leg that would pass it, by however little.
+- So that thinning takes linear time, only one leg looks past any point that it can't end at. Among such
+  points, a later leg may stop short of the furthest that it could reach.
 - Arcs may overrun their leg by 1e-11 of the scene's size, since a very gentle or very sharp corner
   magnifies the rounding of its points. A turn within 1e-13 of that size of doubling back is a half turn.
 - A bad corner radius is refused even on a path that has no corners.

@@ -91,6 +91,18 @@ A leg needs room for the arcs at both its ends, and a right angle takes one radi
 use it up exactly, within rounding. Otherwise the path is refused, since a tighter turn than you asked
 for would mislead. No leg is long enough for a half turn.
 
+Surveyed points are never quite in line, so if a path has no room as it's given, it's *thinned* and tried
+again. From each point that stays, the leg goes on to the furthest point that it can, while it passes
+those between **in order and within a quarter of the tolerance**, and they're left out. A leg that
+overshoots a bend is then ended at the bend, if the same holds. So the first and last points stay, and so
+does one where the path doubles back. Repeats are left out before this, by their own rule. The run and
+every question about it go by the points that stay, and if a leg between those is too short, the path is
+refused.
+
+That copes with points that are each off by up to an eighth of the tolerance, as millimeters are by
+default. **A noisier path needs a larger tolerance.** So may one that has hardly any room to spare, or
+that wanders by about a quarter of the tolerance just before a corner.
+
 | A `Problem` | What's wrong |
 |-|-|
 | `:leg_too_short(n)` | The first leg that's too short starts at position n of the path as you gave it |
@@ -216,6 +228,10 @@ direction has a length of 1, that each hitch angle's cosine and sine make a dire
 on a rounded path, that the leader's coordinates at each step are within 1e21. If any of these failed,
 the call would panic. No input is known to cause that.
 
+Each leg that thinning makes is checked on every call, for passing the corners that it leaves out in
+order and near enough. If it didn't, they would stay. It's proved that no leg escapes that check. That
+the check is right, and that as many points are left out as should be, is only tested.
+
 ## What's only tested
 The proofs say nothing of how hitch angles change from step to step in a turn, or that `follow`
 returns at all. These are tested:
@@ -224,6 +240,8 @@ returns at all. These are tested:
 - Rounded corners, against known answers, and against the model on true arcs: the leader's place, the
   distance traveled, the poses, hitch angles, folds, strays, swept ground, clearance and contacts. Also
   which paths are refused and which leg is named, that arcs may use up a leg, and tiny and vast radii.
+- That a street with room is followed if its noise is an eighth of the tolerance, that no point of a
+  wandering road is over a quarter of the tolerance off the leader's way, and that a step back stays.
 - That a free hitch's angle leaves out whole turns, and that one with a limit counts them. Also
   that a half turn folds the first hitch, however the scene is turned or mirrored.
 - The scene's size, and the distance from a point to a leg, which the proofs about the path rely on.

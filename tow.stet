@@ -39,7 +39,7 @@ pub type Problem = problem.Problem
 
 pub data Options {
   // How far the answers may be from the true motion. The default suits vehicles in meters. A noisy
-  // path needs one that's at least four times its noise.
+  // path needs one that's at least eight times as far as its points are off.
   tolerance: F64 = 0.01,
   // Set this to bound the steps of a run whose input you don't trust. Limit the size of that input
   // too, since checking an outline can take time and memory as the square of its corners.
@@ -103,7 +103,8 @@ pub fn block(corners: [Point], is_low: Bool = false) -> Obstacle {
 // Tows the units, listed from front to back, behind a leader that goes straight from each point of
 // the path to the next, and rounds the corners if it's given a radius. It stops at the first step
 // in which a hitch is past its limit. A point within a quarter of the tolerance of the last one
-// kept is a repeat, and is left out.
+// kept is a repeat, and is left out. If the path has no room for its arcs, so are the points that
+// are as near to being in line.
 pub fn follow(path: [Point], units: [Unit], options: Options = Options {}) -> Run fails Problem {
   spec points = paths.remaining_points(path, options.tolerance)
 
@@ -156,7 +157,9 @@ pub fn follow(path: [Point], units: [Unit], options: Options = Options {}) -> Ru
 
   // No leg is shorter than the rounding, so none is too short for the proofs about floats.
   prove every leg in legs { leg.is_ordinary() } by { prove rounding >= 1e-34 }
-  sections = corners.sections_of(legs, options.corner_radius, finest_detail) catch short {
+  gap = options.tolerance / 4.0
+  prove gap >= 1e-34
+  sections = corners.fitted_sections(legs, options.corner_radius, gap, finest_detail) catch short {
     fail :leg_too_short(paths.start_of_leg(path, options.tolerance, finest_detail, short.leg))
   }
 

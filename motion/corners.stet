@@ -5,6 +5,7 @@ import ../geometry/segment { Segment }
 import ./move { Move }
 import ./path { doubles_back }
 import ./section { Section, as_sections }
+import ./thinning { corners_that_stay, joined, joined_is_ordinary }
 
 // How far arcs may overrun their leg, as a multiple of the path's rounding. A very gentle or very
 // sharp corner magnifies the rounding of its points. This is a tenth of the finest tolerance.
@@ -17,20 +18,46 @@ const shortest_arc = 1e-34
 // Holds the position of the first leg that has no room for its arcs.
 pub data ShortLeg { leg: Int }
 
+// Returns the sections of the legs as they're given, if they have room for their arcs. If not, it
+// first leaves out the corners that are within `gap` of being in line.
+pub fn fitted_sections(legs: [Segment], radius: F64, gap: F64, rounding: F64) -> List<Section>
+    fails ShortLeg {
+  require not legs.is_empty()
+
+  spec is_ordinary = gap >= 1e-34
+    and rounding > 0.0
+    and every each_leg in legs { each_leg.is_ordinary() }
+
+  claim if radius == 0.0 or legs.size == 1 { succeeds and identical(result, as_sections(legs)) }
+  claim if succeeds { have_ends_of(result, legs) }
+  claim if succeeds and is_ordinary {
+    every section in result { section.is_ordinary() }
+  }
+
+  sections_of(legs, radius, rounding) catch _ {
+    kept = corners_that_stay(legs, gap, rounding)
+    longer = List.filled_by(kept.size - 1, at => joined(legs, kept[at], kept[at + 1]))
+    prove if is_ordinary {
+      every at in 0..longer.size { longer[at].is_ordinary() }
+    } by {
+      prove every at in 0..longer.size { longer[at].is_ordinary() } by {
+        joined_is_ordinary(legs, kept[at], kept[at + 1], gap)
+      }
+    }
+
+    sections_of(longer, radius, rounding) catch short { fail ShortLeg { leg: kept[short.leg] } }
+  }
+}
+
 // Returns what's left of each leg, and the arcs between them. A leg that its arcs use up, within
 // `rounding`, has no section.
-pub fn sections_of(legs: [Segment], radius: F64, rounding: F64) -> List<Section> fails ShortLeg {
+fn sections_of(legs: [Segment], radius: F64, rounding: F64) -> List<Section> fails ShortLeg {
   require not legs.is_empty()
 
   spec is_ordinary = rounding > 0.0 and every each_leg in legs { each_leg.is_ordinary() }
 
   claim if radius == 0.0 or legs.size == 1 { succeeds and identical(result, as_sections(legs)) }
-  claim if succeeds {
-    not result.is_empty()
-      and identical(result[0].chord.start, legs[0].start)
-      and identical(result[result.size - 1].chord.end, legs[legs.size - 1].end)
-  }
-
+  claim if succeeds { have_ends_of(result, legs) }
   claim if succeeds and is_ordinary {
     every section in result { section.is_ordinary() }
   }
@@ -72,4 +99,13 @@ pub fn sections_of(legs: [Segment], radius: F64, rounding: F64) -> List<Section>
   // An arc that uses up the last leg may have missed its end by rounding.
   sections[sections.size - 1].chord.end = legs[legs.size - 1].end
   sections
+}
+
+// The claims are written in terms of this definition, which is never compiled.
+
+spec fn have_ends_of(sections: [Section], legs: [Segment]) -> Bool {
+  not sections.is_empty()
+    and not legs.is_empty()
+    and identical(sections[0].chord.start, legs[0].start)
+    and identical(sections[sections.size - 1].chord.end, legs[legs.size - 1].end)
 }

@@ -56,7 +56,24 @@ fn circle(radius: F64, tolerance: F64) {
   check("the stray on a circle of {radius}", run.stray(0).distance, cut, tolerance)
 }
 
+// A street that's slanted, has a point every 0.05, and is rounded to millimeters.
+fn surveyed_street() {
+  path = List.filled_by(200_001, index => {
+    spot = point(F64(min(index, 100_000)), F64(max(index - 100_000, 0))) * 0.05
+    spot.rotate(point(0.4.cos(), 0.4.sin())).map(part => (part * 1000.0).round() / 1000.0)
+  })
+
+  start = Clock.monotonic()
+  run = follow(path, truck, Options { corner_radius: 12.0 })
+  took = Clock.monotonic() - start
+  check("the length of a surveyed street", run.last_step().traveled, 9994.85, 0.01)
+  if took > 2s {
+    fail Slow { what: "a surveyed street of 200,001 points", took }
+  }
+}
+
 fn main() {
+  surveyed_street()
   took = climb(1001)
   if took > 2s { fail Slow { what: "a staircase of 1,001 legs", took } }
   _ = climb(20_001)

@@ -109,11 +109,16 @@ test "a short leg is refused even if a hitch would fold before it" {
 
 test "a path is refused just where the model's leg has no room, by a millionth" (seed: u64) {
   path = scene_for(seed).path
-  radii = model.greatest_radii(path)
-  for greatest in radii.filter(radius => radius < 1e6) {
+  kept = model.points_that_stay(path, 0.01)
+  (as_given, radii) = (model.greatest_radii(path), model.greatest_radii(kept.map(at => path[at])))
+  for greatest in (as_given + radii).filter(radius => radius < 1e6) {
     radius = greatest * 1.000_001
-    first = try radii.find_where(room => room < radius)
-    expect follow_rounded(path, radius) fails :leg_too_short(named) and named == first
+    if as_given.any(room => room < radius)
+        and radii.find_where(room => room < radius) is some(leg) {
+      expect follow_rounded(path, radius) fails :leg_too_short(named) and named == kept[leg]
+    } else {
+      expect follow_rounded(path, radius) succeeds
+    }
   }
 }
 

@@ -1,7 +1,7 @@
 // Points that are all but in line, on a path with a corner radius.
 import math { pi }
 import random
-import tow { Options, Point, Run, Unit, follow, point }
+import tow { Options, Point, Run, Unit, arc, follow, point }
 import ../geometry/segment { Segment }
 import ./model
 import ./scenes { any_step, between, left_turn, path_of, spread, truck }
@@ -93,6 +93,25 @@ test "a curve that has room as it's given keeps every point, and a tighter one i
   expect drive(left_turn, 13.0) fails :leg_too_short(_)
 }
 
+test "a point may be off to either side, though a leg couldn't end at the one before" {
+  path =
+    path_of([(0.0, 0.0), (8.0, 0.002), (16.0, -0.002), (24.0, 0.002), (32.0, 0.0), (32.0, 42.0)])
+  expect drive(path, 12.0).steps == drive(street_through(0.0), 12.0).steps
+}
+
+test "a curve of many points keeps its room when a point elsewhere has to be left out" {
+  curve = arc(point(0.0, 12.0), 12.0, -pi / 2.0, 0.0, each(30, 89, 90, 91, 200, 360, 1000))
+  path = curve + path_of([(12.001, 34.0), (12.0, 42.0), (52.0, 42.0)])
+  expect_arrival(drive(path, 11.0), 88.85 - 22.0 + 5.5 * pi, List<F64>())
+}
+
+test "a bend that's barely a corner stays where it is, and not in the way of the next arc" {
+  // A leg from the start could go on 22 past the bend, which is only 8 from the corner.
+  path = dotted(path_of([(0.0, 0.0), (100.0, 0.0), (130.0, 0.0042), (130.0, 40.0)]), 1.0)
+  noisy = List.filled_by(path.size, at => path[at] + point(0.0, F64(at % 2) * 1e-6))
+  expect_arrival(drive(noisy, 12.0), 164.85, [0.608, 2.751])
+}
+
 // A street that has room for its radius, and the same street as it was surveyed.
 data Survey { corners: List<Point>, path: List<Point>, options: Options }
 
@@ -153,7 +172,9 @@ test "however gently a road wanders, no point is over a quarter of the tolerance
     road.push(road[road.size - 1] + model.toward(heading) * spread(edit rng, 0.1, 5.0))
   }
 
-  // The path has no room for this corner as it's given, and the arcs on the road cut under 1e-4.
+  // After a plain bend comes a corner that has no room as it's given. The other arcs cut under
+  // 1e-4.
+  heading += 0.02
   corner = path_of([(20.0, 0.0), (39.5, 0.0005), (40.0, 0.0), (40.0, 20.0)])
     .map(spot => road[road.size - 1] + spot.rotate(model.toward(heading)))
   way = way_of(road + corner, Options { corner_radius: 1.0 })

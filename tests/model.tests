@@ -135,6 +135,47 @@ pub fn remaining_points(path: [Point], tolerance: F64) -> List<Point> {
   kept
 }
 
+// Returns the positions of the points that stay, if a path has no room for its arcs as it's given.
+pub fn points_that_stay(path: [Point], tolerance: F64) -> List<Int> {
+  var kept: List<Int> = [0]
+  while kept.last() is some(from) and from < path.size - 1 {
+    var furthest = from + 1
+    for to in from + 2..path.size {
+      if is_all_but_straight(path[from..to + 1], tolerance) { furthest = to }
+    }
+
+    kept.push(furthest)
+  }
+
+  // Each leg's end goes back to the point of that leg where the path bends most, if it can.
+  ends = copy kept
+  for at in 1..ends.size - 1 {
+    (before, after) = (kept[at - 1], ends[at + 1])
+    across = pieces_of([path[before], path[after]], 0.0)[0]
+    offsets = path.map(spot => across.distance_to(spot, 0.0, across.length))
+    var bend = ends[at]
+    for other in ends[at - 1] + 1..ends[at] {
+      if offsets[other] > offsets[bend] + 1e-11 { bend = other }
+    }
+
+    if is_all_but_straight(path[before..bend + 1], tolerance)
+        and is_all_but_straight(path[bend..after + 1], tolerance) {
+      kept[at] = bend
+    }
+  }
+
+  kept
+}
+
+// Whether the points all go onward along the leg from the first to the last, and keep near to it.
+fn is_all_but_straight(points: [Point], tolerance: F64) -> Bool {
+  forward = toward(course_of(points[points.size - 1] - points[0]))
+  every at in 1..points.size {
+    forward.dot(points[at] - points[at - 1]) > 0.0
+      and forward.cross(points[at] - points[0]).abs() <= tolerance / 4.0
+  }
+}
+
 // Returns how far a spot is from a unit's own stretch of the path, when the leader has gone as far
 // as `traveled`.
 pub fn distance_to_stretch(

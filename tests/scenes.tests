@@ -47,7 +47,9 @@ pub fn straight_road(length: F64) -> List<Point> { [point(0.0, 0.0), point(lengt
 
 pub fn path_of(pairs: [(F64, F64)]) -> List<Point> { pairs.map(((x, y)) => point(x, y)) }
 
-pub fn between(edit rng: random.Rng, low: F64, high: F64) -> F64 { low + (high - low) * rng.float() }
+pub fn between(edit rng: random.Rng, low: F64, high: F64) -> F64 {
+  low + (high - low) * rng.float()
+}
 
 pub fn any_step(edit rng: random.Rng, longest: F64) -> Point {
   model.toward(tau * rng.float()) * (longest * rng.float())
@@ -169,7 +171,9 @@ pub fn any_obstacle(spot: Point, edit rng: random.Rng) -> Obstacle {
 }
 
 // Each power of ten in the range is as likely as any other.
-pub fn spread(edit rng: random.Rng, low: F64, high: F64) -> F64 { low * (high / low).pow(rng.float()) }
+pub fn spread(edit rng: random.Rng, low: F64, high: F64) -> F64 {
+  low * (high / low).pow(rng.float())
+}
 
 // Its outline is star-shaped, so it's often concave, and it needn't contain the axle.
 fn any_unit(edit rng: random.Rng) -> Unit {
