@@ -1,0 +1,68 @@
+// Has the built package sweep the same ground along the axes and on a slant, which should cost much
+// the same.
+
+import tow { Ground, Options, Point, Run, Unit, follow, point, rectangle }
+
+data Wrong { what: Text, outlines: Int, holes: Int, corners: Int, area: F64 }
+
+data Slow { what: Text, took: Duration, allowed: Duration }
+
+// The best of three counts, since other scripts run beside this one.
+fn time_of_swept(run: Run) -> Duration {
+  var best = 1h
+  for _ in 0..3 {
+    start = Clock.monotonic()
+    _ = run.swept()
+    best = min(best, Clock.monotonic() - start)
+  }
+
+  best
+}
+
+fn check_time(what: Str, slanted: Run, along_axes: Run) {
+  (took, allowed) = (time_of_swept(slanted), time_of_swept(along_axes) * 3)
+  if took > allowed { fail Slow { what, took, allowed } }
+}
+
+fn check_ground(what: Str, ground: Ground, area: F64, within: F64, corners_under: Int) {
+  (outlines, holes) = (ground.outlines.size, ground.holes.size)
+  corners = ground.outlines.sum(outline => outline.size)
+  if outlines != 1
+      or holes != 0
+      or corners >= corners_under
+      or not ground.area.is_near(area, within) {
+    fail Wrong { what, outlines, holes, corners, area: ground.area }
+  }
+}
+
+fn path_of(pairs: [(Int, Int)]) -> List<Point> { pairs.map(((x, y)) => point(F64(x), F64(y))) }
+
+// README.md's trailer, with each side cut into equal pieces.
+fn scanned_outline(pieces: Int) -> List<Point> {
+  box = rectangle(front: 9.3, rear: 4.3, width: 2.55)
+  List.filled_by(4 * pieces, at => {
+    box[at / pieces].mix(box[(at / pieces + 1) % 4], F64(at % pieces) / F64(pieces))
+  })
+}
+
+const cart = Unit { axle_distance: 2.8, hitch_offset: 0.6, outline: rectangle(2.0, 0.4, 1.5) }
+
+fn scanned_trailer() {
+  trailer = [Unit { axle_distance: 7.7, outline: scanned_outline(500) }]
+  run = follow(path_of([(0, 0), (800, 610)]), trailer)
+  check_ground("a scanned trailer", run.swept(), 2600.0, within: 5.0, corners_under: 1000)
+  check_time("a scanned trailer", run, follow(path_of([(0, 0), (1006, 0)]), trailer))
+}
+
+fn long_train() {
+  (carts, options) = (List.filled(100, cart), Options { corner_radius: 40.0 })
+  run = follow(path_of([(0, 0), (2400, 1800), (600, 4200), (3000, 6000)]), carts, options)
+  along_axes = follow(path_of([(0, 0), (3000, 0), (3000, 3000), (6000, 3000)]), carts, options)
+  check_ground("100 carts", run.swept(), 15_110.0, within: 30.0, corners_under: 10_000)
+  check_time("100 carts", run, along_axes)
+}
+
+fn main() {
+  long_train()
+  scanned_trailer()
+}
