@@ -62,7 +62,32 @@ fn long_train() {
   check_time("100 carts", run, along_axes)
 }
 
+// Each scene is along the axes, and is timed against itself at other headings.
+fn check_any_heading(what: Str, path: [Point], units: [Unit], corner_radius: F64 = 0.0) {
+  along_axes = follow(path, units, Options { corner_radius })
+  for heading in [0.01, 2.2] {
+    turned = path.map(spot => spot.rotate(point(heading.cos(), heading.sin())))
+    check_time("{what} at {heading}", follow(turned, units, Options { corner_radius }), along_axes)
+  }
+}
+
+// These all leave many long edges side by side, or on top of each other.
+fn other_scenes() {
+  scan = scanned_outline(250)
+  ribs = List.filled_by(1000, at => scan[at] * (1.0 - 0.01 * F64(at % 2)))
+  rough = List.filled_by(1000, at => scan[at] * (1.0 + 0.0001 * F64(at * at).sin()))
+  tines = List.filled_by(4000, at => point(F64((at + 1) / 2 % 2), F64(at / 2) * 0.02))
+  comb = tines + [point(-1.0, 39.98), point(-1.0, 0.0)]
+  for (what, outline) in [("ribs", ribs), ("a rough scan", rough), ("a comb", comb)] {
+    check_any_heading(what, path_of([(0, 0), (8000, 0)]), [Unit { axle_distance: 7.7, outline }])
+  }
+
+  field = List.filled_by(400, at => point(F64((at + 1) / 2 % 2) * 500.0, F64(at / 2) * 3.0))
+  check_any_heading("a field", field, [cart], corner_radius: 1.5)
+}
+
 fn main() {
+  other_scenes()
   long_train()
   scanned_trailer()
 }
