@@ -13,7 +13,8 @@
    reaches the end of the path.
 4. Units that start aligned on a straight path never leave it.
 5. An axle only rolls the way it points.
-6. The swept ground is where a unit's outline has been, all of it and no more, within the tolerance.
+6. The swept ground is where a unit's outline has been, all of it and no more, within the tolerance,
+   whichever way the road points.
 7. No unit strays further than is reported, within the tolerance, even between steps.
 8. So long as the run ends at the same place, a unit's stray doesn't depend on the units behind it, or
    on path outside its stretch, beyond the tolerance.
@@ -57,8 +58,10 @@
   round unseen.
 - A part of an outline that's too thin to leave ground, such as a line or a point, is thickened by up
   to an eighth of the tolerance on each side. So a unit's ground has no gaps along its way.
+- Dents in the edge of swept ground are filled if they're under a twentieth of the tolerance deep, and
+  again each time that parts of it are merged. So the ground errs a little on the large side.
 - A hole in a unit's swept ground may be closed, if it's a straight crack that's less than half the
-  tolerance wide.
+  tolerance wide once its dents are filled.
 - These are refused: a number that isn't finite or is beyond 1e20, an axle distance under 1e-20, a
   turning limit outside 0 to pi, a start angle beyond pi either way, a twisted outline, a path with no
   length, a tolerance under 1e-10 of the scene's size, and a swing too abrupt for floats to follow.

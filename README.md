@@ -143,7 +143,8 @@ or a hairpin, the stray may be less than the cut.
 
 A step takes under a microsecond for each unit. Swept ground is only worked out when you ask. For a
 rectangle it takes 20 to 70 microseconds a step, and several times that where hundreds of passes lie
-side by side with gaps between them.
+side by side with gaps between them. Which way a road points makes little difference to the time, the
+memory or the number of corners.
 
 Set `Options { max_steps }` for input that you don't trust: free hitches far behind short axles whip
 about, which takes very many steps. Limit the number of units and of their corners too, since checking
@@ -251,7 +252,8 @@ returns at all. These are tested:
 - Strays and swept ground, against known answers, and against the model on runs that arrive and on
   runs that fold. Also that a stray doesn't depend on the units behind or on path outside the stretch,
   and that aligned units on a straight path have none. Also that only cracks are closed, and no wider
-  holes, and that a thin outline's ground is in one piece.
+  holes, that a thin outline's ground is in one piece, and that a slanted road's ground is as quick and
+  has about as few corners as one along an axis.
 - Clearance and contacts, against known answers, and against the model on runs that arrive and on runs
   that fold: that no contact is missed or late, even where the model only grazes the margin, that none
   is too early, and that the chain and the nearest points are right. Also the order of contacts and their

@@ -16,6 +16,9 @@ pub fn is_direction(vector: Point) -> Bool {
 // Returns the angle from `from` to `to`, which is between -pi and pi.
 pub fn angle_between(from: Point, to: Point) -> F64 { from.cross(to).atan2(from.dot(to)) }
 
+// Returns a point's coordinates on axes that are turned to have x along `way`, whose length is 1.
+pub fn seen_along(point: Point, way: Point) -> Point { vec2(way.dot(point), way.cross(point)) }
+
 // Removes whole turns from an angle. One that's already between -pi and pi is returned exactly.
 pub fn without_whole_turns(angle: F64) -> F64 {
   if angle.abs() <= pi { angle } else { (angle + pi).floor_mod(tau) - pi }

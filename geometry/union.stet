@@ -1,5 +1,6 @@
 // The union of polygons on the grid.
 
+import ./dents { without_dents }
 import ./grid { Dot, Edge, Ring, side }
 import ./snap { WeightedEdge, snapped_edges }
 
@@ -19,7 +20,8 @@ pub fn union(rings: [Ring]) -> List<Ring> {
 
 // Returns the union of the parts numbered `first..last`. A union of them all at once would find
 // every crossing deep inside the result, which is quadratic. So this merges a few neighbors at a
-// time, and then those results, and so on.
+// time, and then those results, and so on. The dents that rounding leaves are filled in at each
+// level, or those of every part along a slanted edge would add up.
 pub fn union_of_parts(first: Int, last: Int, part: fn(Int) -> List<Ring>) -> List<Ring> {
   require 0 <= first <= last
 
@@ -35,7 +37,7 @@ pub fn union_of_parts(first: Int, last: Int, part: fn(Int) -> List<Ring>) -> Lis
     }
   }
 
-  union(rings)
+  union(rings.map(without_dents))
 }
 
 // Sweeps across the edges from left to right. Since none of them cross, the depth below a new edge

@@ -5,9 +5,9 @@
 // and claims a wedge of ground on the inside of each turn.
 
 import ../geometry/grid { Dot, Ring, crossing, double_area, side }
-import ../geometry/plane { Point }
+import ../geometry/plane { Point, seen_along }
 import ../geometry/segment { Segment }
-import ../geometry/union { union_of_parts }
+import ../geometry/union { union, union_of_parts }
 import ../motion/chain { Pose, Unit }
 import ../motion/stepper { Step }
 import ./ground { Ground, ground_of }
@@ -19,6 +19,8 @@ const widest_crack = 16.0
 // In grid spacings, so it's at most an eighth of the tolerance.
 const least_thickness = 4.0
 
+const moves_per_group = 4
+
 // Returns the ground that the units in `first..last` sweep between them.
 pub fn swept_ground(units: [Unit], steps: [Step], first: Int, last: Int, tolerance: F64) -> Ground {
   spacing = grid_spacing(tolerance)
@@ -29,8 +31,8 @@ pub fn swept_ground(units: [Unit], steps: [Step], first: Int, last: Int, toleran
   ground_of(rings, spacing)
 }
 
-// Each level of unions may move an edge by up to one spacing, so that's well below the tolerance.
-// It's a power of two, so that scaling by it is exact.
+// Each level of unions may move an edge by up to one spacing, and fill in a dent of a little more,
+// so that's well below the tolerance. It's a power of two, so that scaling by it is exact.
 fn grid_spacing(tolerance: F64) -> F64 { 1.0.ldexp(tolerance.frexp().1 - 6) }
 
 fn counterclockwise(outline: [Point]) -> List<Point> {
@@ -45,15 +47,47 @@ fn counterclockwise(outline: [Point]) -> List<Point> {
 fn swept_rings(outline: [Point], poses: [Pose], spacing: F64) -> List<Ring> {
   parts = [copy outline] + padding_for(outline, least_thickness * spacing)
 
-  // The last pose moves to itself, so that a run of one step covers where it stands.
-  rings = union_of_parts(0, poses.size, index => {
-    next = min(index + 1, poses.size - 1)
-    parts.flat_map(part => {
-      pieces_of_move(body_at(poses[index], part, spacing), body_at(poses[next], part, spacing))
-    })
+  // A run of one step has no moves, but covers where it stands.
+  groups = max((poses.size - 1).ceil_div(moves_per_group), 1)
+  rings = union_of_parts(0, groups, group => {
+    first = group * moves_per_group
+    rings_of_moves(parts, poses[first..min(first + moves_per_group + 1, poses.size)], spacing)
   })
 
   rings.filter(ring => not is_crack(ring))
+}
+
+// Returns the ground of a few moves. On a long one, many corners of an outline may go along the
+// same line. If that were slanted, rounding would make all their tracks cross each other. So this
+// works on a grid that's turned to lie along the longest move, and turns only the result back.
+fn rings_of_moves(parts: [List<Point>], poses: [Pose], spacing: F64) -> List<Ring> {
+  way = way_of_longest_move(poses)
+  turned = poses.map(pose => Pose {
+    ..pose,
+    axle: seen_along(pose.axle, way),
+    direction: seen_along(pose.direction, way),
+  })
+
+  // The last pose moves to itself, since a move's pieces only have the body where it starts.
+  var pieces = List<Ring>()
+  for part in parts {
+    bodies = turned.map(pose => body_at(pose, part, spacing))
+    for index, body in bodies {
+      pieces.append(pieces_of_move(body, bodies[min(index + 1, bodies.size - 1)]))
+    }
+  }
+
+  union(pieces).map(ring => ring.map(dot => Dot.nearest(dot.to_point().rotate(way))))
+}
+
+fn way_of_longest_move(poses: [Pose]) -> Point {
+  var way = poses[0].direction, longest = 0.0
+  for index in 1..poses.size {
+    length = (poses[index].axle - poses[index - 1].axle).length()
+    if length > longest { (way, longest) = (poses[index].direction, length) }
+  }
+
+  way
 }
 
 fn body_at(pose: Pose, outline: [Point], spacing: F64) -> Ring {

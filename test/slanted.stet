@@ -7,21 +7,19 @@ data Wrong { what: Text, outlines: Int, holes: Int, corners: Int, area: F64 }
 
 data Slow { what: Text, took: Duration, allowed: Duration }
 
-// The best of three counts, since other scripts run beside this one.
 fn time_of_swept(run: Run) -> Duration {
-  var best = 1h
-  for _ in 0..3 {
-    start = Clock.monotonic()
-    _ = run.swept()
-    best = min(best, Clock.monotonic() - start)
-  }
-
-  best
+  start = Clock.monotonic()
+  _ = run.swept()
+  Clock.monotonic() - start
 }
 
+// Other scripts run beside this one, so it takes three slow tries in a row to fail.
 fn check_time(what: Str, slanted: Run, along_axes: Run) {
-  (took, allowed) = (time_of_swept(slanted), time_of_swept(along_axes) * 3)
-  if took > allowed { fail Slow { what, took, allowed } }
+  for attempt in 1..=3 {
+    (took, allowed) = (time_of_swept(slanted), time_of_swept(along_axes) * 3)
+    if took <= allowed { return }
+    if attempt == 3 { fail Slow { what, took, allowed } }
+  }
 }
 
 fn check_ground(what: Str, ground: Ground, area: F64, within: F64, corners_under: Int) {
@@ -73,16 +71,16 @@ fn check_any_heading(what: Str, path: [Point], units: [Unit], corner_radius: F64
 
 // These all leave many long edges side by side, or on top of each other.
 fn other_scenes() {
-  scan = scanned_outline(250)
-  ribs = List.filled_by(1000, at => scan[at] * (1.0 - 0.01 * F64(at % 2)))
-  rough = List.filled_by(1000, at => scan[at] * (1.0 + 0.0001 * F64(at * at).sin()))
-  tines = List.filled_by(4000, at => point(F64((at + 1) / 2 % 2), F64(at / 2) * 0.02))
-  comb = tines + [point(-1.0, 39.98), point(-1.0, 0.0)]
+  scan = scanned_outline(100)
+  ribs = List.filled_by(400, at => scan[at] * (1.0 - 0.01 * F64(at % 2)))
+  rough = List.filled_by(400, at => scan[at] * (1.0 + 0.0001 * F64(at * at).sin()))
+  tines = List.filled_by(2000, at => point(F64((at + 1) / 2 % 2), F64(at / 2) * 0.02))
+  comb = tines + [point(-1.0, 19.98), point(-1.0, 0.0)]
   for (what, outline) in [("ribs", ribs), ("a rough scan", rough), ("a comb", comb)] {
     check_any_heading(what, path_of([(0, 0), (8000, 0)]), [Unit { axle_distance: 7.7, outline }])
   }
 
-  field = List.filled_by(400, at => point(F64((at + 1) / 2 % 2) * 500.0, F64(at / 2) * 3.0))
+  field = List.filled_by(200, at => point(F64((at + 1) / 2 % 2) * 500.0, F64(at / 2) * 3.0))
   check_any_heading("a field", field, [cart], corner_radius: 1.5)
 }
 

@@ -55,3 +55,42 @@ test "beside any long straight, the ground's edge is true and has few corners" (
     }
   }
 }
+
+test "however thin an outline is, its ground along slanted straights is one piece" (
+  seed: u64,
+  is_short: Bool,
+) {
+  var rng = random.new(seed)
+  tolerance = spread(edit rng, 0.005, 0.3)
+  width = tolerance * between(edit rng, 0.0, 0.2)
+  outline = rectangle(front: if is_short { width } else { 4.0 }, rear: 0.0, width)
+  corner = model.toward(between(edit rng, -pi, pi)) * spread(edit rng, 30.0, 3000.0)
+  path = [point(0.0, 0.0), corner, corner + corner.rotate(model.toward(rng.float()))]
+  run = follow(path, [Unit { axle_distance: 2.8, outline }], Options { tolerance })
+  ground = run.swept()
+  expect ground.outlines.size == 1 and ground.holes.is_empty()
+}
+
+test "dents that are filled for each cart of a long train don't add up to the tolerance" {
+  // The grid is at its coarsest at this tolerance. Every axle keeps to the same circle.
+  (tolerance, steady) = (1.0 / 64.0, 2.0 * (1.0 / 20.0).asin())
+  cart = Unit { axle_distance: 1.0, hitch_offset: 1.0, outline: rectangle(0.5, 0.5, 1.0) }
+  carts = List.filled_by(70, at => Unit { ..cart, start_angle: steady / F64(2 - min(at, 1)) })
+  path = [(0.0, -20.0), (20.0, -20.0), (20.0, 20.0), (-20.0, 20.0), (-20.0, 0.0)].map(
+    ((x, y)) => point(x, y)
+  )
+  ground = follow(path, carts, Options { tolerance, corner_radius: 20.0 }).swept()
+  inside = 399.0.sqrt() - 0.5 - tolerance / 4.0
+  expect ground.holes.size == 1
+  expect every at in 0..1000 { not ground.covers(model.toward(F64(at)) * inside) }
+}
+
+test "a slanted road fits on the grid at the finest tolerance, in the far corner of the scene" {
+  end = point(3.1249e8, 3.1249e8)
+  van = Unit { axle_distance: 5.0, outline: rectangle(front: 4.0, rear: 1.0, width: 2.0) }
+  run = follow([end - point(60.0, each(60.0, 0.0, -60.0)), end], [van], Options {
+    tolerance: 0.0312499,
+  })
+
+  expect run.swept().area.is_near(2.0 * (run.last_step().traveled + 5.0), 0.2)
+}
