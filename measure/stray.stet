@@ -49,6 +49,9 @@ pub fn ReferencePath.new(
 ) -> ReferencePath {
   require not sections.is_empty()
 
+  // A stranger chooses the lengths, so they mustn't decide how much is stored.
+  claim result.starts.size <= sections.size + 2
+
   windows = windows_of(units)
   behind = windows.map(window => window.behind).max() else 0.0
   ahead = windows.map(window => window.ahead).max() else 0.0
