@@ -4,9 +4,8 @@
 // that passes through the square of a corner or a crossing is bent to that dot too. This is Hobby's
 // snap rounding, which leaves no crossings and moves nothing by as much as one grid unit.
 
+import ./box_tree { Bounds, BoxTree, bounds_of }
 import ./grid { Dot, Edge, Ring, crossing }
-import ./segment { Segment }
-import ./segment_tree { SegmentTree }
 
 // `weight` is how many more rings run from its low end to its high end than the other way. So the
 // ground on its left is inside that many more rings than the ground on its right.
@@ -31,7 +30,7 @@ pub fn has_more_crossings_than(limit: Int, rings: [Ring]) -> Bool {
   edges = edges_of(rings).map(weighted => weighted.edge)
   if edges.is_empty() { return false }
 
-  tree = SegmentTree(edges.map(edge => edge.to_segment()))
+  tree = tree_of(edges)
   var count = 0
   for index in 0..edges.size {
     each_later_crossing(edges, tree, index, _ => { count += 1 })
@@ -39,6 +38,10 @@ pub fn has_more_crossings_than(limit: Int, rings: [Ring]) -> Bool {
   }
 
   false
+}
+
+fn tree_of(edges: [Edge]) -> BoxTree {
+  BoxTree(edges.size, at => bounds_of(edges[at].to_segment()))
 }
 
 fn edges_of(rings: [Ring]) -> List<WeightedEdge> {
@@ -72,10 +75,10 @@ fn without_canceled(weights: Map<Edge, Int>) -> List<WeightedEdge> {
 
 // Returns the dots that each edge has to go through, from its low end to its high end.
 fn stops_along(edges: [Edge]) -> List<List<Dot>> {
-  tree = SegmentTree(edges.map(edge => edge.to_segment()))
+  tree = tree_of(edges)
   var stops = List.filled(edges.size, List<Dot>())
   for dot in corners_and_crossings(edges, tree) {
-    tree.each_near(Segment { start: dot.to_point(), end: dot.to_point() }, index => {
+    tree.each_near(Bounds { low: dot.to_point(), high: dot.to_point() }, index => {
       if edges[index].passes_through(dot) { stops[index].push(dot) }
     })
   }
@@ -88,7 +91,7 @@ fn stops_along(edges: [Edge]) -> List<List<Dot>> {
   stops
 }
 
-fn corners_and_crossings(edges: [Edge], tree: SegmentTree) -> Set<Dot> {
+fn corners_and_crossings(edges: [Edge], tree: BoxTree) -> Set<Dot> {
   var dots = Set<Dot>()
   for index, edge in edges {
     dots.add(edge.low)
@@ -100,9 +103,9 @@ fn corners_and_crossings(edges: [Edge], tree: SegmentTree) -> Set<Dot> {
 }
 
 // Calls `visit` wherever the edge at `index` crosses one that's later in the list.
-fn each_later_crossing(edges: [Edge], tree: SegmentTree, index: Int, visit: fn(Dot)) {
+fn each_later_crossing(edges: [Edge], tree: BoxTree, index: Int, visit: fn(Dot)) {
   edge = edges[index]
-  tree.each_near(tree.segments[index], other => {
+  tree.each_near(bounds_of(edge.to_segment()), other => {
     if other <= index { return }
     if crossing(edge.low, edge.high, edges[other].low, edges[other].high) is some(dot) {
       visit(dot)

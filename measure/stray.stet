@@ -3,9 +3,9 @@
 // The stretch moves along with the leader. Measuring to the whole path would let another pass hide
 // a cut, just by lying near it.
 
+import ../geometry/box_tree { BoxTree, Found, Query, bounds_of }
 import ../geometry/plane { Point }
 import ../geometry/segment { Segment }
-import ../geometry/segment_tree { Found, SegmentTree, Stretch }
 import ../motion/chain { Unit }
 import ../motion/section { Section }
 import ../motion/stepper { Step }
@@ -21,7 +21,8 @@ pub data Stray {
 // The path that strays are measured from. It goes straight on at both ends, for as far as any
 // unit's stretch does.
 pub type ReferencePath {
-  legs: SegmentTree,
+  legs: List<Segment>,
+  boxes: BoxTree,
   // How far along the path each leg starts, by the true arcs. The first is extended, so it starts
   // before 0.
   starts: List<F64>,
@@ -31,6 +32,9 @@ pub type ReferencePath {
 
 // How far a unit's stretch goes along the path, to each side of the leader.
 data Window { behind: F64, ahead: F64 }
+
+// The legs in `first..=last`, from the point `start` on the first to `end` on the last.
+data Stretch { first: Int, start: Point, last: Int, end: Point }
 
 // A place on the track, and a leg of its stretch that's hardly further from it than the greatest
 // stray so far.
@@ -89,7 +93,8 @@ pub fn ReferencePath.new(
   legs[0].start -= first.direction * behind
   legs[legs.size - 1].end += last.facing_at(last.length()) * ahead
   starts[0] = -behind
-  ReferencePath { legs: SegmentTree(legs), starts, windows }
+  boxes = BoxTree(legs.size, index => bounds_of(legs[index]))
+  ReferencePath { legs, boxes, starts, windows }
 }
 
 // A unit's reach is the length of the links up to its axle, and its lead is how far that axle is
@@ -136,13 +141,16 @@ fn Search.sample(edit self, axle: Point, traveled: F64, earlier: Sample?) -> Sam
   (first, start) = @path.locate(traveled - @window.behind, earlier?.stretch.first else 0)
   (last, end) = @path.locate(traveled + @window.ahead, earlier?.stretch.last else 0)
   stretch = Stretch { first, start, last, end }
-  guess = max(earlier?.leg.index else 0, first)
 
   // In a steady turn every step all but ties with the greatest, and to settle each tie would take a
   // look at every leg of the stretch. The margin has to be well under the precision, or `between`
   // would halve every move.
   near_enough = @greatest.distance + @precision / 4.0
-  leg = @path.legs.nearest(stretch, axle, near_enough, guess)
+  query = Query { point: axle, first, last, near_enough }
+  leg = @path.boxes.nearest(query, earlier?.leg.index else first, index => {
+    @path.distance_to(stretch, index, axle)
+  })
+
   if leg.distance > near_enough { @greatest = Stray { distance: leg.distance, axle, traveled } }
   Sample { axle, traveled, stretch, leg }
 }
@@ -151,8 +159,8 @@ fn Search.sample(edit self, axle: Point, traveled: F64, earlier: Sample?) -> Sam
 // That's so even if the part grows or shrinks, since the stretch moves at a steady rate.
 fn Search.may_miss_peak(self, from: Sample, to: Sample) -> Bool {
   bound = min(
-    max(from.leg.distance, @path.legs.distance_to(to.stretch, from.leg.index, to.axle)),
-    max(to.leg.distance, @path.legs.distance_to(from.stretch, to.leg.index, from.axle)),
+    max(from.leg.distance, @path.distance_to(to.stretch, from.leg.index, to.axle)),
+    max(to.leg.distance, @path.distance_to(from.stretch, to.leg.index, from.axle)),
   )
 
   bound > @greatest.distance + @precision
@@ -177,9 +185,18 @@ fn ReferencePath.locate(self, along: F64, from_leg: Int) -> (Int, Point) {
   while leg + 1 < @starts.size and @starts[leg + 1] <= along { leg += 1 }
 
   // The ends of a tiny arc may be the same point.
-  segment = @legs.segments[leg]
+  segment = @legs[leg]
   (
     leg,
     if segment.length() == 0.0 { segment.start } else { segment.point_at(along - @starts[leg]) },
   )
+}
+
+// Returns how far a point is from one leg's part of the stretch, or infinity if it has none.
+fn ReferencePath.distance_to(self, stretch: Stretch, index: Int, point: Point) -> F64 {
+  if not (stretch.first <= index <= stretch.last) { return F64.infinity() }
+
+  start = if index == stretch.first { stretch.start } else { @legs[index].start }
+  end = if index == stretch.last { stretch.end } else { @legs[index].end }
+  Segment { start, end }.distance_to(point)
 }

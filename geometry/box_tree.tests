@@ -24,9 +24,13 @@ test "the nearest segment of a stretch is the one that a full search finds" (
 
   point = point_of(at)
   nearest = try parts.min_by(part => part.distance_to(point))
-  stretch = Stretch { first, start, last, end }
-  found =
-    SegmentTree(segments).nearest(stretch, point, F64(near_enough), Int(guess) % segments.size)
+  query = Query { point, first, last, near_enough: F64(near_enough) }
+  tree = BoxTree(segments.size, index => bounds_of(segments[index]))
+  found = tree.nearest(
+    query,
+    Int(guess) % segments.size,
+    index => parts[index - first].distance_to(point),
+  )
   expect found.distance == parts[found.index - first].distance_to(point)
   expect found.distance <= max(nearest.distance_to(point) + 1e-12, F64(near_enough))
 }
