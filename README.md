@@ -148,7 +148,9 @@ memory or the number of corners.
 
 Set `Options { max_steps }` for input that you don't trust: free hitches far behind short axles whip
 about, which takes very many steps. Limit the number of units and of their corners too, since checking
-an outline, a footprint or a block can take time and memory as the square of its corners.
+an outline, a footprint or a block can take time and memory as the square of its corners. A run's memory
+then goes by its steps and the path's points, whatever the lengths and the corner radius are. A stray
+may look at each point for each step, if the unit's stretch has many passes on top of each other.
 
 ## Obstacles
 Obstacles are put to a finished run, so they never stop or change it.
@@ -217,6 +219,9 @@ does between the start and the end is only tested, and so is the angle that hitc
 - **Hitch 0's angle** is the angle from unit 0's direction to that of the leader's leg, within rounding
   and apart from whole turns.
 
+Strays are measured from a copy of the path that has at most one piece for each straight and each arc,
+and two more, however long those are. Time and memory are otherwise only tested.
+
 For questions about obstacles:
 - **The chain** in a clearance or a contact has exactly one pose for each unit, with the links as above,
   so long as its numbers are finite. That they are is only tested.
@@ -260,4 +265,4 @@ returns at all. These are tested:
   ties, what a low obstacle meets, and that there's a contact at a margin of the clearance.
 - That a footprint sweeps no ground, and moves no stray or last pose by more than the tolerance.
 - That good input is accepted, that bad input is refused and doesn't panic, and that a run keeps to
-  `max_steps`.
+  `max_steps`. Also that a run of a few steps, and its strays, take about as long with any corner radius.

@@ -170,13 +170,7 @@ pub fn follow(path: [Point], units: [Unit], options: Options = Options {}) -> Ru
     straight.aligned_run_is_lined_up(legs, units, steps, has_arrived: ending == :arrived)
   }
 
-  traveled = steps[steps.size - 1].traveled
-  reference_path = if units.is_empty() {
-    none
-  } else {
-    strays.ReferencePath(sections, units, traveled, precision: options.tolerance / 16.0)
-  }
-
+  reference_path = if units.is_empty() { none } else { strays.ReferencePath(sections, units) }
   Run { steps, ending, moves, units, reference_path, tolerance: options.tolerance }
 }
 

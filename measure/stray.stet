@@ -3,12 +3,13 @@
 // The stretch moves along with the leader. Measuring to the whole path would let another pass hide
 // a cut, just by lying near it.
 
-import ../geometry/box_tree { BoxTree, Found, Query, bounds_of }
+import ../geometry/box_tree { BoxTree, Found, Query }
 import ../geometry/plane { Point }
 import ../geometry/segment { Segment }
 import ../motion/chain { Unit }
 import ../motion/section { Section }
 import ../motion/stepper { Step }
+import ./arc { Arc }
 
 // The furthest that the middle of a unit's axle got from its stretch of the path.
 pub data Stray {
@@ -21,10 +22,9 @@ pub data Stray {
 // The path that strays are measured from. It goes straight on at both ends, for as far as any
 // unit's stretch does.
 pub type ReferencePath {
-  legs: List<Segment>,
+  legs: List<Arc>,
   boxes: BoxTree,
-  // How far along the path each leg starts, by the true arcs. The first is extended, so it starts
-  // before 0.
+  // How far along the path each leg starts. The first is extended, so it starts before 0.
   starts: List<F64>,
   // One for each unit.
   windows: List<Window>,
@@ -43,57 +43,45 @@ data Sample { axle: Point, traveled: F64, stretch: Stretch, leg: Found }
 // A search along one unit's track, which may miss the greatest stray by `precision`.
 type Search { path: read ReferencePath, window: Window, precision: F64, greatest: Stray }
 
-// The run ended when the leader had gone as far as `traveled`. Each arc is cut into legs that are
-// within `precision` of it.
-pub fn ReferencePath.new(
-  sections: [Section],
-  units: [Unit],
-  traveled: F64,
-  precision: F64,
-) -> ReferencePath {
+pub fn ReferencePath.new(sections: [Section], units: [Unit]) -> ReferencePath {
   require not sections.is_empty()
 
   // A stranger chooses the lengths, so they mustn't decide how much is stored.
-  claim result.starts.size <= sections.size + 2
+  claim result.legs.size == result.starts.size <= sections.size + 2
 
   windows = windows_of(units)
   behind = windows.map(window => window.behind).max() else 0.0
   ahead = windows.map(window => window.ahead).max() else 0.0
 
-  var legs = List<Segment>(), starts = List<F64>(), length = 0.0
-  legs.reserve(sections.size)
+  var legs = sections.map(section => Arc.of(section)), starts = List<F64>(), length = 0.0
   starts.reserve(sections.size)
   for section in sections {
-    // No stretch reaches a later arc, and its pieces could be far more than the run's steps.
-    pieces = if length <= traveled + ahead { section.pieces_within(precision) } else { 1 }
-    var start = section.chord.start, along = 0.0
-    for piece in 1..=pieces {
-      starts.push(length + along)
-      along = section.length() * (F64(piece) / F64(pieces))
-      end = section.point_at(along)
-      legs.push(Segment { start, end })
-      start = end
-    }
-
+    starts.push(length)
     length += section.length()
   }
 
   // The path goes on along an arc's tangent, so that takes a leg of its own.
   (first, last) = (sections[0], sections[sections.size - 1])
+  onward = last.facing_at(last.length())
   if first.is_arc() {
-    legs.insert(0, Segment { start: first.chord.start, end: first.chord.start })
+    chord = Segment { start: first.chord.start, end: first.chord.start }
+    legs.insert(0, Arc { chord, direction: first.direction })
     starts.insert(0, 0.0)
   }
 
   if last.is_arc() {
-    legs.push(Segment { start: last.chord.end, end: last.chord.end })
+    legs.push(Arc {
+      chord: Segment { start: last.chord.end, end: last.chord.end },
+      direction: onward,
+    })
+
     starts.push(length)
   }
 
-  legs[0].start -= first.direction * behind
-  legs[legs.size - 1].end += last.facing_at(last.length()) * ahead
+  legs[0].chord.start -= first.direction * behind
+  legs[legs.size - 1].chord.end += onward * ahead
   starts[0] = -behind
-  boxes = BoxTree(legs.size, index => bounds_of(legs[index]))
+  boxes = BoxTree(legs.size, index => legs[index].bounds())
   ReferencePath { legs, boxes, starts, windows }
 }
 
@@ -148,22 +136,41 @@ fn Search.sample(edit self, axle: Point, traveled: F64, earlier: Sample?) -> Sam
   near_enough = @greatest.distance + @precision / 4.0
   query = Query { point: axle, first, last, near_enough }
   leg = @path.boxes.nearest(query, earlier?.leg.index else first, index => {
-    @path.distance_to(stretch, index, axle)
+    @path.legs[index].distance_to(@path.part_of(index, stretch), axle)
   })
 
   if leg.distance > near_enough { @greatest = Stray { distance: leg.distance, axle, traveled } }
   Sample { axle, traveled, stretch, leg }
 }
 
-// Along a straight move, the distance to any one leg's part of the stretch is greatest at an end.
-// That's so even if the part grows or shrinks, since the stretch moves at a steady rate.
 fn Search.may_miss_peak(self, from: Sample, to: Sample) -> Bool {
-  bound = min(
-    max(from.leg.distance, @path.distance_to(to.stretch, from.leg.index, to.axle)),
-    max(to.leg.distance, @path.distance_to(from.stretch, to.leg.index, from.axle)),
-  )
+  limit = @greatest.distance + @precision
+  not (@path.keeps_within(limit, from, to) or @path.keeps_within(limit, to, from))
+}
 
-  bound > @greatest.distance + @precision
+// Whether the axle is sure to stay within `limit` of one sample's leg, all the way to the other.
+//
+// Take a point of that leg's part of the stretch at each sample. One that goes steadily between
+// them stays in the stretch, which moves at a steady rate too. If it goes straight, as the axle
+// does, they're furthest apart at an end, and an arc adds no more than its bow.
+fn ReferencePath.keeps_within(self, limit: F64, sample: Sample, other: Sample) -> Bool {
+  Found { index, distance } = sample.leg
+  if not (other.stretch.first <= index <= other.stretch.last) { return false }
+
+  (leg, part) = (@legs[index], @part_of(index, other.stretch))
+  if leg.is_straight() { return max(distance, part.distance_to(other.axle)) <= limit }
+
+  end = leg.nearest_to(part, other.axle)
+  furthest = max(distance, (other.axle - end).length())
+  if furthest > limit { return false }
+  if furthest + leg.bow_of(leg.chord) <= limit { return true }
+
+  start = leg.nearest_to(@part_of(index, sample.stretch), sample.axle)
+  if furthest + leg.bow_of(Segment { start, end }) <= limit { return true }
+
+  // Near an arc's center, the nearest point leaps about. One that stays put is as near.
+  same = leg.nearest_to(part, start)
+  max(distance, (other.axle - same).length()) + leg.bow_of(Segment { start, end: same }) <= limit
 }
 
 // `movement` is how far the axle moves plus how far its stretch does, so the distance between them
@@ -183,20 +190,13 @@ fn Search.between(edit self, from: Sample, to: Sample, movement: F64) {
 fn ReferencePath.locate(self, along: F64, from_leg: Int) -> (Int, Point) {
   var leg = from_leg
   while leg + 1 < @starts.size and @starts[leg + 1] <= along { leg += 1 }
-
-  // The ends of a tiny arc may be the same point.
-  segment = @legs[leg]
-  (
-    leg,
-    if segment.length() == 0.0 { segment.start } else { segment.point_at(along - @starts[leg]) },
-  )
+  (leg, @legs[leg].point_at(along - @starts[leg]))
 }
 
-// Returns how far a point is from one leg's part of the stretch, or infinity if it has none.
-fn ReferencePath.distance_to(self, stretch: Stretch, index: Int, point: Point) -> F64 {
-  if not (stretch.first <= index <= stretch.last) { return F64.infinity() }
-
-  start = if index == stretch.first { stretch.start } else { @legs[index].start }
-  end = if index == stretch.last { stretch.end } else { @legs[index].end }
-  Segment { start, end }.distance_to(point)
+// Returns the ends of a leg's part of a stretch that it's in.
+fn ReferencePath.part_of(self, leg: Int, stretch: Stretch) -> Segment {
+  Segment {
+    start: if leg == stretch.first { stretch.start } else { @legs[leg].chord.start },
+    end: if leg == stretch.last { stretch.end } else { @legs[leg].chord.end },
+  }
 }

@@ -60,14 +60,6 @@ pub fn Section.facing_at(self, along: F64) -> Point {
   @direction.rotate(direction_at(@move_by(along).turn))
 }
 
-// Returns how many equal pieces to cut it into, for their chords to be within `precision` of it.
-pub fn Section.pieces_within(self, precision: F64) -> Int {
-  if not @is_arc() { return 1 }
-
-  pieces = (@move.bow() / precision).sqrt().ceil().to_int() else panic("a section is finite")
-  max(pieces, 1)
-}
-
 // The claims are written in terms of these definitions, which are never compiled.
 
 pub spec fn Section.is_ordinary(self) -> Bool {

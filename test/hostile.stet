@@ -1,6 +1,7 @@
 // Gives the built package a stranger's input: a long path and a few odd units, with a limit on
 // steps.
 
+import math { pi }
 import random
 import tow { Options, Point, Unit, follow, point }
 
@@ -34,6 +35,21 @@ fn axle_far_ahead() {
   check("the second stray", run.stray(1).distance, 39_985_747.93, 0.01)
   took = Clock.monotonic() - start
   if took > 1s { fail Slow { what: "an axle far ahead", took, allowed: 1s } }
+}
+
+// The axle stays at the center of a vast arc, so every point of that is as near to it.
+fn axle_at_center() {
+  path = [point(0.0, 0.0), point(1e7, 0.0), point(1e7, 1e7)]
+  units = [Unit { axle_distance: 1e7, start_angle: pi / 2.0 }]
+  for attempt in 1..=3 {
+    start = Clock.monotonic()
+    run = follow(path, units, Options { corner_radius: 1e7 })
+    followed = Clock.monotonic()
+    check("the stray at the center", run.stray(0).distance, 1e7, 0.01)
+    (took, allowed) = (Clock.monotonic() - followed, (followed - start) * 2)
+    if took <= allowed { return }
+    if attempt == 3 { fail Slow { what: "an axle at the center", took, allowed } }
+  }
 }
 
 // Each power of ten in the range is as likely as any other.
@@ -77,4 +93,5 @@ fn any_lengths(seed: u64) {
 fn main() {
   for seed in 0..300 { any_lengths(u64(seed)) }
   axle_far_ahead()
+  axle_at_center()
 }

@@ -30,11 +30,6 @@ test "with a corner radius, a stray is measured to the true arcs" (seed: u64, ha
   expect_strays_of_model(scene, run, run.last_step().traveled)
 }
 
-// An arc is measured by its chords, which are within a sixteenth of the tolerance of it.
-fn rounding_of(scene: Scene) -> F64 {
-  if scene.corner_radius == 0.0 { 1e-9 } else { 0.01 / 16.0 }
-}
-
 fn expect_strays_of_model(scene: Scene, run: Run, until: F64) {
   pieces = model.pieces_of(scene.path, scene.corner_radius)
   snapshots = model.snapshots(scene.path, scene.units, 0.01, until, scene.corner_radius)
@@ -59,7 +54,7 @@ fn expect_strays_of_model(scene: Scene, run: Run, until: F64) {
     stray = run.stray(unit)
     expect sampled - 0.01 <= stray.distance <= sampled + widest_gap / 2.0 + 0.01
     expect model.distance_to_stretch(pieces, scene.units, unit, stray.traveled, stray.axle)
-      .is_near(stray.distance, rounding_of(scene))
+      .is_near(stray.distance, 1e-9)
   }
 }
 
@@ -67,15 +62,14 @@ fn expect_strays_of_model(scene: Scene, run: Run, until: F64) {
 test "on a tangled path, a stray is the greatest distance from the axle to its stretch" (
   seed: u64,
 ) {
-  expect_strays_of_track(tangled_scene_for(seed), slack: 0.0)
+  expect_strays_of_track(tangled_scene_for(seed))
 }
 
 test "that holds too if its corners are rounded" (seed: u64) {
-  scene = with_corner_radius(tangled_scene_for(seed), seed)
-  expect_strays_of_track(scene, slack: rounding_of(scene))
+  expect_strays_of_track(with_corner_radius(tangled_scene_for(seed), seed))
 }
 
-fn expect_strays_of_track(scene: Scene, slack: F64) {
+fn expect_strays_of_track(scene: Scene) {
   (run, units) = (scene.run(), scene.units)
   pieces = model.pieces_of(scene.path, scene.corner_radius)
   for unit in 0..units.size {
@@ -95,9 +89,9 @@ fn expect_strays_of_track(scene: Scene, slack: F64) {
 
     // The search may use a quarter of the tolerance, and a peak may be 0.005 above the samples.
     stray = run.stray(unit)
-    expect sampled - 0.0025 - slack <= stray.distance <= sampled + 0.005 + slack
+    expect sampled - 0.0025 <= stray.distance <= sampled + 0.005
     expect model.distance_to_stretch(pieces, units, unit, stray.traveled, stray.axle)
-      .is_near(stray.distance, rounding_of(scene))
+      .is_near(stray.distance, 1e-9)
   }
 }
 
