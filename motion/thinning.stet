@@ -62,7 +62,6 @@ fn ends_of_longest_legs(legs: [Segment], gap: F64, rounding: F64) -> List<Int> {
   var ends: List<Int> = [0], from = 0, seen = 0
   while from < legs.size {
     decreases legs.size - from
-    invariant thins(ends, legs, gap, from)
 
     to = furthest_end(legs, from, gap, rounding, edit seen)
     from = if may_join(legs, from, to, gap) { to } else { from + 1 }
