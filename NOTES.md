@@ -1,10 +1,10 @@
 # Notes
 
 ## Open question
-- **May a repeat end up over a quarter of the tolerance from its leg?** If thinning leaves out the point
-  that it repeats, it can be half the tolerance away. To prevent that, a repeat would have to change
-  which points stay, against rule 10. So rule 10 is kept, and rule 19 is about the points that remain
-  once repeats are left out.
+- **Should thinning see repeats?** It doesn't, since a repeat could then change which points stay,
+  against rule 10. That has two costs. A repeat of a point that's left out may be half the tolerance from
+  its leg, so rule 19 is about the points that aren't repeats. And a noisy street whose corner is a repeat
+  may be refused, as about one in ten is with a point every 1 to 3 mm, rounded to millimeters.
 
 ## Rules that must always hold
 1. No link stretches or shrinks, beyond rounding.

@@ -100,8 +100,10 @@ every question about it go by the points that stay, and if a leg between those i
 refused.
 
 That copes with points that are each off by up to an eighth of the tolerance, as millimeters are by
-default. **A noisier path needs a larger tolerance.** So may one that has hardly any room to spare, or
-that wanders by about a quarter of the tolerance just before a corner.
+default. **A noisier path needs a larger tolerance.** The points can't always show where a corner is,
+so a noisy path may also be refused if it has hardly any room to spare, if it wanders by about a quarter
+of the tolerance just before a corner, or if its points are so close that a corner is a repeat. Points
+that are over half the tolerance apart never are.
 
 | A `Problem` | What's wrong |
 |-|-|
@@ -185,7 +187,7 @@ block, a negative radius, or a number that isn't finite or is beyond 1e10 tolera
 negative or not finite is refused too.
 
 A question takes under a microsecond a step for each unit, and about 5 more each time that a unit
-passes an obstacle. On a winding road of 10 km with two walls and 1,000 posts, that's about a fortieth
+passes an obstacle. On a winding road of 10 km with two walls and 1,000 posts, that's about a thirtieth
 of the time that the swept ground takes. A dead straight road has very few steps, so there the swept
 ground can be the quicker.
 
