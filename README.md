@@ -102,8 +102,8 @@ refused.
 That copes with points that are each off by up to an eighth of the tolerance, as millimeters are by
 default. **A noisier path needs a larger tolerance.** The points can't always show where a corner is,
 so a noisy path may also be refused if it has hardly any room to spare, if it wanders by about a quarter
-of the tolerance just before a corner, or if its points are so close that a corner is a repeat. Points
-that are over half the tolerance apart never are.
+of the tolerance just before a corner, or if a corner is left out as a repeat, which takes points that
+are under half the tolerance apart.
 
 | A `Problem` | What's wrong |
 |-|-|
@@ -237,8 +237,9 @@ on a rounded path, that the leader's coordinates at each step are within 1e21. I
 the call would panic. No input is known to cause that.
 
 Each leg that thinning makes is checked on every call, for passing the corners that it leaves out in
-order and near enough. If it didn't, they would stay. It's proved that no leg escapes that check. That
-the check is right, and that as many points are left out as should be, is only tested.
+order and near enough. If it didn't, they would stay. It's proved that the corners it picks include the
+first and last, and pass that check. That the check is right, that the leader goes by those corners, and
+that as many are left out as should be, is only tested.
 
 ## What's only tested
 The proofs say nothing of how hitch angles change from step to step in a turn, or that `follow`
