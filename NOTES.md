@@ -1,37 +1,28 @@
 # Notes
 
-## Open question
-- **Should thinning see repeats?** It doesn't, since a repeat could then change which points stay,
-  against rule 10. That has two costs. A repeat of a point that's left out may be half the tolerance from
-  its leg, so rule 19 is about the points that aren't repeats. And a noisy street whose corner is a repeat
-  may be refused, as about one in ten is with a point every 1 to 3 mm, rounded to millimeters.
-
 ## Rules that must always hold
-1. No link stretches or shrinks, beyond rounding.
-2. Every step has exactly one pose for each unit.
-3. The run stops at the first step that exceeds a hitch's limit, and names that hitch. Otherwise it
-   reaches the end of the path.
-4. Units that start aligned on a straight path never leave it.
-5. An axle only rolls the way it points.
-6. The swept ground is where a unit's outline has been, all of it and no more, within the tolerance,
+1. At every step, and at any moment that's given between steps, the chain has exactly one pose for each
+   unit, and no link stretches or shrinks, beyond rounding.
+2. An axle only rolls the way it points.
+3. A run starts at the path's first point. It stops at the first step that exceeds a hitch's limit, and
+   names that hitch. Otherwise it arrives, and ends at the path's last point.
+4. Units that start aligned on a straight path never leave it, so they have no stray, beyond rounding.
+5. At every step, the leader is within the tolerance of the path, as the corner radius rounds it.
+6. No corner is taken more tightly than the corner radius. A path with no room for that, even once it's
+   thinned, is refused.
+7. A repeat put after any kept point but the last changes no answer, beyond rounding.
+8. Thinning is about the points that aren't repeats, and never sees the others. It moves no leg by more
+   than a quarter of the tolerance from those points. It keeps the first and last, and any where the path
+   doubles back, and never touches a path that has room as it's given.
+9. The swept ground is where a unit's outline has been, all of it and no more, within the tolerance,
    whichever way the road points.
-7. No unit strays further than is reported, within the tolerance, even between steps.
-8. So long as the run ends at the same place, a unit's stray doesn't depend on the units behind it, or
-   on path outside its stretch, beyond the tolerance.
-9. Units that start aligned on a straight path have no stray, beyond rounding.
-10. A repeat put after any kept point but the last changes no answer, beyond rounding.
-11. No real contact is missed or reported late, however thin the obstacle or long the step.
-12. The chain that's given for any moment has one pose for each unit, with every link at its length,
-    within rounding.
-13. Whether an obstacle has a contact, and when, doesn't depend on the other obstacles.
-14. If the clearance that's reported is at most the margin, there's a contact.
-15. Obstacles never stop or change a run, and a footprint changes no other answer beyond the tolerance.
-16. At every step, the leader is within the tolerance of the path, as the corner radius rounds it.
-17. A run starts at the path's first point and, if it arrives, ends at its last.
-18. No corner is taken more tightly than the corner radius. A path with no room for that, even once it's
-    thinned, is refused.
-19. Thinning never moves a leg by more than a quarter of the tolerance. It keeps the first and last
-    points and any where the path doubles back, and never touches a path that has room as it's given.
+10. No unit strays further than is reported, within the tolerance, even between steps.
+11. So long as the run ends at the same place, a unit's stray doesn't depend on the units behind it, or
+    on path outside its stretch, beyond the tolerance.
+12. No real contact is missed or reported late, however thin the obstacle or long the step. If the
+    clearance that's reported is at most the margin, there's a contact.
+13. An obstacle never stops or changes a run, or changes whether and when another has a contact.
+14. A footprint changes no answer beyond the tolerance, except those about obstacles.
 
 ## Other rules
 - A hitch may reach its limit exactly. A run ends within a quarter of the tolerance, along the path,
@@ -45,8 +36,7 @@
   on the tolerance takes that from the path as given, since the tolerance decides what remains.
 - A last point that takes another's place isn't judged again. So the last leg may be shorter than a
   quarter of the tolerance, and still starts at a real corner.
-- Corners are rounded once repeats and points in line are left out, so those take no room from an arc.
-  A leg that's too short is named by the point that was kept at its start, and not by a repeat of it.
+- A leg that's too short is named by the point that was kept at its start, and not by a repeat of it.
 - One short leg has the whole path thinned, curves too. A point doubles back if the path goes backward
   there along the leg that would pass it, by however little.
 - So that thinning takes linear time, only one leg looks past any point that it can't end at. Among such
@@ -65,18 +55,15 @@
 - These are refused: a number that isn't finite or is beyond 1e20, an axle distance under 1e-20, a
   turning limit outside 0 to pi, a start angle beyond pi either way, a twisted outline, a path with no
   length, a tolerance under 1e-10 of the scene's size, and a swing too abrupt for floats to follow.
-- An outline is twisted if it goes round some ground one way and some the other, or if it crosses
-  itself over 1000 times more than it has corners.
+- An outline, a footprint or a block is twisted if it goes round some ground one way and some the other,
+  or if it crosses itself over 1000 times more than it has corners. A block is judged by its own size,
+  wherever it stands. Ground that any of them goes round more than once is solid.
 - A footprint is refused for the same faults as an outline, and counts toward the chain's reach as an
   outline does. So one that reaches further than the rest of its unit makes the steps shorter.
-- A block is twisted as an outline is, judged by its own size, wherever it stands. Ground that a block,
-  an outline or a footprint goes round more than once is solid.
 - A contact comes when the computed gap falls to about the margin plus half the tolerance. The run is cut
   into slices in which nothing moves by more than 1/64 of the tolerance, and contacts in one slice tie.
 - The clearance is exactly 0 if the computed motion touches an obstacle, and may be if it comes within
   1/64 of the tolerance. Both nearest points are then the same point of the obstacle.
 - Obstacles are checked before the margin, and even if no unit could meet them. A post's radius is held
   to 1e10 tolerances too, and a margin isn't.
-- On a long road that bends, a question about obstacles is quicker than the swept ground. On a dead
-  straight one it needn't be.
 - A chain may have no units. Asking about a unit that it doesn't have is a panic.

@@ -103,7 +103,9 @@ That copes with points that are each off by up to an eighth of the tolerance, as
 default. **A noisier path needs a larger tolerance.** The points can't always show where a corner is,
 so a noisy path may also be refused if it has hardly any room to spare, if it wanders by about a quarter
 of the tolerance just before a corner, or if a corner is left out as a repeat, which takes points that
-are under half the tolerance apart.
+are under half the tolerance apart. About one street in ten is refused for that, if it has a point every
+1 to 3 mm and is rounded to millimeters. Thinning doesn't see repeats, so a repeat of a point that it
+leaves out may be half the tolerance from its leg.
 
 | A `Problem` | What's wrong |
 |-|-|
