@@ -1,5 +1,6 @@
 import math { pi }
 import ./motion/timeline { Instant }
+import ./tests/scenes { truck }
 
 const road: List<Point> = [point(0.0, 0.0), point(20.0, 0.0), point(20.0, 20.0)]
 const cart = Unit { axle_distance: 2.0 }
@@ -198,4 +199,17 @@ test "between steps too, a free hitch's angle never counts whole turns" {
   for step in 0..run.steps.size - 1 {
     expect run.timeline().chain_at(Instant { step, share: 0.999 }).poses[1].hitch_angle.abs() <= pi
   }
+}
+
+test "a refusal says what's wrong, in words" {
+  street = [point(0.0, 0.0), point(24.0, 0.001), point(32.0, 0.0), point(32.0, 42.0)]
+  expect follow(street, [Unit { ..cart, turning_limit: 45.0 }]) fails problem
+    and "{problem}" == "unit 0 needs a turning limit from 0 to pi radians"
+  expect follow(street, truck, Options { corner_radius: 12.0, max_steps: 10 }) fails problem
+    and "{problem}" == "the run needs more than max_steps, which is 10"
+  expect follow(street, truck, Options { corner_radius: 33.0 }) fails problem
+    and "{problem}"
+      == "the leg that starts at point 0 of the path is too short for the corner radius"
+  expect follow([street[0], point(0.002, 0.0)], truck) fails problem
+    and "{problem}" == "the path needs two different points, over a quarter of the tolerance apart"
 }

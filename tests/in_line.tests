@@ -1,7 +1,7 @@
 // Points that are all but in line, on a path with a corner radius.
 import math { pi }
 import random
-import tow { Options, Point, Run, Unit, arc, follow, point }
+import tow { Options, Point, Run, Unit, arc, follow, line, point, post }
 import ../geometry/segment { Segment }
 import ./model
 import ./scenes { any_step, between, left_turn, path_of, spread, truck }
@@ -110,6 +110,46 @@ test "a bend that's barely a corner stays where it is, and not in the way of the
   path = dotted(path_of([(0.0, 0.0), (100.0, 0.0), (130.0, 0.0042), (130.0, 40.0)]), 1.0)
   noisy = List.filled_by(path.size, at => path[at] + point(0.0, F64(at % 2) * 1e-6))
   expect_arrival(drive(noisy, 12.0), 164.85, [0.608, 2.751])
+}
+
+test "clearance and contacts go by the thinned path" {
+  run = drive(street_through(0.001), 12.0)
+  obstacles = [post(point(27.0, 8.0), 0.15), line(path_of([(34.0, 0.0), (34.0, 40.0)]))]
+  contacts = run.contacts(obstacles, margin: 0.5)
+  expect contacts.map(contact => (contact.unit, contact.obstacle)) == [(0, 1), (1, 0)]
+  expect 36.14 <= contacts[0].step.traveled <= 36.21 and 38.85 <= contacts[1].step.traveled <= 38.9
+  expect (try run.clearance_of(0, obstacles)).gap.is_near(0.342, 0.01)
+  expect run.clearance_of(1, obstacles)?.gap == 0.0
+}
+
+test "a thinned path can fold a hitch" {
+  path =
+    path_of([(0.0, 0.0), (36.0, 0.001), (40.0, 0.0), (40.0, 14.0), (36.0, 14.001), (0.0, 14.0)])
+  run = drive(path, 7.0)
+  expect run.ending == :folded(1) and 52.33 <= run.last_step().traveled <= 52.87
+  expect run.stray(0).distance.is_near(1.096, 0.01) and run.stray(1).distance.is_near(3.624, 0.01)
+}
+
+test "a short leg is named by its place in the path as given, among repeats and thinned points" {
+  path = path_of([(0.0, 0.0), (0.001, 0.0), (36.0, 0.001), (36.0, 0.001), (40.0, 0.0)])
+    + path_of([(40.0, 0.002), (40.001, 12.0), (40.0, 24.0), (0.0, 24.0)])
+  expect_arrival(drive(path, 11.9), 93.78, [0.622, 3.426])
+  expect drive(path, 12.1) fails :leg_too_short(4)
+}
+
+test "thinning doesn't see a repeat, though it would be a corner on its own" {
+  var path = path_of([(0.0, 0.0), (24.0, 0.002), (24.0, 0.004), (32.0, 0.0), (32.0, 42.0)])
+  expect_arrival(drive(path, 12.0), 68.85, [0.608, 2.751])
+  path.remove(1)
+  expect drive(path, 12.0) fails :leg_too_short(1)
+}
+
+test "a path is only thinned if it has no room as it's given" {
+  path = street_through(0.001)
+  expect way_of(path, Options {}).any(leg => leg.end == path[1])
+  expect way_of(path, Options { corner_radius: 5.0 })
+    .any(leg => leg.end.x.is_near(24.0, 0.001) and leg.end.y > 0.0009)
+  expect (way_of(path, Options { corner_radius: 12.0 })[0].end - point(20.0, 0.0)).length() <= 1e-9
 }
 
 // A street that has room for its radius, and the same street as it was surveyed.
