@@ -11,7 +11,6 @@ import ./measure/ground
 import ./measure/stray as strays
 import ./measure/sweep
 import ./motion/chain
-import ./motion/corners
 import ./motion/input
 import ./motion/move { Move }
 import ./motion/path as paths
@@ -20,6 +19,7 @@ import ./motion/section { Section, is_one_leg }
 import ./motion/stepper { Stepper }
 import ./motion/straight { starts_aligned, stays_aligned }
 import ./motion/timeline { Timeline }
+import ./motion/way { way_through }
 import ./obstacles/clearance
 import ./obstacles/contacts
 import ./obstacles/encounter
@@ -106,10 +106,10 @@ pub fn block(corners: [Point], is_low: Bool = false) -> Obstacle {
 // kept is a repeat, and is left out. If the path has no room for its arcs, so are the points that
 // are as near to being in line.
 pub fn follow(path: [Point], units: [Unit], options: Options = Options {}) -> Run fails Problem {
-  spec points = paths.remaining_points(path, options.tolerance)
+  spec points = paths.remaining_points(path, options.tolerance / 4.0)
 
   // Smaller detail in those points is ignored.
-  spec rounding = input.extent_of(points, units) * 1e-13
+  spec float_error = input.extent_of(points, units) * 1e-13
 
   claim if succeeds {
     paths.remain_of(points, path, options.tolerance / 4.0) and points.size >= 2
@@ -117,7 +117,12 @@ pub fn follow(path: [Point], units: [Unit], options: Options = Options {}) -> Ru
 
   claim if succeeds { starts_at(path[0], units, result.steps[0]) }
   claim if succeeds and options.corner_radius == 0.0 {
-    progress.keeps_to_path(points, rounding, result.steps, has_arrived: result.ending == :arrived)
+    progress.keeps_to_path(
+      points,
+      float_error,
+      result.steps,
+      has_arrived: result.ending == :arrived,
+    )
   }
 
   // With a corner radius, that the leader keeps to its arcs and faces along them is only tested.
@@ -128,7 +133,7 @@ pub fn follow(path: [Point], units: [Unit], options: Options = Options {}) -> Ru
   }
 
   claim if succeeds and result.ending == :arrived {
-    paths.is_at_end(result.last_step().leader, path, rounding)
+    paths.is_at_end(result.last_step().leader, path, float_error)
   }
 
   claim if succeeds {
@@ -142,41 +147,23 @@ pub fn follow(path: [Point], units: [Unit], options: Options = Options {}) -> Ru
   }
 
   claim if succeeds { stops_at_first_fold(units, result.steps, result.ending) }
-  claim if succeeds and paths.is_straight_path(points, rounding) and starts_aligned(units) {
-    stays_aligned(result.steps) and straight.stays_on_path(points, rounding, units, result.steps)
+  claim if succeeds and paths.is_straight_path(points, float_error) and starts_aligned(units) {
+    stays_aligned(result.steps) and straight.stays_on_path(points, float_error, units, result.steps)
   }
 
   input.check_path(path)
   input.check_units(units)
   input.check_tolerance(options.tolerance, input.extent_of(path, units))
   input.check_corner_radius(options.corner_radius)
-  remaining = paths.remaining_points(path, options.tolerance)
-  finest_detail = input.extent_of(remaining, units) * 1e-13
-  legs = paths.legs_through(remaining, rounding: finest_detail)
-  if legs.is_empty() { fail :path_has_no_length }
-
-  // No leg is shorter than the rounding, so none is too short for the proofs about floats.
-  prove every leg in legs { leg.is_ordinary() } by { prove rounding >= 1e-34 }
-  gap = options.tolerance / 4.0
-  prove gap >= 1e-34
-  sections = corners.fitted_sections(legs, options.corner_radius, gap, finest_detail) catch short {
-    fail :leg_too_short(paths.start_of_leg(path, options.tolerance, finest_detail, short.leg))
-  }
-
-  (steps, ending, moves) = drive(sections, finest_detail, units, options)
-  prove if legs.size == 1 and starts_aligned(units) {
-    straight.stays_on_path(points, rounding, units, steps)
-  } by {
-    straight.aligned_run_is_lined_up(legs, units, steps, has_arrived: ending == :arrived)
-  }
-
-  reference_path = if units.is_empty() { none } else { strays.ReferencePath(sections, units) }
+  way = way_through(path, units, options.tolerance, options.corner_radius)
+  (steps, ending, moves) = drive(way.sections, way.float_error, units, options)
+  reference_path = if units.is_empty() { none } else { strays.ReferencePath(way.sections, units) }
   Run { steps, ending, moves, units, reference_path, tolerance: options.tolerance }
 }
 
 fn drive(
   sections: [Section],
-  rounding: F64,
+  float_error: F64,
   units: [Unit],
   options: Options,
 ) -> (List<Step>, Ending, List<Move>) fails Problem {
@@ -199,7 +186,7 @@ fn drive(
     identical(result.0[result.0.size - 1].leader, sections[sections.size - 1].chord.end)
   }
 
-  var motion = Stepper.new(units, sections, rounding, options.tolerance), steps = List<Step>()
+  var motion = Stepper.new(units, sections, float_error, options.tolerance), steps = List<Step>()
   var moves = List<Move>()
   spec var stations: [progress.Station] = [motion.station()]
   loop {

@@ -50,8 +50,8 @@ pub fn Segment.crossing(self, other: Segment) -> Point? {
 
   // If the two are in line, their sides are just rounding, and they may be far apart.
   point = @start.mix(@end, start_side / (start_side - end_side))
-  rounding = 1e-14 * (point.max_abs_component() + @length() + other.length())
-  if other.distance_to(point) <= rounding { point } else { none }
+  float_error = 1e-14 * (point.max_abs_component() + @length() + other.length())
+  if other.distance_to(point) <= float_error { point } else { none }
 }
 
 // It's positive to the left of the segment's line, and negative to the right.

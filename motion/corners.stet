@@ -7,8 +7,8 @@ import ./path { doubles_back }
 import ./section { Section, as_sections }
 import ./thinning { corners_that_stay, joined, joined_is_ordinary }
 
-// How far arcs may overrun their leg, as a multiple of the path's rounding. A very gentle or very
-// sharp corner magnifies the rounding of its points. This is a tenth of the finest tolerance.
+// How far arcs may overrun their leg, as a multiple of the float error. A very gentle or very sharp
+// corner magnifies the error in its points. This is a tenth of the finest tolerance.
 const overrun = 100.0
 
 // An arc that's shorter would underflow when it's cut into steps. To any unit, this is a turn on
@@ -19,13 +19,13 @@ const shortest_arc = 1e-34
 pub data ShortLeg { leg: Int }
 
 // Returns the sections of the legs as they're given, if they have room for their arcs. If not, it
-// first leaves out the corners that are within `gap` of being in line.
-pub fn fitted_sections(legs: [Segment], radius: F64, gap: F64, rounding: F64) -> List<Section>
+// first leaves out the corners that are within `leeway` of being in line.
+pub fn fitted_sections(legs: [Segment], radius: F64, leeway: F64, float_error: F64) -> List<Section>
     fails ShortLeg {
   require not legs.is_empty()
 
-  spec is_ordinary = gap >= 1e-34
-    and rounding > 0.0
+  spec is_ordinary = leeway >= 1e-34
+    and float_error > 0.0
     and every each_leg in legs { each_leg.is_ordinary() }
 
   claim if radius == 0.0 or legs.size == 1 { succeeds and identical(result, as_sections(legs)) }
@@ -34,27 +34,27 @@ pub fn fitted_sections(legs: [Segment], radius: F64, gap: F64, rounding: F64) ->
     every section in result { section.is_ordinary() }
   }
 
-  sections_of(legs, radius, rounding) catch _ {
-    kept = corners_that_stay(legs, gap, rounding)
+  sections_of(legs, radius, float_error) catch _ {
+    kept = corners_that_stay(legs, leeway, float_error)
     longer = List.filled_by(kept.size - 1, at => joined(legs, kept[at], kept[at + 1]))
     prove if is_ordinary {
       every at in 0..longer.size { longer[at].is_ordinary() }
     } by {
       prove every at in 0..longer.size { longer[at].is_ordinary() } by {
-        joined_is_ordinary(legs, kept[at], kept[at + 1], gap)
+        joined_is_ordinary(legs, kept[at], kept[at + 1], leeway)
       }
     }
 
-    sections_of(longer, radius, rounding) catch short { fail ShortLeg { leg: kept[short.leg] } }
+    sections_of(longer, radius, float_error) catch short { fail ShortLeg { leg: kept[short.leg] } }
   }
 }
 
 // Returns what's left of each leg, and the arcs between them. A leg that its arcs use up, within
-// `rounding`, has no section.
-fn sections_of(legs: [Segment], radius: F64, rounding: F64) -> List<Section> fails ShortLeg {
+// `float_error`, has no section.
+fn sections_of(legs: [Segment], radius: F64, float_error: F64) -> List<Section> fails ShortLeg {
   require not legs.is_empty()
 
-  spec is_ordinary = rounding > 0.0 and every each_leg in legs { each_leg.is_ordinary() }
+  spec is_ordinary = float_error > 0.0 and every each_leg in legs { each_leg.is_ordinary() }
 
   claim if radius == 0.0 or legs.size == 1 { succeeds and identical(result, as_sections(legs)) }
   claim if succeeds { have_ends_of(result, legs) }
@@ -76,10 +76,10 @@ fn sections_of(legs: [Segment], radius: F64, rounding: F64) -> List<Section> fai
     turn = if next is some(onward) { angle_between(leg.span(), onward.span()) } else { 0.0 }
     setback = radius * (turn.abs() / 2.0).tan()
     spare = leg.length() - used - setback
-    is_half_turn = next is some(onward) and doubles_back(leg, onward, rounding)
-    if is_half_turn or spare < -overrun * rounding { fail ShortLeg { leg: index } }
+    is_half_turn = next is some(onward) and doubles_back(leg, onward, float_error)
+    if is_half_turn or spare < -overrun * float_error { fail ShortLeg { leg: index } }
 
-    if spare > rounding {
+    if spare > float_error {
       chord = Segment { start: here, end: leg.point_at(leg.length() - setback) }
       sections.push(Section { chord, direction: leg.direction(), move: Move { distance: spare } })
       here = chord.end
@@ -96,7 +96,7 @@ fn sections_of(legs: [Segment], radius: F64, rounding: F64) -> List<Section> fai
     used = setback
   }
 
-  // An arc that uses up the last leg may have missed its end by rounding.
+  // An arc that uses up the last leg may have missed its end by float error.
   sections[sections.size - 1].chord.end = legs[legs.size - 1].end
   sections
 }

@@ -3,17 +3,12 @@
 import ../geometry/plane { Point, is_within }
 import ../geometry/segment { Segment }
 
-// Leaves out each point that's within a quarter of the tolerance of the last one kept. Where two
-// pieces of a path don't quite meet, the tiny leg between them could point any way, and fold the
-// first hitch.
-pub fn remaining_points(points: [Point], tolerance: F64) -> List<Point> {
-  claim if points.is_empty() {
-    result.is_empty()
-  } else {
-    remain_of(result, points, tolerance / 4.0)
-  }
+// Leaves out each point that's within `leeway` of the last one kept. Where two pieces of a path
+// don't quite meet, the tiny leg between them could point any way, and fold the first hitch.
+pub fn remaining_points(points: [Point], leeway: F64) -> List<Point> {
+  claim if points.is_empty() { result.is_empty() } else { remain_of(result, points, leeway) }
 
-  kept = without_repeats(points, tolerance / 4.0)
+  kept = without_repeats(points, leeway)
 
   // If the path's last point is a repeat, it takes the place of the point that it repeats.
   List.filled_by(kept.size, at => {
@@ -21,75 +16,75 @@ pub fn remaining_points(points: [Point], tolerance: F64) -> List<Point> {
   })
 }
 
-// Joins the points into legs, and ignores any detail that's smaller than `rounding`.
+// Joins the points into legs, and ignores any detail that's smaller than `float_error`.
 //
 // Such detail would do harm, since a chain whose hitches are far behind its axles magnifies the
 // wobble in points that are meant to be in line.
-pub fn legs_through(points: [Point], rounding: F64) -> List<Segment> {
-  claim if points.is_empty() { result.is_empty() } else { traces(result, points, rounding) }
-  claim if is_straight_path(points, rounding) { result.size <= 1 }
+pub fn legs_through(points: [Point], float_error: F64) -> List<Segment> {
+  claim if points.is_empty() { result.is_empty() } else { traces(result, points, float_error) }
+  claim if is_straight_path(points, float_error) { result.size <= 1 }
   claim if not result.is_empty() {
     identical(result[0].start, points[0])
-      and is_at_end(result[result.size - 1].end, points, rounding)
+      and is_at_end(result[result.size - 1].end, points, float_error)
   }
 
-  claim if rounding >= 1e-34 and (every point in points { is_within(point, 1e20) }) {
+  claim if float_error >= 1e-34 and (every point in points { is_within(point, 1e20) }) {
     every leg in result { leg.is_ordinary() }
   }
 
   if points.is_empty() { return [] }
 
-  corners = corners_of(points, rounding)
+  corners = corners_of(points, float_error)
   legs = List.filled_by(corners.size - 1, at => chord(points, corners[at], corners[at + 1]))
 
   // These are the corners that `traces` says exist.
-  prove traces_by(corners, legs, points, rounding)
+  prove traces_by(corners, legs, points, float_error)
   legs
 }
 
 // Returns the position in a path, as it was given, of the point that one of its legs starts at.
-pub fn start_of_leg(path: [Point], tolerance: F64, rounding: F64, leg: Int) -> Int {
-  corners = corners_of(remaining_points(path, tolerance), rounding)
-  without_repeats(path, tolerance / 4.0)[corners[leg]]
+pub fn start_of_leg(path: [Point], leeway: F64, float_error: F64, leg: Int) -> Int {
+  corners = corners_of(remaining_points(path, leeway), float_error)
+  without_repeats(path, leeway)[corners[leg]]
 }
 
-// Whether the next leg goes back along the line of the one before it, within `rounding`.
-pub fn doubles_back(leg: Segment, next: Segment, rounding: F64) -> Bool {
+// Whether the next leg goes back along the line of the one before it, within `float_error`.
+pub fn doubles_back(leg: Segment, next: Segment, float_error: F64) -> Bool {
   leg.span().dot(next.span()) < 0.0
-    and leg.span().cross(next.span()).abs() <= rounding * max(leg.length(), next.length())
+    and leg.span().cross(next.span()).abs() <= float_error * max(leg.length(), next.length())
 }
 
 // Returns the position of the point that each leg starts at, and then of where the last one ends.
-fn corners_of(points: [Point], rounding: F64) -> List<Int> {
+fn corners_of(points: [Point], float_error: F64) -> List<Int> {
   require not points.is_empty()
 
-  claim leads_to(result, points, rounding, result[result.size - 1])
-  claim are_repeats(points, result[result.size - 1], points.size, rounding)
-  claim if is_straight_path(points, rounding) { result.size <= 2 }
+  claim leads_to(result, points, float_error, result[result.size - 1])
+  claim are_repeats(points, result[result.size - 1], points.size, float_error)
+  claim if is_straight_path(points, float_error) { result.size <= 2 }
 
-  distinct = without_repeats(points, rounding)
+  distinct = without_repeats(points, float_error)
   var corners: List<Int> = [0], first = 0
   for last in 1..distinct.size {
-    invariant 0 <= first < last and leads_to(corners, points, rounding, distinct[first])
+    invariant 0 <= first < last and leads_to(corners, points, float_error, distinct[first])
     invariant if last == distinct.size { first == last - 1 }
-    invariant if is_straight_path(points, rounding) {
+    invariant if is_straight_path(points, float_error) {
       corners.size <= 2 and (last == distinct.size or (first == 0 and corners.size == 1))
     }
 
     if last + 1 < distinct.size {
       onward = chord(points, distinct[first], distinct[last + 1])
-      if onward.distance_to(points[distinct[last]]) <= rounding { continue }
+      if onward.distance_to(points[distinct[last]]) <= float_error { continue }
     }
 
     // There's no sharp corner before `last`, but there may be a gentle curve.
     while first < last {
       decreases last - first
-      invariant 0 <= first <= last and leads_to(corners, points, rounding, distinct[first])
-      invariant if is_straight_path(points, rounding) {
+      invariant 0 <= first <= last and leads_to(corners, points, float_error, distinct[first])
+      invariant if is_straight_path(points, float_error) {
         (first == 0 and corners.size == 1) or (first == last and corners.size == 2)
       }
 
-      first = end_of_leg(points, distinct, first, last, rounding)
+      first = end_of_leg(points, distinct, first, last, float_error)
       corners.push(distinct[first])
     }
   }
@@ -97,13 +92,13 @@ fn corners_of(points: [Point], rounding: F64) -> List<Int> {
   corners
 }
 
-// Returns the position of each point that's further than `gap` from the last such point.
-fn without_repeats(points: [Point], gap: F64) -> List<Int> {
-  claim leaves_out_repeats(result, points, points.size, gap)
+// Returns the position of each point that's further than `distance` from the last such point.
+fn without_repeats(points: [Point], distance: F64) -> List<Int> {
+  claim leaves_out_repeats(result, points, points.size, distance)
 
   var distinct = List<Int>()
   for index, point in points {
-    if distinct.last() is some(last) and (point - points[last]).length() <= gap { continue }
+    if distinct.last() is some(last) and (point - points[last]).length() <= distance { continue }
     distinct.push(index)
   }
 
@@ -112,23 +107,23 @@ fn without_repeats(points: [Point], gap: F64) -> List<Int> {
 
 // Returns how far toward `last` a leg from `first` can go and still pass by every point. Both are
 // positions in `distinct`, and so is the result.
-fn end_of_leg(points: [Point], distinct: [Int], first: Int, last: Int, rounding: F64) -> Int {
+fn end_of_leg(points: [Point], distinct: [Int], first: Int, last: Int, float_error: F64) -> Int {
   require 0 <= first < last < distinct.size
 
   claim first < result <= last
-  claim result == first + 1 or lie_in_line(points, distinct[first], distinct[result], rounding)
-  claim if lie_in_line(points, distinct[first], distinct[last], rounding) { result == last }
+  claim result == first + 1 or lie_in_line(points, distinct[first], distinct[result], float_error)
+  claim if lie_in_line(points, distinct[first], distinct[last], float_error) { result == last }
 
   var end = first + 1, too_far = last + 1, trial = last
   while end + 1 < too_far {
     decreases too_far - end
     invariant first < end < too_far <= last + 1
     invariant if end + 1 < too_far { end < trial < too_far }
-    invariant if lie_in_line(points, distinct[first], distinct[last], rounding) {
+    invariant if lie_in_line(points, distinct[first], distinct[last], float_error) {
       end == last or trial == last
     }
 
-    if is_in_line(points, distinct[first], distinct[trial], rounding) {
+    if is_in_line(points, distinct[first], distinct[trial], float_error) {
       end = trial
     } else {
       too_far = trial
@@ -140,12 +135,12 @@ fn end_of_leg(points: [Point], distinct: [Int], first: Int, last: Int, rounding:
   end
 }
 
-fn is_in_line(points: [Point], from: Int, to: Int, rounding: F64) -> Bool {
-  claim result == lie_in_line(points, from, to, rounding)
+fn is_in_line(points: [Point], from: Int, to: Int, float_error: F64) -> Bool {
+  claim result == lie_in_line(points, from, to, float_error)
 
   leg = chord(points, from, to)
-  leg.length() > rounding
-    and every index in from + 1..to { leg.distance_to(points[index]) <= rounding }
+  leg.length() > float_error
+    and every index in from + 1..to { leg.distance_to(points[index]) <= float_error }
 }
 
 fn chord(points: [Point], from: Int, to: Int) -> Segment {
@@ -154,21 +149,21 @@ fn chord(points: [Point], from: Int, to: Int) -> Segment {
 
 // The claims are written in terms of these definitions, which are never compiled.
 
-pub spec fn is_at_end(point: Point, points: [Point], rounding: F64) -> Bool {
+pub spec fn is_at_end(point: Point, points: [Point], float_error: F64) -> Bool {
   end = points.last() else return false
-  identical(point, end) or (end - point).length() <= rounding
+  identical(point, end) or (end - point).length() <= float_error
 }
 
 // Whether the legs go from the first point to the last, through points of the path in their order,
 // and pass by all the others.
-pub spec fn traces(legs: [Segment], points: [Point], rounding: F64) -> Bool {
-  any corners: List<Int> { traces_by(corners, legs, points, rounding) }
+pub spec fn traces(legs: [Segment], points: [Point], float_error: F64) -> Bool {
+  any corners: List<Int> { traces_by(corners, legs, points, float_error) }
 }
 
-spec fn traces_by(corners: [Int], legs: [Segment], points: [Point], rounding: F64) -> Bool {
+spec fn traces_by(corners: [Int], legs: [Segment], points: [Point], float_error: F64) -> Bool {
   end = corners.last() else return false
-  leads_to(corners, points, rounding, end)
-    and are_repeats(points, end, points.size, rounding)
+  leads_to(corners, points, float_error, end)
+    and are_repeats(points, end, points.size, float_error)
     and legs.size == corners.size - 1
     and every at, leg in legs {
       identical(leg, Segment { start: points[corners[at]], end: points[corners[at + 1]] })
@@ -176,69 +171,73 @@ spec fn traces_by(corners: [Int], legs: [Segment], points: [Point], rounding: F6
 }
 
 // Whether legs between these corners go from the first point to the one at `end`.
-spec fn leads_to(corners: [Int], points: [Point], rounding: F64, end: Int) -> Bool {
+spec fn leads_to(corners: [Int], points: [Point], float_error: F64, end: Int) -> Bool {
   corners.first() == 0
     and corners.last() == end
     and (every corner in corners { 0 <= corner < points.size })
-    and every at in 0..corners.size - 1 { is_leg(points, corners[at], corners[at + 1], rounding) }
+    and every at in 0..corners.size - 1 {
+      is_leg(points, corners[at], corners[at + 1], float_error)
+    }
 }
 
 // Whether a leg may join two points. It isn't tiny, and passes by all the points between them.
-spec fn is_leg(points: [Point], from: Int, to: Int, rounding: F64) -> Bool {
+spec fn is_leg(points: [Point], from: Int, to: Int, float_error: F64) -> Bool {
   0 <= from < to < points.size
-    and not ((points[to] - points[from]).length() <= rounding)
-    and (are_repeats(points, from, to, rounding) or lie_in_line(points, from, to, rounding))
+    and not ((points[to] - points[from]).length() <= float_error)
+    and (are_repeats(points, from, to, float_error) or lie_in_line(points, from, to, float_error))
 }
 
 // Whether two points are apart, and those between them are on the segment that joins them.
-spec fn lie_in_line(points: [Point], from: Int, to: Int, rounding: F64) -> Bool {
+spec fn lie_in_line(points: [Point], from: Int, to: Int, float_error: F64) -> Bool {
   start = points.get(from) else return false
   end = points.get(to) else return false
-  (end - start).length() > rounding and every index in from + 1..to {
-    Segment { start, end }.distance_to(points[index]) <= rounding
+  (end - start).length() > float_error and every index in from + 1..to {
+    Segment { start, end }.distance_to(points[index]) <= float_error
   }
 }
 
-// Whether the points in `from..to` are all within `gap` of the first of them.
-spec fn are_repeats(points: [Point], from: Int, to: Int, gap: F64) -> Bool {
+// Whether the points in `from..to` are all within `distance` of the first of them.
+spec fn are_repeats(points: [Point], from: Int, to: Int, distance: F64) -> Bool {
   0 <= from < to <= points.size
-    and every index in from + 1..to { (points[index] - points[from]).length() <= gap }
+    and every index in from + 1..to { (points[index] - points[from]).length() <= distance }
 }
 
 // Whether `distinct` has the positions of the first `count` points, apart from repeats.
-spec fn leaves_out_repeats(distinct: [Int], points: [Point], count: Int, gap: F64) -> Bool {
+spec fn leaves_out_repeats(distinct: [Int], points: [Point], count: Int, distance: F64) -> Bool {
   last = distinct.last() else return count == 0
   distinct[0] == 0
     and (every at in distinct { 0 <= at < count })
     and (every a in 0..distinct.size {
       every b in a + 1..distinct.size { distinct[a] < distinct[b] }
     })
-    and (every at in 1..distinct.size { is_next_kept(points, distinct[at - 1], distinct[at], gap) })
-    and are_repeats(points, last, count, gap)
+    and (every at in 1..distinct.size {
+      is_next_kept(points, distinct[at - 1], distinct[at], distance)
+    })
+    and are_repeats(points, last, count, distance)
 }
 
 // Whether the point at `to` is the first since the one at `from` that doesn't repeat it.
-spec fn is_next_kept(points: [Point], from: Int, to: Int, gap: F64) -> Bool {
-  are_repeats(points, from, to, gap)
+spec fn is_next_kept(points: [Point], from: Int, to: Int, distance: F64) -> Bool {
+  are_repeats(points, from, to, distance)
     and to < points.size
-    and not ((points[to] - points[from]).length() <= gap)
+    and not ((points[to] - points[from]).length() <= distance)
 }
 
 // Whether these are the points that aren't repeats, with the path's last point in the last place.
-pub spec fn remain_of(remaining: [Point], points: [Point], gap: F64) -> Bool {
-  any kept: List<Int> { remain_by(kept, remaining, points, gap) }
+pub spec fn remain_of(remaining: [Point], points: [Point], distance: F64) -> Bool {
+  any kept: List<Int> { remain_by(kept, remaining, points, distance) }
 }
 
-spec fn remain_by(kept: [Int], remaining: [Point], points: [Point], gap: F64) -> Bool {
-  leaves_out_repeats(kept, points, points.size, gap)
+spec fn remain_by(kept: [Int], remaining: [Point], points: [Point], distance: F64) -> Bool {
+  leaves_out_repeats(kept, points, points.size, distance)
     and remaining.size == kept.size
     and identical(remaining.last(), points.last())
     and every at in 0..kept.size - 1 { identical(remaining[at], points[kept[at]]) }
 }
 
-// Whether each point is on the way from the first to any later one, within rounding.
-pub spec fn is_straight_path(points: [Point], rounding: F64) -> Bool {
+// Whether each point is on the way from the first to any later one, within `float_error`.
+pub spec fn is_straight_path(points: [Point], float_error: F64) -> Bool {
   every to in 2..points.size {
-    are_repeats(points, 0, to, rounding) or lie_in_line(points, 0, to, rounding)
+    are_repeats(points, 0, to, float_error) or lie_in_line(points, 0, to, float_error)
   }
 }

@@ -13,7 +13,7 @@ test "a path that goes nowhere has no legs" {
   expect leg_ends(List.filled(each(0..4), vec2(1.0, 2.0))).is_empty()
 }
 
-test "a point that's repeated with a rounding error makes no leg" {
+test "a point that's repeated with a float_error error makes no leg" {
   points = [vec2(0.0, 0.0), vec2(5.0, 0.0), vec2(5.0 - 1e-15, -1e-15), vec2(5.0, 5.0)]
   expect leg_ends(points) == [points[1], points[3]]
 }
@@ -33,8 +33,8 @@ test "a curve isn't flattened, however close together its points are" {
   expect legs.all(leg => leg.start.mix(leg.end, 0.5).length() >= 1.0 - 2e-6)
 }
 
-fn is_near_a_leg(legs: [Segment], point: Point, rounding: F64) -> Bool {
-  legs.any(leg => leg.distance_to(point) <= rounding)
+fn is_near_a_leg(legs: [Segment], point: Point, float_error: F64) -> Bool {
+  legs.any(leg => leg.distance_to(point) <= float_error)
 }
 
 test "a gentle curve isn't flattened, even if most of the points come before it" {
@@ -49,7 +49,7 @@ test "a gentle curve isn't flattened, even if most of the points come before it"
 
 type Nudge = Int where -2 <= it <= 3
 
-test "no point is further than the rounding from a leg, however the path creeps" (
+test "no point is further than the float error from a leg, however the path creeps" (
   nudges: List<(Nudge, Nudge)>,
 ) {
   var points: List<Point> = [vec2(0.0, 0.0)]

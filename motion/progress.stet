@@ -27,9 +27,14 @@ pub spec fn is_at(step: Step, station: Station, sections: [Section]) -> Bool {
     and has_true_angles(section.facing_at(station.along), step.poses)
 }
 
-pub spec fn keeps_to_path(path: [Point], rounding: F64, steps: [Step], has_arrived: Bool) -> Bool {
+pub spec fn keeps_to_path(
+  path: [Point],
+  float_error: F64,
+  steps: [Step],
+  has_arrived: Bool,
+) -> Bool {
   any legs: List<Segment> {
-    traces(legs, path, rounding) and keeps_to(as_sections(legs), steps, has_arrived)
+    traces(legs, path, float_error) and keeps_to(as_sections(legs), steps, has_arrived)
   }
 }
 

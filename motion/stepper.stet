@@ -37,7 +37,7 @@ pub type Stepper {
   units: [Unit],
   sections: [Section],
   // Smaller detail in the path is ignored.
-  rounding: F64,
+  float_error: F64,
   tolerance: F64,
   radii: List<F64>,
   // The leader is `along` the section at `section_index`, which starts `before_section` along the
@@ -50,7 +50,12 @@ pub type Stepper {
   distance: F64,
 }
 
-pub fn Stepper.new(units: [Unit], sections: [Section], rounding: F64, tolerance: F64) -> Stepper {
+pub fn Stepper.new(
+  units: [Unit],
+  sections: [Section],
+  float_error: F64,
+  tolerance: F64,
+) -> Stepper {
   require not sections.is_empty()
 
   claim identical(result.station(), Station { section: 0, along: 0.0 })
@@ -62,7 +67,7 @@ pub fn Stepper.new(units: [Unit], sections: [Section], rounding: F64, tolerance:
   Stepper {
     units,
     sections,
-    rounding,
+    float_error,
     tolerance,
     radii: units.map(unit => unit.radius()),
     hitch_angles: units.map(unit => unit.start_angle),
@@ -103,7 +108,7 @@ pub fn Stepper.advance(edit self, start: [Pose]) -> Move fails Problem {
     // Until a step is taken, only the distance to try changes.
     invariant identical(self, Stepper { ..old self, distance: @distance })
 
-    // A step this short would be lost in rounding.
+    // A step this short would be lost in float error.
     if not (@distance > 8.0 * F64.epsilon() * @along) { fail :too_abrupt(@before_section + @along) }
 
     goal = min(@along + @distance, @section().length())
@@ -187,12 +192,12 @@ fn Stepper.start_next_section(edit self) {
   @section_index += 1
 }
 
-// A half turn could be to either side, and rounding mustn't choose. It's taken to bend the first
-// hitch further, since the other way might leave that within its limit.
+// A half turn could be to either side, and float error mustn't choose. It's taken to bend the
+// first hitch further, since the other way might leave that within its limit.
 fn Stepper.turn_at_corner(self) -> F64 {
   (leg, next) = (@section().chord, @sections[@section_index + 1].chord)
   turn = angle_between(leg.span(), next.span())
-  if turn.sign() == -@hitch_angles[0].sign() and doubles_back(leg, next, @rounding) {
+  if turn.sign() == -@hitch_angles[0].sign() and doubles_back(leg, next, @float_error) {
     turn - tau.copysign(turn)
   } else {
     turn

@@ -22,10 +22,10 @@ pub spec fn stays_aligned(steps: [Step]) -> Bool {
 }
 
 // Whether the path is one leg, the leader keeps to it, and the chain is lined up behind the leader.
-pub spec fn stays_on_path(path: [Point], rounding: F64, units: [Unit], steps: [Step]) -> Bool {
+pub spec fn stays_on_path(path: [Point], float_error: F64, units: [Unit], steps: [Step]) -> Bool {
   any legs: List<Segment> {
     legs.size == 1
-      and traces(legs, path, rounding)
+      and traces(legs, path, float_error)
       and keeps_to(as_sections(legs), steps, has_arrived: false)
       and every step in steps { is_lined_up(units, step, legs[0].direction()) }
   }

@@ -192,21 +192,21 @@ test "a run ends where the model's hitch first passes its limit" (seed: u64, lim
 }
 
 test "the model folds too, in the place and at the hitch where a run says it does" (seed: u64) {
-  expect_fold_of_model(folding_scene_for(seed) else return, rounding: 1e-12)
+  expect_fold_of_model(folding_scene_for(seed) else return, float_error: 1e-12)
 }
 
 test "it does with a corner radius too, and the hitch is then hardly past its limit" (seed: u64) {
   scene = folding_scene_for(seed, is_rounded: true) else return
 
   // The model finds a point of a wide arc from its center, which is far away.
-  expect_fold_of_model(scene, rounding: 1e-8)
+  expect_fold_of_model(scene, float_error: 1e-8)
   end = scene.run().last_step()
   expect end.traveled == 0.0 or every index, unit in scene.units {
     end.poses[index].hitch_angle.abs() <= (unit.turning_limit else F64.infinity()) + 0.01
   }
 }
 
-fn expect_fold_of_model(scene: Scene, rounding: F64) {
+fn expect_fold_of_model(scene: Scene, float_error: F64) {
   run = scene.run()
   hitch =
     scene.units.find_where(unit => unit.turning_limit is not none) else panic("one has a limit")
@@ -216,7 +216,7 @@ fn expect_fold_of_model(scene: Scene, rounding: F64) {
   end = run.last_step()
   snapshots = model.snapshots(scene.path, scene.units, 0.02, end.traveled, scene.corner_radius)
   last = snapshots[snapshots.size - 1]
-  expect (end.leader - last.leader).length() < rounding
+  expect (end.leader - last.leader).length() < float_error
   expect last.hitch_angles[hitch].abs() > limit - 0.001
   for snapshot in snapshots.filter(snapshot => snapshot.traveled < end.traveled - 0.01 / 4.0) {
     expect snapshot.hitch_angles[hitch].abs() <= limit + 0.001
