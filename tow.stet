@@ -12,9 +12,10 @@ import ./measure/stray as strays
 import ./measure/sweep
 import ./motion/chain
 import ./motion/input
+import ./motion/legs
 import ./motion/move { Move }
-import ./motion/path as paths
 import ./motion/progress
+import ./motion/repeats
 import ./motion/section { Section, is_one_leg }
 import ./motion/stepper { Stepper }
 import ./motion/straight { starts_aligned, stays_aligned }
@@ -106,13 +107,13 @@ pub fn block(corners: [Point], is_low: Bool = false) -> Obstacle {
 // kept is a repeat, and is left out. If the path has no room for its arcs, so are the points that
 // are as near to being in line.
 pub fn follow(path: [Point], units: [Unit], options: Options = Options {}) -> Run fails Problem {
-  spec points = paths.remaining_points(path, options.tolerance / 4.0)
+  spec points = repeats.remaining_points(path, options.tolerance / 4.0)
 
   // Smaller detail in those points is ignored.
   spec float_error = input.extent_of(points, units) * 1e-13
 
   claim if succeeds {
-    paths.remain_of(points, path, options.tolerance / 4.0) and points.size >= 2
+    repeats.remain_of(points, path, options.tolerance / 4.0) and points.size >= 2
   }
 
   claim if succeeds { starts_at(path[0], units, result.steps[0]) }
@@ -133,7 +134,7 @@ pub fn follow(path: [Point], units: [Unit], options: Options = Options {}) -> Ru
   }
 
   claim if succeeds and result.ending == :arrived {
-    paths.is_at_end(result.last_step().leader, path, float_error)
+    legs.is_at_end(result.last_step().leader, path, float_error)
   }
 
   claim if succeeds {
@@ -147,7 +148,7 @@ pub fn follow(path: [Point], units: [Unit], options: Options = Options {}) -> Ru
   }
 
   claim if succeeds { stops_at_first_fold(units, result.steps, result.ending) }
-  claim if succeeds and paths.is_straight_path(points, float_error) and starts_aligned(units) {
+  claim if succeeds and legs.is_straight_path(points, float_error) and starts_aligned(units) {
     stays_aligned(result.steps) and straight.stays_on_path(points, float_error, units, result.steps)
   }
 

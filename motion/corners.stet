@@ -2,8 +2,8 @@
 
 import ../geometry/plane { angle_between }
 import ../geometry/segment { Segment }
+import ./legs { doubles_back }
 import ./move { Move }
-import ./path { doubles_back }
 import ./section { Section, as_sections }
 import ./thinning { corners_that_stay, joined, joined_is_ordinary }
 

@@ -1,7 +1,7 @@
 import math { pi }
 import vectors { vec2 }
 import ../geometry/plane { Point, direction_at }
-import ./path { legs_through }
+import ./legs { legs_through }
 
 const street: List<Point> = [vec2(0.0, 0.0), vec2(32.0, 0.0), vec2(32.0, 42.0)]
 

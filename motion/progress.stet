@@ -3,7 +3,7 @@
 import ../geometry/plane { Point }
 import ../geometry/segment { Segment }
 import ./chain { has_true_angles }
-import ./path { traces }
+import ./legs { traces }
 import ./section { Section, as_sections, length_of }
 import ./stepper { Step }
 

@@ -8,8 +8,8 @@ import ../geometry/plane { Point, angle_between }
 import ../problem { Problem }
 import ./chain { Pose, Unit, are_in_range, first_fold, is_linked, place }
 import ./drag { is_straight, stride }
+import ./legs { doubles_back }
 import ./move { Move }
-import ./path { doubles_back }
 import ./progress { Station, is_at }
 import ./section { Section, is_one_leg, length_of }
 

@@ -6,7 +6,7 @@ part straight_proof
 import ../geometry/plane { Point, is_within }
 import ../geometry/segment { Segment }
 import ./chain { Pose, Unit, differ_by, has_true_angles, is_linked }
-import ./path { traces }
+import ./legs { traces }
 import ./progress { keeps_to }
 import ./section { as_sections }
 import ./stepper { Step }

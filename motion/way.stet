@@ -16,7 +16,8 @@ import ../problem { Problem }
 import ./chain { Unit }
 import ./corners { fitted_sections }
 import ./input { extent_of }
-import ./path { legs_through, remaining_points, start_of_leg }
+import ./legs { legs_through, start_of_leg }
+import ./repeats { remaining_points }
 import ./section { Section }
 
 pub data Way {

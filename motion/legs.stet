@@ -2,19 +2,7 @@
 
 import ../geometry/plane { Point, is_within }
 import ../geometry/segment { Segment }
-
-// Leaves out each point that's within `leeway` of the last one kept. Where two pieces of a path
-// don't quite meet, the tiny leg between them could point any way, and fold the first hitch.
-pub fn remaining_points(points: [Point], leeway: F64) -> List<Point> {
-  claim if points.is_empty() { result.is_empty() } else { remain_of(result, points, leeway) }
-
-  kept = without_repeats(points, leeway)
-
-  // If the path's last point is a repeat, it takes the place of the point that it repeats.
-  List.filled_by(kept.size, at => {
-    points[if at == kept.size - 1 { points.size - 1 } else { kept[at] }]
-  })
-}
+import ./repeats { are_repeats, remaining_points, without_repeats }
 
 // Joins the points into legs, and ignores any detail that's smaller than `float_error`.
 //
@@ -90,19 +78,6 @@ fn corners_of(points: [Point], float_error: F64) -> List<Int> {
   }
 
   corners
-}
-
-// Returns the position of each point that's further than `distance` from the last such point.
-fn without_repeats(points: [Point], distance: F64) -> List<Int> {
-  claim leaves_out_repeats(result, points, points.size, distance)
-
-  var distinct = List<Int>()
-  for index, point in points {
-    if distinct.last() is some(last) and (point - points[last]).length() <= distance { continue }
-    distinct.push(index)
-  }
-
-  distinct
 }
 
 // Returns how far toward `last` a leg from `first` can go and still pass by every point. Both are
@@ -194,45 +169,6 @@ spec fn lie_in_line(points: [Point], from: Int, to: Int, float_error: F64) -> Bo
   (end - start).length() > float_error and every index in from + 1..to {
     Segment { start, end }.distance_to(points[index]) <= float_error
   }
-}
-
-// Whether the points in `from..to` are all within `distance` of the first of them.
-spec fn are_repeats(points: [Point], from: Int, to: Int, distance: F64) -> Bool {
-  0 <= from < to <= points.size
-    and every index in from + 1..to { (points[index] - points[from]).length() <= distance }
-}
-
-// Whether `distinct` has the positions of the first `count` points, apart from repeats.
-spec fn leaves_out_repeats(distinct: [Int], points: [Point], count: Int, distance: F64) -> Bool {
-  last = distinct.last() else return count == 0
-  distinct[0] == 0
-    and (every at in distinct { 0 <= at < count })
-    and (every a in 0..distinct.size {
-      every b in a + 1..distinct.size { distinct[a] < distinct[b] }
-    })
-    and (every at in 1..distinct.size {
-      is_next_kept(points, distinct[at - 1], distinct[at], distance)
-    })
-    and are_repeats(points, last, count, distance)
-}
-
-// Whether the point at `to` is the first since the one at `from` that doesn't repeat it.
-spec fn is_next_kept(points: [Point], from: Int, to: Int, distance: F64) -> Bool {
-  are_repeats(points, from, to, distance)
-    and to < points.size
-    and not ((points[to] - points[from]).length() <= distance)
-}
-
-// Whether these are the points that aren't repeats, with the path's last point in the last place.
-pub spec fn remain_of(remaining: [Point], points: [Point], distance: F64) -> Bool {
-  any kept: List<Int> { remain_by(kept, remaining, points, distance) }
-}
-
-spec fn remain_by(kept: [Int], remaining: [Point], points: [Point], distance: F64) -> Bool {
-  leaves_out_repeats(kept, points, points.size, distance)
-    and remaining.size == kept.size
-    and identical(remaining.last(), points.last())
-    and every at in 0..kept.size - 1 { identical(remaining[at], points[kept[at]]) }
 }
 
 // Whether each point is on the way from the first to any later one, within `float_error`.
