@@ -107,7 +107,7 @@ pub fn block(corners: [Point], is_low: Bool = false) -> Obstacle {
 // kept is a repeat, and is left out. If the path has no room for its arcs, so are the points that
 // are as near to being in line.
 pub fn follow(path: [Point], units: [Unit], options: Options = Options {}) -> Run fails Problem {
-  spec points = repeats.remaining_points(path, options.tolerance / 4.0)
+  spec points = repeats.remaining_points(path, options.tolerance / 4.0).points
 
   // Smaller detail in those points is ignored.
   spec float_error = input.extent_of(points, units) * 1e-13

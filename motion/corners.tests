@@ -2,11 +2,14 @@ import math { pi }
 import vectors { vec2 }
 import ../geometry/plane { Point, direction_at }
 import ./legs { legs_through }
+import ./repeats { remaining_points }
 
 const street: List<Point> = [vec2(0.0, 0.0), vec2(32.0, 0.0), vec2(32.0, 42.0)]
 
+fn legs_of(points: [Point]) -> Legs { legs_through(remaining_points(points, 0.0), 1e-11) }
+
 fn rounded(points: [Point], radius: F64) -> List<Section> {
-  sections_of(legs_through(points, 1e-11), radius, 1e-11)
+  sections_of(legs_of(points), radius, 1e-11)
 }
 
 fn expect_near(found: Point, expected: Point) { expect (found - expected).length() < 1e-13 }
@@ -31,7 +34,7 @@ test "a corner becomes an arc that's tangent to both legs, to either side" {
 
 test "with no radius, or no corner, each leg is a section" {
   (points, radius) = each((street, 0.0), (street[..2], 1e20))
-  expect rounded(points, radius) == legs_through(points, 1e-11).map(leg => Section.of_leg(leg))
+  expect rounded(points, radius) == legs_of(points).segments.map(leg => Section.of_leg(leg))
 }
 
 test "arcs that use up their legs meet each other, and the ends of the path" {
@@ -45,10 +48,10 @@ test "arcs that use up their legs meet each other, and the ends of the path" {
 test "the first leg that's too short is named" {
   points = street + [vec2(12.0, 42.0)]
   (radius, leg) = each((20.001, 2), (21.001, 1), (32.001, 0))
-  expect rounded(points, radius) fails ShortLeg { leg: found } and found == leg
+  expect rounded(points, radius) fails :leg_too_short(found) and found == leg
 }
 
 test "no leg is long enough for a half turn" {
   points = [vec2(0.0, 0.0), vec2(50.0, 0.0), vec2(30.0, each(0.0, 1e-12, -1e-12))]
-  expect rounded(points, each(1.0, 1e-300)) fails ShortLeg { leg: 0 }
+  expect rounded(points, each(1.0, 1e-300)) fails :leg_too_short(0)
 }

@@ -2,38 +2,42 @@
 
 import ../geometry/plane { Point, is_within }
 import ../geometry/segment { Segment }
-import ./repeats { are_repeats, remaining_points, without_repeats }
+import ./repeats { Remaining, are_repeats, without_repeats }
+
+// `starts` has the position of the point that each leg starts at, in the path as it was given.
+// That's how a caller is told which leg is too short.
+pub data Legs { segments: List<Segment>, starts: List<Int> } where segments.size == starts.size
 
 // Joins the points into legs, and ignores any detail that's smaller than `float_error`.
 //
 // Such detail would do harm, since a chain whose hitches are far behind its axles magnifies the
 // wobble in points that are meant to be in line.
-pub fn legs_through(points: [Point], float_error: F64) -> List<Segment> {
-  claim if points.is_empty() { result.is_empty() } else { traces(result, points, float_error) }
-  claim if is_straight_path(points, float_error) { result.size <= 1 }
-  claim if not result.is_empty() {
-    identical(result[0].start, points[0])
-      and is_at_end(result[result.size - 1].end, points, float_error)
+pub fn legs_through(remaining: Remaining, float_error: F64) -> Legs {
+  claim if remaining.points.is_empty() {
+    result.segments.is_empty()
+  } else {
+    traces(result.segments, remaining.points, float_error)
   }
 
-  claim if float_error >= 1e-34 and (every point in points { is_within(point, 1e20) }) {
-    every leg in result { leg.is_ordinary() }
+  claim if is_straight_path(remaining.points, float_error) { result.segments.size <= 1 }
+  claim if not result.segments.is_empty() {
+    identical(result.segments[0].start, remaining.points[0])
+      and is_at_end(result.segments[result.segments.size - 1].end, remaining.points, float_error)
   }
 
-  if points.is_empty() { return [] }
+  claim if float_error >= 1e-34 and (every point in remaining.points { is_within(point, 1e20) }) {
+    result.are_ordinary()
+  }
+
+  Remaining { points, positions } = remaining
+  if points.is_empty() { return Legs { segments: [], starts: [] } }
 
   corners = corners_of(points, float_error)
-  legs = List.filled_by(corners.size - 1, at => chord(points, corners[at], corners[at + 1]))
+  segments = List.filled_by(corners.size - 1, at => chord(points, corners[at], corners[at + 1]))
 
   // These are the corners that `traces` says exist.
-  prove traces_by(corners, legs, points, float_error)
-  legs
-}
-
-// Returns the position in a path, as it was given, of the point that one of its legs starts at.
-pub fn start_of_leg(path: [Point], leeway: F64, float_error: F64, leg: Int) -> Int {
-  corners = corners_of(remaining_points(path, leeway), float_error)
-  without_repeats(path, leeway)[corners[leg]]
+  prove traces_by(corners, segments, points, float_error)
+  Legs { segments, starts: List.filled_by(segments.size, at => positions[corners[at]]) }
 }
 
 // Whether the next leg goes back along the line of the one before it, within `float_error`.
@@ -123,6 +127,10 @@ fn chord(points: [Point], from: Int, to: Int) -> Segment {
 }
 
 // The claims are written in terms of these definitions, which are never compiled.
+
+pub spec fn Legs.are_ordinary(self) -> Bool {
+  every leg in @segments { leg.is_ordinary() }
+}
 
 pub spec fn is_at_end(point: Point, points: [Point], float_error: F64) -> Bool {
   end = points.last() else return false

@@ -2,17 +2,23 @@
 
 import ../geometry/plane { Point }
 
+// Some points of a path, and the position that each has in the path as it was given.
+pub data Remaining { points: List<Point>, positions: List<Int> } where points.size == positions.size
+
 // Leaves out each point that's within `leeway` of the last one kept. Where two pieces of a path
 // don't quite meet, the tiny leg between them could point any way, and fold the first hitch.
-pub fn remaining_points(points: [Point], leeway: F64) -> List<Point> {
-  claim if points.is_empty() { result.is_empty() } else { remain_of(result, points, leeway) }
+pub fn remaining_points(path: [Point], leeway: F64) -> Remaining {
+  claim if path.is_empty() {
+    result.points.is_empty()
+  } else {
+    remain_of(result.points, path, leeway)
+  }
 
-  kept = without_repeats(points, leeway)
+  var positions = without_repeats(path, leeway)
 
   // If the path's last point is a repeat, it takes the place of the point that it repeats.
-  List.filled_by(kept.size, at => {
-    points[if at == kept.size - 1 { points.size - 1 } else { kept[at] }]
-  })
+  if not path.is_empty() { positions[positions.size - 1] = path.size - 1 }
+  Remaining { points: positions.map(at => path[at]), positions }
 }
 
 // Returns the position of each point that's further than `distance` from the last such point.

@@ -4,14 +4,39 @@
 import math { pi }
 import ../geometry/plane { Point, angle_between }
 import ../geometry/segment { Segment }
+import ./legs { Legs }
 
 // The directions from `low` to `high`, as angles from `ahead`.
 type Fan { ahead: Point, low: F64 = -pi / 2.0, high: F64 = pi / 2.0 }
 
+// Leaves out the corners that are within `leeway` of being in line.
+pub fn thinned(legs: Legs, leeway: F64, float_error: F64) -> Legs {
+  require not legs.segments.is_empty()
+
+  spec is_ordinary = leeway >= 1e-34 and legs.are_ordinary()
+
+  claim not result.segments.is_empty()
+    and identical(result.segments.first()?.start, legs.segments.first()?.start)
+    and identical(result.segments.last()?.end, legs.segments.last()?.end)
+  claim if is_ordinary { result.are_ordinary() }
+
+  kept = corners_that_stay(legs.segments, leeway, float_error)
+  segments = List.filled_by(kept.size - 1, at => joined(legs.segments, kept[at], kept[at + 1]))
+  prove if is_ordinary {
+    every at in 0..segments.size { segments[at].is_ordinary() }
+  } by {
+    prove every at in 0..segments.size { segments[at].is_ordinary() } by {
+      joined_is_ordinary(legs.segments, kept[at], kept[at + 1], leeway)
+    }
+  }
+
+  Legs { segments, starts: List.filled_by(segments.size, at => legs.starts[kept[at]]) }
+}
+
 // Returns the positions of the corners that stay, where corner n is the start of leg n, and the
 // last is the path's end. The legs between those pass the other corners in order, and within
 // `leeway`.
-pub fn corners_that_stay(legs: [Segment], leeway: F64, float_error: F64) -> List<Int> {
+fn corners_that_stay(legs: [Segment], leeway: F64, float_error: F64) -> List<Int> {
   claim thins(result, legs, leeway, legs.size)
 
   // A longest leg may overshoot its bend, and so take room from the next one. Its end is put back
@@ -50,7 +75,7 @@ fn bend_of(legs: [Segment], from: Int, to: Int, across: Segment, float_error: F6
 }
 
 // Returns one leg in place of those in `from..to`.
-pub fn joined(legs: [Segment], from: Int, to: Int) -> Segment {
+fn joined(legs: [Segment], from: Int, to: Int) -> Segment {
   require 0 <= from < to <= legs.size
 
   Segment { start: legs[from].start, end: legs[to - 1].end }
@@ -133,7 +158,7 @@ spec fn thins(kept: [Int], legs: [Segment], leeway: F64, end: Int) -> Bool {
     }
 }
 
-pub proof fn joined_is_ordinary(legs: [Segment], from: Int, to: Int, leeway: F64) {
+proof fn joined_is_ordinary(legs: [Segment], from: Int, to: Int, leeway: F64) {
   require 0 <= from < to <= legs.size, may_join(legs, from, to, leeway), leeway >= 1e-34
   require legs[from].is_ordinary(), legs[to - 1].is_ordinary()
 
