@@ -11,13 +11,13 @@ import ./measure/ground
 import ./measure/stray as strays
 import ./measure/sweep
 import ./motion/chain
+import ./motion/drive { Drive, starts_at, stops_at_first_fold }
 import ./motion/input
 import ./motion/legs
 import ./motion/move { Move }
 import ./motion/progress
 import ./motion/repeats
-import ./motion/section { Section, is_one_leg }
-import ./motion/stepper { Stepper }
+import ./motion/stepper
 import ./motion/straight { starts_aligned, stays_aligned }
 import ./motion/timeline { Timeline }
 import ./motion/way { way_through }
@@ -50,9 +50,10 @@ pub data Options {
   corner_radius: F64 = 0.0,
 }
 
-// Why a run ended. A hitch is named by the position of the unit that it pulls, so hitch 0 is on the
-// leader. If several pass their limits in the same step, this is the frontmost.
-pub type Ending = arrived | folded(Int)
+// Why a run ended: `:arrived`, or `:folded(hitch)`. A hitch is named by the position of the unit
+// that it pulls, so hitch 0 is on the leader. If several pass their limits in the same step, this
+// is the frontmost.
+pub type Ending = drive.Ending
 
 // What happened when a chain followed a path.
 pub type Run {
@@ -157,76 +158,9 @@ pub fn follow(path: [Point], units: [Unit], options: Options = Options {}) -> Ru
   input.check_tolerance(options.tolerance, input.extent_of(path, units))
   input.check_corner_radius(options.corner_radius)
   way = way_through(path, units, options.tolerance, options.corner_radius)
-  (steps, ending, moves) = drive(way.sections, way.float_error, units, options)
+  Drive { steps, moves, ending } = drive.along(way, units, options.tolerance, options.max_steps)
   reference_path = if units.is_empty() { none } else { strays.ReferencePath(way.sections, units) }
   Run { steps, ending, moves, units, reference_path, tolerance: options.tolerance }
-}
-
-fn drive(
-  sections: [Section],
-  float_error: F64,
-  units: [Unit],
-  options: Options,
-) -> (List<Step>, Ending, List<Move>) fails Problem {
-  spec is_ordinary = (every section in sections { section.is_ordinary() })
-    and every unit in units { unit.is_ordinary() }
-
-  claim if succeeds and is_ordinary {
-    starts_at(sections[0].chord.start, units, result.0[0])
-      and progress.keeps_to(sections, result.0, has_arrived: result.1 == :arrived)
-      and every step in result.0 { chain.are_in_range(step.poses) }
-  }
-
-  claim if succeeds {
-    every step in result.0 { chain.is_linked(units, step.leader, step.poses) }
-  }
-
-  claim if succeeds { stops_at_first_fold(units, result.0, result.1) }
-  claim if succeeds and is_one_leg(sections) and starts_aligned(units) { stays_aligned(result.0) }
-  claim if succeeds and is_ordinary and result.1 == :arrived {
-    identical(result.0[result.0.size - 1].leader, sections[sections.size - 1].chord.end)
-  }
-
-  var motion = Stepper.new(units, sections, float_error, options.tolerance), steps = List<Step>()
-  var moves = List<Move>()
-  spec var stations: [progress.Station] = [motion.station()]
-  loop {
-    // `stations` has one for each step so far, and then one for where the leader is now.
-    invariant stations.size == steps.size + 1 and identical(stations[steps.size], motion.station())
-    invariant if is_ordinary { motion.is_on(sections) and progress.are_in_order(stations) }
-    invariant if is_ordinary {
-      every index, step in steps {
-        progress.is_at(step, stations[index], sections) and chain.are_in_range(step.poses)
-      }
-    }
-
-    invariant if steps.is_empty() {
-      motion.is_at_start_angles(units)
-    } else {
-      not is_ordinary or starts_at(sections[0].chord.start, units, steps[0])
-    }
-
-    invariant every step in steps { chain.is_linked(units, step.leader, step.poses) }
-
-    // The loop only goes round again after a step that had no fold.
-    invariant every step in steps { chain.is_within_limits(units, step.poses) }
-    invariant if is_one_leg(sections) and starts_aligned(units) {
-      motion.runs_straight() and stays_aligned(steps)
-    }
-
-    if options.max_steps is some(max_steps) and steps.size >= max_steps {
-      fail :too_many_steps(max_steps)
-    }
-
-    step = motion.step()
-    fold = chain.first_fold(units, step.poses)
-    steps.push(step)
-    prove if is_ordinary { progress.stops_at(stations, sections, steps) }
-    if fold is some(hitch) { return (steps, :folded(hitch), moves) }
-    if motion.has_arrived() { return (steps, :arrived, moves) }
-    moves.push(motion.advance(start: steps[steps.size - 1].poses))
-    spec stations = stations + [motion.station()]
-  }
 }
 
 // Returns the step that the run ended in, which is where to look for a fold.
@@ -294,24 +228,7 @@ pub fn Run.contacts(self, obstacles: [Obstacle], margin: F64 = 0.0) -> List<Enco
 
 fn Run.timeline(self) -> Timeline { Timeline { units: @units, steps: @steps, moves: @moves } }
 
-// The claims are written in terms of these definitions, which are never compiled.
+// The claims are written in terms of this definition, which is never compiled.
 
 // Whether a step has one pose for each unit, with every link at its length.
 spec fn Run.links(self, step: Step) -> Bool { chain.is_linked(@units, step.leader, step.poses) }
-
-spec fn starts_at(start: Point, units: [Unit], step: Step) -> Bool {
-  identical(step.leader, start)
-    and step.traveled == 0.0
-    and step.poses.size == units.size
-    and every index, unit in units { identical(step.poses[index].hitch_angle, unit.start_angle) }
-}
-
-// No step but the last has a hitch past its limit, and the ending tells the truth about the last.
-spec fn stops_at_first_fold(units: [Unit], steps: [Step], ending: Ending) -> Bool {
-  last = steps.last() else return false
-  (every index in 0..steps.size - 1 { chain.is_within_limits(units, steps[index].poses) })
-    and match ending {
-      :arrived => chain.is_within_limits(units, last.poses)
-      :folded(hitch) => chain.is_first_fold(units, last.poses, hitch)
-    }
-}
