@@ -157,8 +157,15 @@ pub fn follow(path: [Point], units: [Unit], options: Options = Options {}) -> Ru
   input.check_units(units)
   input.check_tolerance(options.tolerance, input.extent_of(path, units))
   input.check_corner_radius(options.corner_radius)
+  prove input.are_ordinary(path, units) and options.tolerance >= 1e-33
   way = way_through(path, units, options.tolerance, options.corner_radius)
   Drive { steps, moves, ending } = drive.along(way, units, options.tolerance, options.max_steps)
+  prove if legs.is_straight_path(points, float_error) and starts_aligned(units) {
+    straight.stays_on_path(points, float_error, units, steps)
+  } by {
+    straight.aligned_run_is_lined_up(way.chords(), units, steps, has_arrived: ending == :arrived)
+  }
+
   reference_path = if units.is_empty() { none } else { strays.ReferencePath(way.sections, units) }
   Run { steps, ending, moves, units, reference_path, tolerance: options.tolerance }
 }

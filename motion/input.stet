@@ -89,6 +89,6 @@ fn area_inside(ring: Ring) -> F64 { union([ring]).sum(part => F64(double_area(pa
 
 fn is_in_range(point: Point) -> Bool { point.x.abs() <= longest and point.y.abs() <= longest }
 
-spec fn are_ordinary(path: [Point], units: [Unit]) -> Bool {
+pub spec fn are_ordinary(path: [Point], units: [Unit]) -> Bool {
   (every point in path { is_within(point, 1e20) }) and every unit in units { unit.is_ordinary() }
 }
