@@ -31,25 +31,15 @@ pub fn Section.move_by(self, distance: F64) -> Move {
 // Returns the point that's this far from the start. Both ends are exact.
 pub fn Section.point_at(self, along: F64) -> Point {
   claim if @is_ordinary() and 0.0 <= along <= @length() {
-    @has_point(result, along) and is_within(result, 1e21)
+    @has_point(result, along) and (is_within(result, 1e21) or not @is_whole_leg)
+  } by {
+    prove if @is_whole_leg { identical(result, @chord.point_at(along)) }
   }
 
-  if @is_whole_leg { return @chord.point_at(along) }
-
-  point = if along == 0.0 {
-    @chord.start
-  } else if along == @length() {
-    @chord.end
-  } else {
-    @chord.start + @move_by(along).span().rotate(@direction)
-  }
-
-  // The prover knows nothing of sines, so the proofs about poses start from this.
-  if not (point.x.abs() <= 1e21 and point.y.abs() <= 1e21) {
-    panic("a rounded path is within its corners")
-  }
-
-  point
+  if along == 0.0 { return @chord.start }
+  if along == @length() { return @chord.end }
+  if not @is_arc() { return @chord.start + @direction * along }
+  @chord.start + @move_by(along).span().rotate(@direction)
 }
 
 // Returns the way that the leader faces when it's this far from the start.

@@ -4,7 +4,7 @@
 // between its two ends would put it. So whoever uses the steps can join them with straight lines.
 
 import math { tau }
-import ../geometry/plane { Point, angle_between }
+import ../geometry/plane { Point, angle_between, is_within }
 import ../problem { Problem }
 import ./chain { Pose, Unit, are_in_range, first_fold, is_linked, place }
 import ./drag { is_straight, stride }
@@ -86,7 +86,7 @@ pub fn Stepper.step(self) -> Step {
     every pose in result.poses { pose.hitch_angle == 0.0 }
   }
 
-  leader = @section().point_at(@along)
+  leader = @leader_at(@along)
   poses = place(@units, leader, @section().facing_at(@along), @hitch_angles)
   Step { traveled: @before_section + @along, leader, poses }
 }
@@ -213,8 +213,23 @@ fn cautious_distance(units: [Unit]) -> F64 {
 
 fn Stepper.section(self) -> Section { @sections[@section_index] }
 
+fn Stepper.leader_at(self, along: F64) -> Point {
+  claim if @section().is_ordinary() and 0.0 <= along <= @section().length() {
+    @section().has_point(result, along) and is_within(result, 1e21)
+  }
+
+  leader = @section().point_at(along)
+
+  // The prover knows nothing of sines, so the proofs about poses start from this.
+  if not @section().is_whole_leg and not (leader.x.abs() <= 1e21 and leader.y.abs() <= 1e21) {
+    panic("a rounded path is within its corners")
+  }
+
+  leader
+}
+
 fn Stepper.poses_at(self, along: F64, hitch_angles: [F64]) -> List<Pose> {
-  place(@units, @section().point_at(along), @section().facing_at(along), hitch_angles)
+  place(@units, @leader_at(along), @section().facing_at(along), hitch_angles)
 }
 
 // The claims are written in terms of these definitions, which are never compiled.
