@@ -9,7 +9,6 @@ import ../geometry/segment { Segment }
 import ../motion/chain { Unit }
 import ../motion/section { Section }
 import ../motion/stepper { Step }
-import ./arc { Arc }
 
 // The furthest that the middle of a unit's axle got from its stretch of the path.
 pub data Stray {
@@ -22,9 +21,9 @@ pub data Stray {
 // The path that strays are measured from. It goes straight on at both ends, for as far as any
 // unit's stretch does.
 pub type ReferencePath {
-  legs: List<Arc>,
+  sections: List<Section>,
   boxes: BoxTree,
-  // How far along the path each leg starts. The first is extended, so it starts before 0.
+  // How far along the path each section starts. The first is extended, so it starts before 0.
   starts: List<F64>,
   // One for each unit.
   windows: List<Window>,
@@ -33,56 +32,67 @@ pub type ReferencePath {
 // How far a unit's stretch goes along the path, to each side of the leader.
 data Window { behind: F64, ahead: F64 }
 
-// The legs in `first..=last`, from the point `start` on the first to `end` on the last.
+// The sections in `first..=last`, from the point `start` on the first to `end` on the last.
 data Stretch { first: Int, start: Point, last: Int, end: Point }
 
-// A place on the track, and a leg of its stretch that's hardly further from it than the greatest
-// stray so far.
-data Sample { axle: Point, traveled: F64, stretch: Stretch, leg: Found }
+// A place on the track. `near` is a section of its stretch that's hardly further from it than the
+// greatest stray so far.
+data Sample { axle: Point, traveled: F64, stretch: Stretch, near: Found }
 
 // A search along one unit's track, which may miss the greatest stray by `precision`.
 type Search { path: read ReferencePath, window: Window, precision: F64, greatest: Stray }
 
-pub fn ReferencePath.new(sections: [Section], units: [Unit]) -> ReferencePath {
-  require not sections.is_empty()
+pub fn ReferencePath.new(take way: List<Section>, units: [Unit]) -> ReferencePath {
+  require not way.is_empty()
 
   // A stranger chooses the lengths, so they mustn't decide how much is stored.
-  claim result.legs.size == result.starts.size <= sections.size + 2
+  claim result.sections.size == result.starts.size <= (old way).size + 2
 
   windows = windows_of(units)
   behind = windows.map(window => window.behind).max() else 0.0
   ahead = windows.map(window => window.ahead).max() else 0.0
 
-  var legs = sections.map(section => Arc.of(section)), starts = List<F64>(), length = 0.0
+  // The second section starts where the leader does if the first is only a tangent.
+  var starts: List<F64> = [-behind], length = if way[0].is_arc() { 0.0 } else { way[0].length() }
+  sections = with_straight_ends(way, behind, ahead)
   starts.reserve(sections.size)
-  for section in sections {
+  for section in sections[1..] {
     starts.push(length)
     length += section.length()
   }
 
-  // The path goes on along an arc's tangent, so that takes a leg of its own.
+  boxes = BoxTree(sections.size, index => sections[index].bounds())
+  ReferencePath { sections, boxes, starts, windows }
+}
+
+// Has the way go straight on, for `behind` before its start and `ahead` past its end. A straight at
+// either end is made longer, and an arc is given its tangent as a section of its own.
+fn with_straight_ends(take sections: List<Section>, behind: F64, ahead: F64) -> List<Section> {
+  require not sections.is_empty()
+
   (first, last) = (sections[0], sections[sections.size - 1])
-  onward = last.facing_at(last.length())
-  if first.is_arc() {
-    chord = Segment { start: first.chord.start, end: first.chord.start }
-    legs.insert(0, Arc { chord, direction: first.direction })
-    starts.insert(0, 0.0)
-  }
+  (before, after) = (tangent_before(first, behind), tangent_after(last, ahead))
+  if first.is_arc() { sections.insert(0, before) } else { sections[0] = joined(before, first) }
 
-  if last.is_arc() {
-    legs.push(Arc {
-      chord: Segment { start: last.chord.end, end: last.chord.end },
-      direction: onward,
-    })
+  end = sections.size - 1
+  if last.is_arc() { sections.push(after) } else { sections[end] = joined(sections[end], after) }
+  sections
+}
 
-    starts.push(length)
-  }
+fn tangent_before(section: Section, length: F64) -> Section {
+  (end, direction) = (section.chord.start, section.direction)
+  Section.straight(Segment { start: end - direction * length, end }, direction, length)
+}
 
-  legs[0].chord.start -= first.direction * behind
-  legs[legs.size - 1].chord.end += onward * ahead
-  starts[0] = -behind
-  boxes = BoxTree(legs.size, index => legs[index].bounds())
-  ReferencePath { legs, boxes, starts, windows }
+fn tangent_after(section: Section, length: F64) -> Section {
+  (start, direction) = (section.chord.end, section.facing_at(section.length()))
+  Section.straight(Segment { start, end: start + direction * length }, direction, length)
+}
+
+// Returns one straight in place of two that are in line.
+fn joined(first: Section, second: Section) -> Section {
+  chord = Segment { start: first.chord.start, end: second.chord.end }
+  Section.straight(chord, first.direction, first.length() + second.length())
 }
 
 // A unit's reach is the length of the links up to its axle, and its lead is how far that axle is
@@ -100,8 +110,8 @@ fn windows_of(units: [Unit]) -> List<Window> {
   windows
 }
 
-// An axle that cuts a corner is furthest out at a sharp peak, where its nearest leg changes. That
-// falls between steps, so this searches there too, and misses the peak by at most `precision`.
+// An axle that cuts a corner is furthest out at a sharp peak, where its nearest section changes.
+// That falls between steps, so this searches there too, and misses the peak by at most `precision`.
 pub fn greatest_stray(path: ReferencePath, steps: [Step], unit: Int, precision: F64) -> Stray {
   require not steps.is_empty()
 
@@ -124,23 +134,26 @@ pub fn greatest_stray(path: ReferencePath, steps: [Step], unit: Int, precision: 
   search.greatest
 }
 
-// Legs are looked for onward from those of an earlier sample.
+// Sections are looked for onward from those of an earlier sample.
 fn Search.sample(edit self, axle: Point, traveled: F64, earlier: Sample?) -> Sample {
   (first, start) = @path.locate(traveled - @window.behind, earlier?.stretch.first else 0)
   (last, end) = @path.locate(traveled + @window.ahead, earlier?.stretch.last else 0)
   stretch = Stretch { first, start, last, end }
 
   // In a steady turn every step all but ties with the greatest, and to settle each tie would take a
-  // look at every leg of the stretch. The margin has to be well under the precision, or `between`
-  // would halve every move.
+  // look at every section of the stretch. The margin has to be well under the precision, or
+  // `between` would halve every move.
   near_enough = @greatest.distance + @precision / 4.0
   query = Query { point: axle, first, last, near_enough }
-  leg = @path.boxes.nearest(query, earlier?.leg.index else first, index => {
-    @path.legs[index].distance_to(@path.part_of(index, stretch), axle)
+  near = @path.boxes.nearest(query, earlier?.near.index else first, index => {
+    @path.sections[index].distance_to(@path.part_of(index, stretch), axle)
   })
 
-  if leg.distance > near_enough { @greatest = Stray { distance: leg.distance, axle, traveled } }
-  Sample { axle, traveled, stretch, leg }
+  if near.distance > near_enough {
+    @greatest = Stray { distance: near.distance, axle, traveled }
+  }
+
+  Sample { axle, traveled, stretch, near }
 }
 
 fn Search.may_miss_peak(self, from: Sample, to: Sample) -> Bool {
@@ -148,33 +161,35 @@ fn Search.may_miss_peak(self, from: Sample, to: Sample) -> Bool {
   not (@path.keeps_within(limit, from, to) or @path.keeps_within(limit, to, from))
 }
 
-// Whether the axle is sure to stay within `limit` of one sample's leg, all the way to the other.
+// Whether the axle is sure to stay within `limit` of one sample's section, all the way to the
+// other.
 //
-// Take a point of that leg's part of the stretch at each sample. One that goes steadily between
+// Take a point of that section's part of the stretch at each sample. One that goes steadily between
 // them stays in the stretch, which moves at a steady rate too. If it goes straight, as the axle
 // does, they're furthest apart at an end, and an arc adds no more than its bow.
 fn ReferencePath.keeps_within(self, limit: F64, sample: Sample, other: Sample) -> Bool {
-  Found { index, distance } = sample.leg
+  Found { index, distance } = sample.near
   if not (other.stretch.first <= index <= other.stretch.last) { return false }
 
-  (leg, part) = (@legs[index], @part_of(index, other.stretch))
-  if leg.is_straight() { return max(distance, part.distance_to(other.axle)) <= limit }
+  (section, part) = (@sections[index], @part_of(index, other.stretch))
+  if not section.is_arc() { return max(distance, part.distance_to(other.axle)) <= limit }
 
-  end = leg.nearest_to(part, other.axle)
+  end = section.nearest_to(part, other.axle)
   furthest = max(distance, (other.axle - end).length())
   if furthest > limit { return false }
-  if furthest + leg.bow_of(leg.chord) <= limit { return true }
+  if furthest + section.bow_of(section.chord) <= limit { return true }
 
-  start = leg.nearest_to(@part_of(index, sample.stretch), sample.axle)
-  if furthest + leg.bow_of(Segment { start, end }) <= limit { return true }
+  start = section.nearest_to(@part_of(index, sample.stretch), sample.axle)
+  if furthest + section.bow_of(Segment { start, end }) <= limit { return true }
 
   // Near an arc's center, the nearest point leaps about. One that stays put is as near.
-  same = leg.nearest_to(part, start)
-  max(distance, (other.axle - same).length()) + leg.bow_of(Segment { start, end: same }) <= limit
+  same = section.nearest_to(part, start)
+  max(distance, (other.axle - same).length()) + section.bow_of(Segment { start, end: same })
+    <= limit
 }
 
 // `movement` is how far the axle moves plus how far its stretch does, so the distance between them
-// changes by no more than that. It ends the search where no one leg is near for the whole move.
+// changes by no more than that. It ends the search where no one section is near for the whole move.
 fn Search.between(edit self, from: Sample, to: Sample, movement: F64) {
   if movement <= @precision or not @may_miss_peak(from, to) { return }
 
@@ -185,18 +200,18 @@ fn Search.between(edit self, from: Sample, to: Sample, movement: F64) {
   @between(middle, to, movement / 2.0)
 }
 
-// Returns the leg and the point that are this far along the path. That's no earlier than
-// `from_leg`.
-fn ReferencePath.locate(self, along: F64, from_leg: Int) -> (Int, Point) {
-  var leg = from_leg
-  while leg + 1 < @starts.size and @starts[leg + 1] <= along { leg += 1 }
-  (leg, @legs[leg].point_at(along - @starts[leg]))
+// Returns the position of the section that's this far along the path, and the point on it. That
+// position is no earlier than `from_index`.
+fn ReferencePath.locate(self, along: F64, from_index: Int) -> (Int, Point) {
+  var index = from_index
+  while index + 1 < @starts.size and @starts[index + 1] <= along { index += 1 }
+  (index, @sections[index].point_at(along - @starts[index]))
 }
 
-// Returns the ends of a leg's part of a stretch that it's in.
-fn ReferencePath.part_of(self, leg: Int, stretch: Stretch) -> Segment {
+// Returns the ends of a section's part of a stretch that it's in.
+fn ReferencePath.part_of(self, index: Int, stretch: Stretch) -> Segment {
   Segment {
-    start: if leg == stretch.first { stretch.start } else { @legs[leg].chord.start },
-    end: if leg == stretch.last { stretch.end } else { @legs[leg].chord.end },
+    start: if index == stretch.first { stretch.start } else { @sections[index].chord.start },
+    end: if index == stretch.last { stretch.end } else { @sections[index].chord.end },
   }
 }

@@ -51,7 +51,7 @@ pub fn sections_of(legs: Legs, radius: F64, float_error: F64) -> List<Section> f
 
     if spare > float_error {
       chord = Segment { start: here, end: leg.point_at(leg.length() - setback) }
-      sections.push(Section { chord, direction: leg.direction(), move: Move { distance: spare } })
+      sections.push(Section.straight(chord, leg.direction(), spare))
       here = chord.end
     }
 

@@ -1,5 +1,7 @@
 // A part of the leader's way that has no corner in it, and is either straight or an arc.
 
+part section_distance
+
 import ../geometry/plane { Point, direction_at, is_within }
 import ../geometry/segment { Segment }
 import ./move { Move }
@@ -17,6 +19,10 @@ pub data Section {
 pub fn Section.of_leg(leg: Segment) -> Section {
   move = Move { distance: leg.length() }
   Section { chord: leg, direction: leg.direction(), move, is_whole_leg: true }
+}
+
+pub fn Section.straight(chord: Segment, direction: Point, length: F64) -> Section {
+  Section { chord, direction, move: Move { distance: length } }
 }
 
 pub fn Section.length(self) -> F64 { @move.distance }

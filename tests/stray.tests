@@ -250,3 +250,9 @@ test "a pass still counts while it's within three reaches of the leader" {
   run = follow(path_of([(0.0, 0.0), (50.0, 0.0), (50.0 - back, 0.0)]), [cart])
   expect run.stray(0).distance.is_near(expected, 0.01)
 }
+
+test "a stretch may reach further back than any point of a path may be" {
+  units = List.filled(6, Unit { axle_distance: 1e20, hitch_offset: each(1e20, -1e20) })
+  run = follow([point(0.0, 0.0), point(1e20, 0.0)], units, Options { tolerance: 1e12 })
+  expect run.stray(5).distance == 0.0
+}

@@ -1,10 +1,9 @@
 import math { pi }
-import ../geometry/plane { direction_at }
 
-fn arc_of(radius: F64, turn: F64) -> Arc {
+fn arc_of(radius: F64, turn: F64) -> Section {
   (start, direction) = (vec2(3.0, -2.0), direction_at(0.7))
-  end = start + Move { distance: radius * turn.abs(), turn }.span().rotate(direction)
-  Arc { chord: Segment { start, end }, direction, curvature: turn.sign() / radius }
+  move = Move { distance: radius * turn.abs(), turn }
+  Section { chord: Segment { start, end: start + move.span().rotate(direction) }, direction, move }
 }
 
 test "the nearest point of a part is the one that a dense search finds, and the box holds it" (
@@ -32,7 +31,12 @@ test "the nearest point of a part is the one that a dense search finds, and the 
 
 test "an arc's center is one radius from it" {
   chord = Segment { start: vec2(0.0, 0.0), end: vec2(8.0, 8.0) }
-  arc = Arc { chord, direction: vec2(1.0, 0.0), curvature: 0.125 }
+  arc = Section {
+    chord,
+    direction: vec2(1.0, 0.0),
+    move: Move { distance: 4.0 * pi, turn: pi / 2.0 },
+  }
+
   expect arc.distance_to(chord, vec2(each(0.0, 1e-15, -1e-15), 8.0)).is_near(8.0, 1e-14)
 }
 
