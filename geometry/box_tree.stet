@@ -46,6 +46,9 @@ fn walk_toward(query: Query, start: Int, distance_to: fn(Int) -> F64) -> Found {
       if not (distance < best.distance) { break }
       best = Found { index: best.index + way, distance }
     }
+
+    // The way back has been measured, and only leads further off.
+    if best.index != start { break }
   }
 
   best
