@@ -1,6 +1,6 @@
 import math { pi }
 import ./motion/timeline { Instant }
-import ./tests/scenes { truck }
+import ./tests/fixtures { truck }
 
 const road: List<Point> = [point(0.0, 0.0), point(20.0, 0.0), point(20.0, 20.0)]
 const cart = Unit { axle_distance: 2.0 }

@@ -1,25 +1,9 @@
 // Runs the built package on paths with many rounded corners, and on very wide and very fine ones.
 
 import math { pi }
-import tow { Options, Point, Unit, follow, point, post, rectangle }
-
-data Wrong { what: Text, found: F64, expected: F64 }
-
-data Slow { what: Text, took: Duration }
-
-fn check(what: Str, found: F64, expected: F64, tolerance: F64) {
-  if not found.is_near(expected, tolerance) { fail Wrong { what, found, expected } }
-}
-
-const truck: List<Unit> = [
-  Unit {
-    axle_distance: 3.8,
-    hitch_offset: -0.6,
-    outline: rectangle(5.2, 0.8, 2.5),
-    turning_limit: 45.0.to_radians(),
-  },
-  Unit { axle_distance: 7.7, outline: rectangle(9.3, 4.3, 2.55), turning_limit: 60.0.to_radians() },
-]
+import tow { Options, Point, Unit, follow, point, post }
+import ../tests/fixtures { truck }
+import ./checks { check, check_time, timed }
 
 fn staircase(legs: Int) -> List<Point> {
   List.filled_by(legs + 1, index => point(F64((index + 1) / 2), F64(index / 2)) * 50.0)
@@ -27,17 +11,16 @@ fn staircase(legs: Int) -> List<Point> {
 
 // Returns how long the run and its strays took. No error may add up from corner to corner.
 fn climb(legs: Int) -> Duration {
-  start = Clock.monotonic()
-  run = follow(staircase(legs), truck, Options { corner_radius: 12.0 })
+  (run, to_follow) = timed(() => follow(staircase(legs), truck, Options { corner_radius: 12.0 }))
+  (strays, to_measure) = timed(() => [run.stray(0).distance, run.stray(1).distance])
   traveled = 50.0 * F64(legs) - F64(legs - 1) * (24.0 - 6.0 * pi)
   check("the length of {legs} legs", run.last_step().traveled, traveled, 0.01)
-  check("the tractor's stray on {legs} legs", run.stray(0).distance, 0.608, 0.01)
-  check("the trailer's stray on {legs} legs", run.stray(1).distance, 2.751, 0.01)
-  took = Clock.monotonic() - start
+  check("the tractor's stray on {legs} legs", strays[0], 0.608, 0.01)
+  check("the trailer's stray on {legs} legs", strays[1], 2.751, 0.01)
 
   last_corner = post(run.last_step().leader - point(50.0, 0.0))
   check("the clearance of the last corner", run.clearance([last_corner])?.gap else 0.0, 3.341, 0.01)
-  took
+  to_follow + to_measure
 }
 
 // The arcs make a circle, on which the axle settles at the radius that Pythagoras gives.
@@ -63,19 +46,14 @@ fn surveyed_street() {
     spot.rotate(point(0.4.cos(), 0.4.sin())).map(part => (part * 1000.0).round() / 1000.0)
   })
 
-  start = Clock.monotonic()
-  run = follow(path, truck, Options { corner_radius: 12.0 })
-  took = Clock.monotonic() - start
+  (run, took) = timed(() => follow(path, truck, Options { corner_radius: 12.0 }))
   check("the length of a surveyed street", run.last_step().traveled, 9994.85, 0.01)
-  if took > 2s {
-    fail Slow { what: "a surveyed street of 200,001 points", took }
-  }
+  check_time("a surveyed street of 200,001 points", took, allowed: 2s)
 }
 
 fn main() {
   surveyed_street()
-  took = climb(1001)
-  if took > 2s { fail Slow { what: "a staircase of 1,001 legs", took } }
+  check_time("a staircase of 1,001 legs", climb(1001), allowed: 2s)
   _ = climb(20_001)
   circle(radius: 13.0, tolerance: 1e-8)
   circle(radius: 9e7, tolerance: 0.01)

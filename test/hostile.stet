@@ -4,14 +4,8 @@
 import math { pi }
 import random
 import tow { Options, Point, Unit, follow, point }
-
-data Wrong { what: Text, found: F64, expected: F64 }
-
-data Slow { what: Text, took: Duration, allowed: Duration }
-
-fn check(what: Str, found: F64, expected: F64, tolerance: F64) {
-  if not found.is_near(expected, tolerance) { fail Wrong { what, found, expected } }
-}
+import ../tests/fixtures { spread }
+import ./checks { best_of_three, check, check_time, timed }
 
 fn laps_of_square(side: F64, points: Int) -> List<Point> {
   List.filled_by(points, at => point(F64((at + 1) / 2 % 2), F64(at / 2 % 2)) * side)
@@ -24,52 +18,35 @@ fn axle_far_ahead() {
     Unit { axle_distance: 1.0 },
   ]
 
-  start = Clock.monotonic()
-  run = follow(laps_of_square(16_000.0, 10_000), units, Options {
-    corner_radius: 8000.0,
-    max_steps: 10,
-  })
-
+  options = Options { corner_radius: 8000.0, max_steps: 10 }
+  (run, to_follow) = timed(() => follow(laps_of_square(16_000.0, 10_000), units, options))
   if run.ending != :folded(0) or run.steps.size != 1 { panic("hitch 0 folds at the first step") }
-  check("the first stray", run.stray(0).distance, 0.199, 0.01)
-  check("the second stray", run.stray(1).distance, 39_985_747.93, 0.01)
-  took = Clock.monotonic() - start
-  if took > 1s { fail Slow { what: "an axle far ahead", took, allowed: 1s } }
+
+  (strays, to_measure) = timed(() => [run.stray(0).distance, run.stray(1).distance])
+  check("the first stray", strays[0], 0.199, 0.01)
+  check("the second stray", strays[1], 39_985_747.93, 0.01)
+  check_time("an axle far ahead", to_follow + to_measure, allowed: 1s)
 }
 
 // The axle stays at the center of a vast arc, so every point of that is as near to it.
 fn axle_at_center() {
   path = [point(0.0, 0.0), point(1e7, 0.0), point(1e7, 1e7)]
   units = [Unit { axle_distance: 1e7, start_angle: pi / 2.0 }]
-  for attempt in 1..=3 {
-    start = Clock.monotonic()
-    run = follow(path, units, Options { corner_radius: 1e7 })
-    followed = Clock.monotonic()
-    check("the stray at the center", run.stray(0).distance, 1e7, 0.01)
-    (took, allowed) = (Clock.monotonic() - followed, (followed - start) * 2)
-    if took <= allowed { return }
-    if attempt == 3 { fail Slow { what: "an axle at the center", took, allowed } }
-  }
-}
+  (run, to_follow) = timed(() => follow(path, units, Options { corner_radius: 1e7 }))
+  check("the stray at the center", run.stray(0).distance, 1e7, 0.01)
 
-// Each power of ten in the range is as likely as any other.
-fn spread(edit rng: random.Rng, low: F64, high: F64) -> F64 { low * (high / low).pow(rng.float()) }
+  allowed = to_follow * 2
+  took = best_of_three(() => timed(() => run.stray(0)).1, good_enough: allowed)
+  check_time("an axle at the center", took, allowed)
+}
 
 fn strays_of(path: [Point], units: [Unit], corner_radius: F64) -> List<F64> {
   run = follow(path, units, Options { corner_radius, max_steps: 100 })
   List.filled_by(units.size, unit => run.stray(unit).distance)
 }
 
-// The best of three counts, since other scripts run beside this one.
 fn time_of_run(path: [Point], units: [Unit], corner_radius: F64) -> Duration {
-  var best = 1h
-  for _ in 0..3 {
-    start = Clock.monotonic()
-    _ = strays_of(path, units, corner_radius) catch :too_many_steps(_) { [] }
-    best = min(best, Clock.monotonic() - start)
-  }
-
-  best
+  timed(() => strays_of(path, units, corner_radius) catch :too_many_steps(_) { [] }).1
 }
 
 // Whatever the lengths are, a run of a few steps and its strays cost about the same with any
@@ -86,8 +63,9 @@ fn any_lengths(seed: u64) {
 
   path = laps_of_square(side, 5000)
   radius = side / 2.0 * if rng.chance(0.5) { 1.0 } else { spread(edit rng, 1e-3, 1.0) }
-  (took, allowed) = (time_of_run(path, units, radius), time_of_run(path, units, 0.0) * 10 + 20ms)
-  if took > allowed { fail Slow { what: "seed {seed}", took, allowed } }
+  allowed = best_of_three(() => time_of_run(path, units, 0.0)) * 10 + 20ms
+  took = best_of_three(() => time_of_run(path, units, radius), good_enough: allowed)
+  check_time("seed {seed}", took, allowed)
 }
 
 fn main() {

@@ -3,24 +3,13 @@
 
 import math { pi }
 import tow { Point, Unit, arc, follow, point, rectangle }
-
-data Wrong { what: Text, found: F64, expected: F64 }
-
-data Slow { what: Text, took: Duration, allowed: Duration }
-
-fn check(what: Str, found: F64, expected: F64, tolerance: F64) {
-  if not found.is_near(expected, tolerance) { fail Wrong { what, found, expected } }
-}
+import ./checks { check, check_time, timed }
 
 // Following a path takes the same time for each step, so a stray is timed against that. Then the
 // limit doesn't depend on the machine.
 fn check_time_of_stray(what: Str, path: [Point]) {
-  start = Clock.monotonic()
-  run = follow(path, [Unit { axle_distance: 5.0 }])
-  followed = Clock.monotonic()
-  _ = run.stray(0)
-  (took, allowed) = (Clock.monotonic() - followed, (followed - start) * 15)
-  if took > allowed { fail Slow { what, took, allowed } }
+  (run, to_follow) = timed(() => follow(path, [Unit { axle_distance: 5.0 }]))
+  check_time(what, timed(() => run.stray(0)).1, allowed: to_follow * 15)
 }
 
 // A stray takes about the same time for each step, whether the passes of a path lie on each other,

@@ -2,33 +2,19 @@
 
 import math { pi }
 import tow { Obstacle, Point, Run, Unit, arc, block, follow, line, point, post, rectangle }
-
-data Wrong { what: Text, found: F64, expected: F64 }
-
-data Slow { what: Text, took: Duration, allowed: Duration }
-
-fn check(what: Str, found: F64, expected: F64, tolerance: F64) {
-  if not found.is_near(expected, tolerance) { fail Wrong { what, found, expected } }
-}
+import ../tests/fixtures { truck }
+import ./checks { check, check_time, time_of_swept, timed }
 
 // Each question is timed against the swept ground. No obstacle is met, but all are within 20.
 fn check_obstacles(what: Str, run: Run, allowed: Duration, obstacles: [Obstacle], gap: F64) {
-  start = Clock.monotonic()
-  check("the clearance of {what}", run.clearance(obstacles)?.gap else F64.nan(), gap, 0.01)
-  var times: List<Duration> = [Clock.monotonic() - start]
+  (nearest, to_measure) = timed(() => run.clearance(obstacles))
+  check("the clearance of {what}", nearest?.gap else F64.nan(), gap, 0.01)
+  check_time(what, to_measure, allowed)
   for (margin, count) in [(0.0, 0), (gap - 0.02, 0), (20.0, obstacles.size)] {
-    asked = Clock.monotonic()
-    check("the contacts of {what}", F64(run.contacts(obstacles, margin).size), F64(count), 0.0)
-    times.push(Clock.monotonic() - asked)
+    (contacts, took) = timed(() => run.contacts(obstacles, margin))
+    check("the contacts of {what}", F64(contacts.size), F64(count), 0.0)
+    check_time(what, took, allowed)
   }
-
-  if times.first_where(time => time > allowed) is some(took) { fail Slow { what, took, allowed } }
-}
-
-fn time_of_swept(run: Run) -> Duration {
-  start = Clock.monotonic()
-  _ = run.swept()
-  Clock.monotonic() - start
 }
 
 // Returns points along a winding road that's 9999 long, moved by `offset` in y.
@@ -40,20 +26,7 @@ fn winding(count: Int, offset: F64) -> List<Point> {
 }
 
 fn road_lined_with_obstacles() {
-  run = follow(winding(10_000, 0.0), [
-    Unit {
-      axle_distance: 3.8,
-      hitch_offset: -0.6,
-      outline: rectangle(5.2, 0.8, 2.5),
-      turning_limit: 45.0.to_radians(),
-    },
-    Unit {
-      axle_distance: 7.7,
-      outline: rectangle(9.3, 4.3, 2.55),
-      turning_limit: 60.0.to_radians(),
-    },
-  ])
-
+  run = follow(winding(10_000, 0.0), truck)
   allowed = time_of_swept(run)
   (left, right) = (winding(10_000, 6.0), winding(10_000, -6.0))
   posts =

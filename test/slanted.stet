@@ -2,42 +2,33 @@
 // the same.
 
 import tow { Ground, Options, Point, Run, Unit, follow, point, rectangle }
+import ../tests/fixtures { path_of, truck }
+import ./checks { Wrong, best_of_three, check, check_time, time_of_swept }
 
-data Wrong { what: Text, outlines: Int, holes: Int, corners: Int, area: F64 }
-
-data Slow { what: Text, took: Duration, allowed: Duration }
-
-fn time_of_swept(run: Run) -> Duration {
-  start = Clock.monotonic()
-  _ = run.swept()
-  Clock.monotonic() - start
-}
-
-// Other scripts run beside this one, so it takes three slow tries in a row to fail.
-fn check_time(what: Str, slanted: Run, along_axes: Run) {
-  for attempt in 1..=3 {
-    (took, allowed) = (time_of_swept(slanted), time_of_swept(along_axes) * 3)
-    if took <= allowed { return }
-    if attempt == 3 { fail Slow { what, took, allowed } }
-  }
+// Each try times both runs, so that a busy spell slows them alike.
+fn check_time_on_slant(what: Str, slanted: Run, along_axes: Run) {
+  excess = best_of_three(() => time_of_swept(slanted) - time_of_swept(along_axes) * 3)
+  check_time("{what}, beyond three times as long as along the axes", excess, allowed: 0s)
 }
 
 fn check_ground(what: Str, ground: Ground, area: F64, within: F64, corners_under: Int) {
-  (outlines, holes) = (ground.outlines.size, ground.holes.size)
-  corners = ground.outlines.sum(outline => outline.size)
-  if outlines != 1
-      or holes != 0
-      or corners >= corners_under
-      or not ground.area.is_near(area, within) {
-    fail Wrong { what, outlines, holes, corners, area: ground.area }
+  check("the outlines of {what}", F64(ground.outlines.size), 1.0, 0.0)
+  check("the holes of {what}", F64(ground.holes.size), 0.0, 0.0)
+  check("the area of {what}", ground.area, area, within)
+
+  corners = ground.outlines[0].size
+  if corners >= corners_under {
+    fail Wrong {
+      what: "the corners of {what}",
+      found: F64(corners),
+      expected: F64(corners_under - 1),
+    }
   }
 }
 
-fn path_of(pairs: [(Int, Int)]) -> List<Point> { pairs.map(((x, y)) => point(F64(x), F64(y))) }
-
 // README.md's trailer, with each side cut into equal pieces.
 fn scanned_outline(pieces: Int) -> List<Point> {
-  box = rectangle(front: 9.3, rear: 4.3, width: 2.55)
+  box = truck[1].outline
   List.filled_by(4 * pieces, at => {
     box[at / pieces].mix(box[(at / pieces + 1) % 4], F64(at % pieces) / F64(pieces))
   })
@@ -47,17 +38,19 @@ const cart = Unit { axle_distance: 2.8, hitch_offset: 0.6, outline: rectangle(2.
 
 fn scanned_trailer() {
   trailer = [Unit { axle_distance: 7.7, outline: scanned_outline(500) }]
-  run = follow(path_of([(0, 0), (800, 610)]), trailer)
+  run = follow(path_of([(0.0, 0.0), (800.0, 610.0)]), trailer)
   check_ground("a scanned trailer", run.swept(), 2600.0, within: 5.0, corners_under: 1000)
-  check_time("a scanned trailer", run, follow(path_of([(0, 0), (1006, 0)]), trailer))
+  along_axes = follow(path_of([(0.0, 0.0), (1006.0, 0.0)]), trailer)
+  check_time_on_slant("a scanned trailer", run, along_axes)
 }
 
 fn long_train() {
   (carts, options) = (List.filled(100, cart), Options { corner_radius: 40.0 })
-  run = follow(path_of([(0, 0), (2400, 1800), (600, 4200), (3000, 6000)]), carts, options)
-  along_axes = follow(path_of([(0, 0), (3000, 0), (3000, 3000), (6000, 3000)]), carts, options)
+  slanted = path_of([(0.0, 0.0), (2400.0, 1800.0), (600.0, 4200.0), (3000.0, 6000.0)])
+  square = path_of([(0.0, 0.0), (3000.0, 0.0), (3000.0, 3000.0), (6000.0, 3000.0)])
+  (run, along_axes) = (follow(slanted, carts, options), follow(square, carts, options))
   check_ground("100 carts", run.swept(), 15_110.0, within: 30.0, corners_under: 10_000)
-  check_time("100 carts", run, along_axes)
+  check_time_on_slant("100 carts", run, along_axes)
 }
 
 // Each scene is along the axes, and is timed against itself at other headings.
@@ -65,7 +58,8 @@ fn check_any_heading(what: Str, path: [Point], units: [Unit], corner_radius: F64
   along_axes = follow(path, units, Options { corner_radius })
   for heading in [0.01, 2.2] {
     turned = path.map(spot => spot.rotate(point(heading.cos(), heading.sin())))
-    check_time("{what} at {heading}", follow(turned, units, Options { corner_radius }), along_axes)
+    slanted = follow(turned, units, Options { corner_radius })
+    check_time_on_slant("{what} at {heading}", slanted, along_axes)
   }
 }
 
@@ -76,8 +70,9 @@ fn other_scenes() {
   rough = List.filled_by(400, at => scan[at] * (1.0 + 0.0001 * F64(at * at).sin()))
   tines = List.filled_by(2000, at => point(F64((at + 1) / 2 % 2), F64(at / 2) * 0.02))
   comb = tines + [point(-1.0, 19.98), point(-1.0, 0.0)]
+  road = path_of([(0.0, 0.0), (8000.0, 0.0)])
   for (what, outline) in [("ribs", ribs), ("a rough scan", rough), ("a comb", comb)] {
-    check_any_heading(what, path_of([(0, 0), (8000, 0)]), [Unit { axle_distance: 7.7, outline }])
+    check_any_heading(what, road, [Unit { axle_distance: 7.7, outline }])
   }
 
   field = List.filled_by(200, at => point(F64((at + 1) / 2 % 2) * 500.0, F64(at / 2) * 3.0))

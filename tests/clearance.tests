@@ -1,7 +1,8 @@
 // Clearances whose answers are known.
 import math { pi }
 import tow { Encounter, Obstacle, Unit, arc, block, follow, line, point, post }
-import ./scenes { fork, left_turn, path_of, straight_road, truck, truck_with_wheels, yard }
+import ./fixtures { path_of, truck }
+import ./scenes { fork, left_turn, straight_road, truck_with_wheels, yard }
 
 fn expect_clearance(found: Encounter?, gap: F64, unit: Int) {
   clearance = found else panic("there's a clearance")

@@ -3,8 +3,9 @@ import math { pi }
 import tow {
   Encounter, Obstacle, Point, Problem, Unit, arc, block, follow, line, point, post, rectangle,
 }
+import ./fixtures { path_of, truck }
 import ./model { toward }
-import ./scenes { fork, left_turn, path_of, straight_road, truck, truck_with_wheels, yard }
+import ./scenes { fork, left_turn, straight_road, truck_with_wheels, yard }
 
 // Each is an obstacle, a unit, and the least and greatest distance traveled.
 fn expect_contacts(found: [Encounter], expected: [(Int, Int, F64, F64)]) {

@@ -1,8 +1,9 @@
 // Runs with a corner radius, whose answers are known.
 import math { pi }
 import tow { Options, Point, Run, Unit, follow, point, post }
+import ./fixtures { path_of, truck }
 import ./model
-import ./scenes { path_of, scene_for, truck }
+import ./scenes { scene_for }
 
 const street = path_of([(0.0, 0.0), (32.0, 0.0), (32.0, 42.0)])
 

@@ -1,6 +1,7 @@
 // A footprint is checked as an outline is, and leaves the other answers alone.
 import tow { Unit, follow, point, rectangle }
-import ./scenes { left_turn, path_of, scene_for, truck, truck_with_wheels }
+import ./fixtures { path_of, truck }
+import ./scenes { left_turn, scene_for, truck_with_wheels }
 
 test "a bad footprint is refused, with its unit" {
   twisted = path_of([(0.0, 0.0), (1.0, 1.0), (1.0, 0.0), (0.0, 1.0)])

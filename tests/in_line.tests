@@ -3,8 +3,9 @@ import math { pi }
 import random
 import tow { Options, Point, Run, Unit, arc, follow, line, point, post }
 import ../geometry/segment { Segment }
+import ./fixtures { path_of, spread, truck }
 import ./model
-import ./scenes { any_step, between, left_turn, path_of, spread, truck }
+import ./scenes { any_step, between, left_turn }
 
 fn drive(path: [Point], corner_radius: F64, tolerance: F64 = 0.01) -> Run {
   follow(path, truck, Options { tolerance, corner_radius })

@@ -1,8 +1,9 @@
 // Points of a path that are within a quarter of the tolerance of the last one that was kept.
 import random
 import tow { Options, Point, Unit, follow, point }
+import ./fixtures { path_of, truck }
 import ./model
-import ./scenes { any_step, folding_scene_for, path_of, scene_for, truck }
+import ./scenes { any_step, folding_scene_for, scene_for }
 
 test "a straight road whose halves don't quite meet doesn't bend the truck" {
   third = each((19.999, 0.0), (20.0, 0.002))

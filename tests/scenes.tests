@@ -2,6 +2,7 @@
 import math { pi, tau }
 import random
 import tow { Obstacle, Options, Point, Run, Unit, arc, block, follow, line, point, post, rectangle }
+import ./fixtures { path_of, spread, truck }
 import ./model
 
 pub data Scene { path: List<Point>, units: List<Unit>, corner_radius: F64 = 0.0 }
@@ -9,21 +10,6 @@ pub data Scene { path: List<Point>, units: List<Unit>, corner_radius: F64 = 0.0 
 pub fn Scene.run(self, tolerance: F64 = 0.01) -> Run {
   follow(@path, @units, Options { tolerance, corner_radius: @corner_radius })
 }
-
-// The one in README.md.
-pub const truck: List<Unit> = [
-  Unit {
-    axle_distance: 3.8,
-    hitch_offset: -0.6,
-    outline: rectangle(front: 5.2, rear: 0.8, width: 2.5),
-    turning_limit: 45.0.to_radians(),
-  },
-  Unit {
-    axle_distance: 7.7,
-    outline: rectangle(front: 9.3, rear: 4.3, width: 2.55),
-    turning_limit: 60.0.to_radians(),
-  },
-]
 
 pub const truck_with_wheels: List<Unit> = [
   Unit { ..truck[0], footprint: rectangle(front: 4.3, rear: 0.5, width: 2.5) },
@@ -44,8 +30,6 @@ pub const fork = Unit {
 pub const yard: List<Point> = path_of([(-30.0, -5.0), (30.0, -5.0), (30.0, 5.0), (-30.0, 5.0)])
 
 pub fn straight_road(length: F64) -> List<Point> { [point(0.0, 0.0), point(length, 0.0)] }
-
-pub fn path_of(pairs: [(F64, F64)]) -> List<Point> { pairs.map(((x, y)) => point(x, y)) }
 
 pub fn between(edit rng: random.Rng, low: F64, high: F64) -> F64 {
   low + (high - low) * rng.float()
@@ -168,11 +152,6 @@ pub fn any_obstacle(spot: Point, edit rng: random.Rng) -> Obstacle {
     2 => line(corners[..rng.between(2, corners.size)], is_low)
     else => block(corners, is_low)
   }
-}
-
-// Each power of ten in the range is as likely as any other.
-pub fn spread(edit rng: random.Rng, low: F64, high: F64) -> F64 {
-  low * (high / low).pow(rng.float())
 }
 
 // Its outline is star-shaped, so it's often concave, and it needn't contain the axle.

@@ -3,8 +3,9 @@ import math { pi }
 import random
 import tow { Options, Point, Unit, follow, point, rectangle }
 import ../geometry/segment { Segment }
+import ./fixtures { spread }
 import ./model
-import ./scenes { between, spread }
+import ./scenes { between }
 
 type Body = plain | scanned | ribbed | rough | oval
 

@@ -1,9 +1,8 @@
 import math { pi }
 import tow { Options, Point, Run, Unit, arc, follow, point }
+import ./fixtures { path_of, truck }
 import ./model
-import ./scenes {
-  Scene, folding_scene_for, path_of, scene_for, tangled_scene_for, truck, with_corner_radius,
-}
+import ./scenes { Scene, folding_scene_for, scene_for, tangled_scene_for, with_corner_radius }
 
 const cart = Unit { axle_distance: 3.0 }
 
