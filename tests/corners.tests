@@ -3,19 +3,8 @@ import math { pi }
 import tow { Options, Point, Run, Unit, follow, point, post }
 import ./fixtures { path_of, truck }
 import ./model
-import ./scenes { scene_for }
-
-const street = path_of([(0.0, 0.0), (32.0, 0.0), (32.0, 42.0)])
-
-fn follow_rounded(path: [Point], corner_radius: F64, units: [Unit] = truck) -> Run {
-  follow(path, units, Options { corner_radius })
-}
-
-fn expect_arrival(run: Run, path: [Point], traveled: F64, strays: [F64]) {
-  expect run.ending == :arrived and run.last_step().traveled.is_near(traveled, 0.01)
-  expect run.steps[0].leader == path[0] and run.last_step().leader == path.last()
-  for unit, stray in strays { expect run.stray(unit).distance.is_near(stray, 0.002) }
-}
+import ./rounded { expect_arrival, follow_rounded }
+import ./scenes { scene_for, street }
 
 test "the truck takes a street corner" {
   run = follow_rounded(street, 12.0)

@@ -16,6 +16,9 @@ pub const truck_with_wheels: List<Unit> = [
   Unit { ..truck[1], footprint: rectangle(front: 1.8, rear: 1.8, width: 2.55) },
 ]
 
+// The corner in README.md.
+pub const street: List<Point> = path_of([(0.0, 0.0), (32.0, 0.0), (32.0, 42.0)])
+
 // A turn with a radius of 12, given as many points.
 pub const left_turn: List<Point> =
   arc(point(0.0, 12.0), 12.0, -pi / 2.0, 0.0, 90) + [point(12.0, 42.0)]

@@ -5,16 +5,8 @@ import tow { Options, Point, Run, Unit, arc, follow, line, point, post }
 import ../geometry/segment { Segment }
 import ./fixtures { path_of, spread, truck }
 import ./model
-import ./scenes { any_step, between, left_turn }
-
-fn drive(path: [Point], corner_radius: F64, tolerance: F64 = 0.01) -> Run {
-  follow(path, truck, Options { tolerance, corner_radius })
-}
-
-fn expect_arrival(run: Run, traveled: F64, strays: [F64], tolerance: F64 = 0.01) {
-  expect run.ending == :arrived and run.last_step().traveled.is_near(traveled, tolerance)
-  for unit, stray in strays { expect run.stray(unit).distance.is_near(stray, tolerance) }
-}
+import ./rounded { expect_arrival, follow_rounded }
+import ./scenes { any_step, between, left_turn, street }
 
 // Returns a street with a point at each corner, and about every `spacing` between them.
 fn dotted(corners: [Point], spacing: F64) -> List<Point> {
@@ -34,87 +26,89 @@ fn slanted(path: [Point], heading: F64 = 0.4, places: Int = 3) -> List<Point> {
   path.map(spot => spot.rotate(model.toward(heading)).map(part => (part * scale).round() / scale))
 }
 
-const street = dotted(path_of([(0.0, 0.0), (40.0, 0.0), (40.0, 40.0)]), 5.0)
+// A square corner, with a point every 5.
+const dotted_corner = dotted(path_of([(0.0, 0.0), (40.0, 0.0), (40.0, 40.0)]), 5.0)
 
 test "the truck takes a surveyed street" {
-  run = drive(slanted(street), 12.0)
-  expect street.size == 17 and run.last_step().leader == point(21.266, 52.419)
-  expect_arrival(run, 74.85, [0.608, 2.751])
-  expect_arrival(drive(slanted(street, places: 2), 12.0, 0.1), 74.85, [0.608, 2.751], 0.1)
+  path = slanted(dotted_corner)
+  expect path.size == 17 and path.last() == point(21.266, 52.419)
+  expect_arrival(follow_rounded(path, 12.0), path, 74.85, [0.608, 2.751])
+
+  rough = slanted(dotted_corner, places: 2)
+  expect_arrival(follow_rounded(rough, 12.0, tolerance: 0.1), rough, 74.85, [0.608, 2.751], 0.1)
 }
 
 test "a surveyed street is taken whichever way it points" {
   for heading in 0..200 {
-    expect_arrival(drive(slanted(street, F64(heading) * pi / 100.0), 12.0), 74.85, [0.608, 2.751])
+    path = slanted(dotted_corner, F64(heading) * pi / 100.0)
+    expect_arrival(follow_rounded(path, 12.0), path, 74.85, [0.608, 2.751])
   }
 }
 
-fn street_through(y: F64) -> List<Point> {
-  path_of([(0.0, 0.0), (24.0, y), (32.0, 0.0), (32.0, 42.0)])
-}
+// Returns the street with one more point, which is `y` to the left of its first leg.
+fn street_through(y: F64) -> List<Point> { [street[0], point(24.0, y), street[1], street[2]] }
 
 test "a point within a quarter of the tolerance of its leg takes no room from an arc" {
-  run = drive(street_through(each(0.001, -0.001, 1e-9, 0.00249, -0.00249)), 12.0)
-  expect_arrival(run, 68.85, [0.608, 2.751])
-  expect run.steps == drive(street_through(0.0), 12.0).steps
+  run = follow_rounded(street_through(each(0.001, -0.001, 1e-9, 0.00249, -0.00249)), 12.0)
+  expect_arrival(run, street, 68.85, [0.608, 2.751])
+  expect run.steps == follow_rounded(street_through(0.0), 12.0).steps
 }
 
 test "a point that's further from its leg is a corner" {
-  expect drive(street_through(each(0.1, 0.00251, -0.00251)), 12.0) fails :leg_too_short(1)
+  expect follow_rounded(street_through(each(0.1, 0.00251, -0.00251)), 12.0) fails :leg_too_short(1)
 }
 
 test "a street isn't refused because its corner was left out as a repeat" {
   path = path_of([(0.0, 0.0), (31.998, 0.0), (32.0, 0.0), (32.0, 5.0), (32.0, 42.0)])
-  expect_arrival(drive(path, 12.0), 68.85, [0.608, 2.751])
+  expect_arrival(follow_rounded(path, 12.0), path, 68.85, [0.608, 2.751])
 
-  coarse = drive(dotted(path_of([(0.0, 0.0), (32.0, 0.0), (32.0, 42.0)]), 0.1), 12.0, 1.0)
-  expect coarse.last_step().leader == point(32.0, 42.0)
-  expect_arrival(coarse, 68.85, [0.608, 2.751], 1.0)
+  coarse = follow_rounded(dotted(street, 0.1), 12.0, tolerance: 1.0)
+  expect_arrival(coarse, street, 68.85, [0.608, 2.751], 1.0)
 }
 
 test "a surveyed U-turn is refused only if its real corners are too close" {
   path = slanted(dotted(path_of([(0.0, 0.0), (40.0, 0.0), (40.0, 24.0), (0.0, 24.0)]), 4.0))
   expect path.size == 27
-  expect_arrival(drive(path, 11.9), 93.78, [0.622, 3.426])
-  expect drive(path, 12.1) fails :leg_too_short(10)
+  expect_arrival(follow_rounded(path, 11.9), path, 93.78, [0.622, 3.426])
+  expect follow_rounded(path, 12.1) fails :leg_too_short(10)
 }
 
 test "a point where the path doubles back stays, though it's in line" {
   path = path_of([(0.0, 0.0), (50.0, 0.0), (30.0, each(0.0, 0.001)), (80.0, 0.0)])
-  expect drive(path, 1.0) fails :leg_too_short(0)
+  expect follow_rounded(path, 1.0) fails :leg_too_short(0)
 }
 
 test "a curve that has room as it's given keeps every point, and a tighter one is refused" {
-  run = drive(left_turn, 11.0)
+  run = follow_rounded(left_turn, 11.0)
   expect run.ending == :arrived and run.last_step().traveled.is_near(48.85, 0.01)
   for piece in model.pieces_of(left_turn, 11.0) {
     expect run.steps.any(step => (step.leader - piece.start).length() < 1e-9)
   }
 
-  expect drive(left_turn, 13.0) fails :leg_too_short(_)
+  expect follow_rounded(left_turn, 13.0) fails :leg_too_short(_)
 }
 
 test "a point may be off to either side, though a leg couldn't end at the one before" {
   path =
     path_of([(0.0, 0.0), (8.0, 0.002), (16.0, -0.002), (24.0, 0.002), (32.0, 0.0), (32.0, 42.0)])
-  expect drive(path, 12.0).steps == drive(street_through(0.0), 12.0).steps
+  expect follow_rounded(path, 12.0).steps == follow_rounded(street_through(0.0), 12.0).steps
 }
 
 test "a curve of many points keeps its room when a point elsewhere has to be left out" {
   curve = arc(point(0.0, 12.0), 12.0, -pi / 2.0, 0.0, each(30, 89, 90, 91, 200, 360, 1000))
   path = curve + path_of([(12.001, 34.0), (12.0, 42.0), (52.0, 42.0)])
-  expect_arrival(drive(path, 11.0), 88.85 - 22.0 + 5.5 * pi, List<F64>())
+  expect_arrival(follow_rounded(path, 11.0), path, 88.85 - 22.0 + 5.5 * pi, List<F64>())
 }
 
 test "a bend that's barely a corner stays where it is, and not in the way of the next arc" {
   // A leg from the start could go on 22 past the bend, which is only 8 from the corner.
   path = dotted(path_of([(0.0, 0.0), (100.0, 0.0), (130.0, 0.0042), (130.0, 40.0)]), 1.0)
   noisy = List.filled_by(path.size, at => path[at] + point(0.0, F64(at % 2) * 1e-6))
-  expect_arrival(drive(noisy, 12.0), 164.85, [0.608, 2.751])
+  expect_arrival(follow_rounded(noisy, 12.0), noisy, 164.85, [0.608, 2.751])
 }
 
 test "clearance and contacts go by the thinned path" {
-  run = drive(street_through(0.001), 12.0)
+  run = follow_rounded(street_through(0.001), 12.0)
   obstacles = [post(point(27.0, 8.0), 0.15), line(path_of([(34.0, 0.0), (34.0, 40.0)]))]
   contacts = run.contacts(obstacles, margin: 0.5)
   expect contacts.map(contact => (contact.unit, contact.obstacle)) == [(0, 1), (1, 0)]
@@ -126,7 +120,7 @@ test "clearance and contacts go by the thinned path" {
 test "a thinned path can fold a hitch" {
   path =
     path_of([(0.0, 0.0), (36.0, 0.001), (40.0, 0.0), (40.0, 14.0), (36.0, 14.001), (0.0, 14.0)])
-  run = drive(path, 7.0)
+  run = follow_rounded(path, 7.0)
   expect run.ending == :folded(1) and 52.33 <= run.last_step().traveled <= 52.87
   expect run.stray(0).distance.is_near(1.096, 0.01) and run.stray(1).distance.is_near(3.624, 0.01)
 }
@@ -134,15 +128,15 @@ test "a thinned path can fold a hitch" {
 test "a short leg is named by its place in the path as given, among repeats and thinned points" {
   path = path_of([(0.0, 0.0), (0.001, 0.0), (36.0, 0.001), (36.0, 0.001), (40.0, 0.0)])
     + path_of([(40.0, 0.002), (40.001, 12.0), (40.0, 24.0), (0.0, 24.0)])
-  expect_arrival(drive(path, 11.9), 93.78, [0.622, 3.426])
-  expect drive(path, 12.1) fails :leg_too_short(4)
+  expect_arrival(follow_rounded(path, 11.9), path, 93.78, [0.622, 3.426])
+  expect follow_rounded(path, 12.1) fails :leg_too_short(4)
 }
 
 test "thinning doesn't see a repeat, though it would be a corner on its own" {
   var path = path_of([(0.0, 0.0), (24.0, 0.002), (24.0, 0.004), (32.0, 0.0), (32.0, 42.0)])
-  expect_arrival(drive(path, 12.0), 68.85, [0.608, 2.751])
+  expect_arrival(follow_rounded(path, 12.0), path, 68.85, [0.608, 2.751])
   path.remove(1)
-  expect drive(path, 12.0) fails :leg_too_short(1)
+  expect follow_rounded(path, 12.0) fails :leg_too_short(1)
 }
 
 test "a path is only thinned if it has no room as it's given" {
@@ -223,8 +217,8 @@ test "however gently a road wanders, no point is over a quarter of the tolerance
 }
 
 test "a surveyed street that steps back anywhere is refused there" (seed: u64) {
-  var rng = random.new(seed), path = slanted(street, between(edit rng, -pi, pi))
+  var rng = random.new(seed), path = slanted(dotted_corner, between(edit rng, -pi, pi))
   at = rng.between(1, 6)
   path.insert(at + 1, path[at].mix(path[at - 1], spread(edit rng, 0.001, 0.9)))
-  expect drive(path, 12.0) fails :leg_too_short(0)
+  expect follow_rounded(path, 12.0) fails :leg_too_short(0)
 }
