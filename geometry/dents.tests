@@ -1,6 +1,5 @@
 import ./grid { double_area }
-
-fn ring_of(corners: [(Int, Int)]) -> Ring { corners.map(((x, y)) => Dot { x, y }) }
+import ./rings { ring_of }
 
 // A block whose bottom edge goes by a point at this height.
 fn dented(height: Int) -> Ring { ring_of([(0, 0), (50, height), (90, 0), (90, 9), (0, 9)]) }

@@ -1,4 +1,5 @@
 import ./grid { side }
+import ./rings { ring_of }
 
 // On so small a grid, edges often overlap, touch and cross in the same square.
 type Small = Int where 0 <= it <= 9
@@ -23,7 +24,7 @@ test "snapped edges meet only at their ends, and still form closed loops" (
 }
 
 test "a five-pointed star has five crossings" {
-  star = [(0, 10), (6, -8), (-10, 3), (10, 3), (-6, -8)].map(((x, y)) => Dot { x, y })
+  star = ring_of([(0, 10), (6, -8), (-10, 3), (10, 3), (-6, -8)])
   expect has_more_crossings_than(4, [star]) and not has_more_crossings_than(5, [star])
 }
 

@@ -1,7 +1,6 @@
 import ./grid { double_area }
+import ./rings { ring_of }
 import ./segment { Segment }
-
-fn ring_of(corners: [(Int, Int)]) -> Ring { corners.map(((x, y)) => Dot { x, y }) }
 
 fn block(left: Int, bottom: Int, right: Int, top: Int) -> Ring {
   ring_of([(left, bottom), (right, bottom), (right, top), (left, top)])

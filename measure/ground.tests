@@ -1,8 +1,8 @@
 import vectors { vec2 }
-import ../geometry/grid { Dot }
+import ../geometry/rings { ring_of }
 
 fn diamond(radius: Int) -> Ring {
-  [(radius, 0), (0, radius), (-radius, 0), (0, -radius)].map(((x, y)) => Dot { x, y })
+  ring_of([(radius, 0), (0, radius), (-radius, 0), (0, -radius)])
 }
 
 test "a hole is taken out of the ground, and an island in it is put back" {

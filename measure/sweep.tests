@@ -1,4 +1,4 @@
-fn ring_of(corners: [(Int, Int)]) -> Ring { corners.map(((x, y)) => Dot { x, y }) }
+import ../geometry/rings { ring_of }
 
 fn thin_hole(half_width: Int) -> Ring {
   ring_of([(0, 0), (500, half_width), (1000, 0), (500, -half_width)])

@@ -2,7 +2,7 @@
 import math { pi }
 import tow { Encounter, Obstacle, Unit, arc, block, follow, line, point, post }
 import ./fixtures { path_of, truck }
-import ./scenes { fork, left_turn, straight_road, truck_with_wheels, yard }
+import ./scenes { fork, left_turn, straight_road, tight_loop, truck_with_wheels, yard }
 
 fn expect_clearance(found: Encounter?, gap: F64, unit: Int) {
   clearance = found else panic("there's a clearance")
@@ -64,7 +64,7 @@ test "a truck may stand in the notch of a concave block" {
 }
 
 test "a run that folds is measured up to the fold" {
-  run = follow([point(-8.0, -7.0)] + arc(point(6.0, 0.0), 7.0, -pi / 2.0, pi, 270), truck)
+  run = follow(tight_loop, truck)
   expect run.ending == :folded(1) and run.last_step().traveled.is_near(33.6, 0.005)
   expect_clearance(run.clearance([post(point(6.0, 0.0), 1.0)]), 0.19, unit: 1)
 }

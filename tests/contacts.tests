@@ -5,7 +5,7 @@ import tow {
 }
 import ./fixtures { path_of, truck }
 import ./model { toward }
-import ./scenes { fork, left_turn, straight_road, truck_with_wheels, yard }
+import ./scenes { fork, left_turn, straight_road, tight_loop, truck_with_wheels, yard }
 
 // Each is an obstacle, a unit, and the least and greatest distance traveled.
 fn expect_contacts(found: [Encounter], expected: [(Int, Int, F64, F64)]) {
@@ -100,7 +100,7 @@ test "a post between the prongs of a fork is met only by its back" {
 }
 
 test "nothing is met after a fold" {
-  run = follow([point(-8.0, -7.0)] + arc(point(6.0, 0.0), 7.0, -pi / 2.0, pi, 270), truck)
+  run = follow(tight_loop, truck)
   expect run.contacts([post(point(6.0, 0.0), 1.0)]).is_empty()
 
   stopped = follow(straight_road(20.0) + [point(20.0, 20.0)], truck)

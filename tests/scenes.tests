@@ -23,6 +23,10 @@ pub const street: List<Point> = path_of([(0.0, 0.0), (32.0, 0.0), (32.0, 42.0)])
 pub const left_turn: List<Point> =
   arc(point(0.0, 12.0), 12.0, -pi / 2.0, 0.0, 90) + [point(12.0, 42.0)]
 
+// Three quarters of a circle with a radius of 7, which folds the truck's second hitch.
+pub const tight_loop: List<Point> =
+  [point(-8.0, -7.0)] + arc(point(6.0, 0.0), 7.0, -pi / 2.0, pi, 270)
+
 // Its prongs point forward, with a gap of 1.2 between them.
 pub const fork = Unit {
   axle_distance: 3.0,

@@ -2,7 +2,9 @@ import math { pi }
 import tow { Options, Point, Run, Unit, arc, follow, point }
 import ./fixtures { path_of, truck }
 import ./model
-import ./scenes { Scene, folding_scene_for, scene_for, tangled_scene_for, with_corner_radius }
+import ./scenes {
+  Scene, folding_scene_for, left_turn, scene_for, tangled_scene_for, tight_loop, with_corner_radius,
+}
 
 const cart = Unit { axle_distance: 3.0 }
 
@@ -190,7 +192,6 @@ test "a stray isn't measured from the part of the path after a fold" {
 }
 
 test "path that the leader never reaches doesn't hide a cut" {
-  tight_loop = [point(-8.0, -7.0)] + arc(point(6.0, 0.0), 7.0, -pi / 2.0, pi, 270)
   unreached = path_of([(-1.0, -4.0), (11.0, -4.0), (11.0, 3.0)])
   run = follow(if each(false, true) { tight_loop + unreached } else { tight_loop }, truck)
   expect run.ending == :folded(1) and run.last_step().traveled.is_near(33.60, 0.01)
@@ -237,7 +238,7 @@ test "an axle that's hitched to run ahead of the leader isn't astray" {
 }
 
 test "the truck in README.md strays and sweeps as much as is known" {
-  run = follow(arc(point(0.0, 12.0), 12.0, -pi / 2.0, 0.0, 90) + [point(12.0, 42.0)], truck)
+  run = follow(left_turn, truck)
   expect run.stray(0).distance.is_near(0.608, 0.01) and run.stray(1).distance.is_near(2.745, 0.01)
   expect run.swept().area.is_near(233.5, 0.05)
 }
