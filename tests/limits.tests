@@ -1,4 +1,5 @@
-// Each limit that NOTES.md puts on the input, tried from both sides.
+// Each limit that NOTES.md puts on the input, tried from both sides. Those on twisted outlines are
+// in outlines.tests.
 import math { pi }
 import tow { Options, Point, Unit, follow, point, rectangle }
 import ./model { toward }
@@ -73,18 +74,5 @@ expect follow(road, [Unit { ..cart, turning_limit: each(-1e-9, 3.1416) }]) fails
 
 expect follow(road, [Unit { ..cart, start_angle: each(-pi, pi) }]) succeeds
 expect follow(road, [Unit { ..cart, start_angle: each(-3.1416, 3.1416) }]) fails :bad_start_angle(0)
-
-test "an outline is refused even if only a small part of it is twisted" {
-  // The two sides cross just before the nose, whose area is about a millionth of the body's.
-  outline = [point(0.0, -1.0), point(4.0, 0.001), point(4.0, -0.001), point(0.0, 1.0)]
-  expect follow(road, [Unit { ..cart, outline }]) fails :twisted_outline(0)
-}
-
-test "an outline that isn't twisted may cross itself 1000 times more than it has corners" {
-  // Each edge of this star passes `skipped` corners, and it crosses itself that often for each.
-  (skipped, is_refused) = each((10, false), (11, true))
-  outline = List.filled_by(103, index => toward(2.0 * pi * F64(index * (skipped + 1)) / 103.0))
-  expect (follow(road, [Unit { ..cart, outline }]) fails :twisted_outline(0)) == is_refused
-}
 
 expect Options {}.tolerance == 0.01

@@ -16,6 +16,8 @@ pub const truck_with_wheels: List<Unit> = [
   Unit { ..truck[1], footprint: rectangle(front: 1.8, rear: 1.8, width: 2.55) },
 ]
 
+pub const van = Unit { axle_distance: 5.0, outline: rectangle(front: 4.0, rear: 1.0, width: 2.0) }
+
 // The corner in README.md.
 pub const street: List<Point> = path_of([(0.0, 0.0), (32.0, 0.0), (32.0, 42.0)])
 

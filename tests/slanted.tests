@@ -5,7 +5,7 @@ import tow { Options, Point, Unit, follow, point, rectangle }
 import ../geometry/segment { Segment }
 import ./fixtures { spread }
 import ./model
-import ./scenes { between }
+import ./scenes { between, van }
 
 type Body = plain | scanned | ribbed | rough | oval
 
@@ -88,7 +88,6 @@ test "dents that are filled for each cart of a long train don't add up to the to
 
 test "a slanted road fits on the grid at the finest tolerance, in the far corner of the scene" {
   end = point(3.1249e8, 3.1249e8)
-  van = Unit { axle_distance: 5.0, outline: rectangle(front: 4.0, rear: 1.0, width: 2.0) }
   run = follow([end - point(60.0, each(60.0, 0.0, -60.0)), end], [van], Options {
     tolerance: 0.0312499,
   })

@@ -1,3 +1,4 @@
+// Strays, against the model and against known answers.
 import math { pi }
 import tow { Options, Point, Run, Unit, arc, follow, point }
 import ./fixtures { path_of, truck }

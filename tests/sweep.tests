@@ -1,11 +1,11 @@
+// Swept ground, against the model and against known answers.
 import math { pi }
 import random
 import tow { Ground, Options, Point, Unit, arc, follow, point, rectangle }
 import ./model
-import ./scenes { Scene, folding_scene_for, scene_for, with_corner_radius }
+import ./scenes { Scene, folding_scene_for, scene_for, straight_road, van, with_corner_radius }
 
-const van = Unit { axle_distance: 5.0, outline: rectangle(front: 4.0, rear: 1.0, width: 2.0) }
-const straight: List<Point> = [point(0.0, 0.0), point(100.0, 0.0)]
+const straight = straight_road(100.0)
 
 // Returns the distance from a spot to a polygon's edge, which is negative inside the polygon.
 fn signed_distance(polygon: [Point], spot: Point) -> F64 {
@@ -258,48 +258,6 @@ test "a narrow strip that's missed between two passes is still a hole" {
   lap = [point(0.0, 0.0), point(50.0, 0.0), point(50.0, 2.03), point(0.0, 2.03), point(0.0, 0.0)]
   ground = follow(lap, [mower]).swept()
   expect ground.holes.size == 1 and not ground.covers(point(25.0, 1.015))
-}
-
-test "an outline with two corners swapped is refused" {
-  var twisted = van
-  twisted.outline.swap(0, 1)
-  expect follow(straight, [van, twisted]) fails :twisted_outline(1)
-}
-
-test "an outline of thousands of corners in no order is refused at once" {
-  var outline = arc(point(1.0, 0.0), 2.0, 0.0, 2.0 * pi, 2000), rng = random.new(1)
-  rng.shuffle(edit outline)
-  expect follow(straight, [Unit { ..van, outline }]) fails :twisted_outline(0)
-}
-
-type Tangle = star | cloud | scribbled_line
-
-test "any large outline that keeps crossing itself is refused at once" {
-  var rng = random.new(1)
-  tangle = each(Tangle.all)
-  outline = List.filled_by(3001, index => match tangle {
-    :star => model.toward(2.0 * pi * F64(index * 1400) / 3001.0)
-    :cloud => point(rng.float(), rng.float())
-    :scribbled_line => point(0.1, 0.37) * rng.float()
-  })
-
-  expect follow(straight, [Unit { ..van, outline }]) fails :twisted_outline(0)
-}
-
-type Shape = disc | gear | there_and_back
-
-test "any large outline that goes round its body once is accepted" {
-  shape = each(Shape.all)
-  outline = List.filled_by(3000, index => {
-    spoke = model.toward(2.0 * pi * F64(index) / 3000.0)
-    match shape {
-      :disc => spoke
-      :gear => spoke * (1.0 + 0.1 * F64(index % 2))
-      :there_and_back => point(0.1, 0.37) * spoke.rotate(model.toward(0.3)).x
-    }
-  })
-
-  expect follow(straight, [Unit { ..van, outline }]) succeeds
 }
 
 test "an outline may repeat its first corner, or have corners in line" {
