@@ -163,7 +163,7 @@ test "a brief swing past the limit is caught, even with a coarse tolerance" {
     == :arrived
 }
 
-test "between steps, the chain is on the classic tractrix too, however short its axle is" {
+test "between steps, the chain is on the classic tractrix, however short its axle is" {
   axle_distance = each(2.0, 1e-20)
   run = follow(road, [Unit { axle_distance }])
   corner = try run.steps.find_where(step => step.leader == road[1])
@@ -177,7 +177,7 @@ test "between steps, the chain is on the classic tractrix too, however short its
   }
 }
 
-test "between steps too, the leader is on its arc and faces along it" {
+test "between steps, the leader is on its arc and faces along it" {
   run = follow(road, [cart], Options { corner_radius: 20.0 })
   for step in 0..run.steps.size - 1 {
     chain = run.timeline().chain_at(Instant { step, share: 0.3 })
@@ -194,7 +194,7 @@ test "at each step's own instant, the chain is that step" {
   }
 }
 
-test "between steps too, a free hitch's angle never counts whole turns" {
+test "between steps, a free hitch's angle never counts whole turns" {
   run = wind_up(1, each(1.0, -1.0), none)
   for step in 0..run.steps.size - 1 {
     expect run.timeline().chain_at(Instant { step, share: 0.999 }).poses[1].hitch_angle.abs() <= pi

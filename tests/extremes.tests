@@ -42,7 +42,7 @@ test "any chain is either refused or gives finite answers" (
 // From a radius that underflows to one that's the size of the path.
 type Smallness = Int where 0 <= it <= 330
 
-test "that holds too with any corner radius" (
+test "any chain, with any corner radius, is either refused or gives finite answers" (
   corners: [[Digit; 2]; 4],
   size: Exponent,
   odd: [OddUnit; 2],

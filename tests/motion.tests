@@ -19,7 +19,7 @@ test "every corner is within the tolerance of the model, even between steps" (
   expect_motion_of_model(scene_for(seed), if is_fine { 0.001 } else { 0.02 }, spacing: 0.05)
 }
 
-test "that holds too where units, legs and corners are of very different sizes" (
+test "the motion is the model's where units, legs and corners are of very different sizes" (
   seed: u64,
   fineness: u8,
 ) {
@@ -39,7 +39,7 @@ test "a long boom on a short axle is within the tolerance, though a step is seve
   expect_motion_of_model(scene, 1e-4 * 1.1.powi(each(0..20)), spacing: 0.02)
 }
 
-test "a footprint is within the tolerance too, however far it reaches past the outline" (
+test "a footprint is within the tolerance of the model, however far it reaches past the outline" (
   seed: u64,
 ) {
   var scene = scene_for(seed)
@@ -52,7 +52,7 @@ test "with a corner radius, the motion is that of the true arcs" (seed: u64, is_
   expect_motion_of_model(with_corner_radius(scene_for(seed), seed), tolerance, spacing: 0.05)
 }
 
-test "that holds too where units, legs and arcs are of very different sizes" (
+test "the motion is the model's where units, legs and arcs are of very different sizes" (
   seed: u64,
   fineness: u8,
 ) {
@@ -191,11 +191,13 @@ test "a run ends where the model's hitch first passes its limit" (seed: u64, lim
   }
 }
 
-test "the model folds too, in the place and at the hitch where a run says it does" (seed: u64) {
+test "the model folds in the place and at the hitch where a run says it does" (seed: u64) {
   expect_fold_of_model(folding_scene_for(seed) else return, float_error: 1e-12)
 }
 
-test "it does with a corner radius too, and the hitch is then hardly past its limit" (seed: u64) {
+test "with a corner radius, a run folds where the model does, and hardly past its limit" (
+  seed: u64,
+) {
   scene = folding_scene_for(seed, is_rounded: true) else return
 
   // The model finds a point of a wide arc from its center, which is far away.

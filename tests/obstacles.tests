@@ -151,7 +151,7 @@ test "a contact is never later than the model's, nor further off than the tolera
   trial.expect_contacts_of_model(any_obstacles(trial.run, 1, edit rng)[0], edit rng)
 }
 
-test "that holds too for a winding wall of many points" (seed: u64) {
+test "a contact with a winding wall of many points is the model's" (seed: u64) {
   set_time_limit(120s)
   var rng = random.new(seed)
   trial = trial_of(scene_for(seed), 0.01, spacing: 0.2)
@@ -166,7 +166,7 @@ test "that holds too for a winding wall of many points" (seed: u64) {
   trial.expect_contacts_of_model(wall, edit rng)
 }
 
-test "that holds too at the tail of a long train in a slalom" {
+test "a contact at the tail of a long train in a slalom is the model's" {
   set_time_limit(120s)
   var units = List.filled(25, Unit { axle_distance: 1.5 }), rng = random.new(1)
   units[24].outline = rectangle(front: 1.0, rear: 0.4, width: 1.0)

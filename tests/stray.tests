@@ -67,7 +67,9 @@ test "on a tangled path, a stray is the greatest distance from the axle to its s
   expect_strays_of_track(tangled_scene_for(seed))
 }
 
-test "that holds too if its corners are rounded" (seed: u64) {
+test "on a tangled path with rounded corners, a stray is the greatest distance to the stretch" (
+  seed: u64,
+) {
   expect_strays_of_track(with_corner_radius(tangled_scene_for(seed), seed))
 }
 
