@@ -1,6 +1,7 @@
 // Points, lines and solid polygons, and where two of them are nearest.
 
 import ./plane { Point }
+import ./polygon { winding_number }
 import ./segment { Segment }
 
 // Points that are joined in order. A solid figure ends where it starts, and has an inside.
@@ -69,17 +70,4 @@ pub fn Figure.bridge_to(self, other: Figure) -> Segment {
   }
 
   shortest
-}
-
-// Returns how many more times a polygon goes round a point counterclockwise than clockwise.
-pub fn winding_number(polygon: [Point], point: Point) -> Int {
-  var turns = 0
-  for index, from in polygon {
-    to = polygon[(index + 1) % polygon.size]
-    side = (to - from).cross(point - from)
-    if from.y <= point.y < to.y and side > 0.0 { turns += 1 }
-    if to.y <= point.y < from.y and side < 0.0 { turns -= 1 }
-  }
-
-  turns
 }

@@ -24,7 +24,17 @@ pub fn without_whole_turns(angle: F64) -> F64 {
   if angle.abs() <= pi { angle } else { (angle + pi).floor_mod(tau) - pi }
 }
 
-// Whether both coordinates are numbers, and no further than this from 0.
+// Whether both coordinates are numbers, and no further than `limit` from 0.
+pub fn is_in_range(point: Point, limit: F64) -> Bool {
+  point.x.abs() <= limit and point.y.abs() <= limit
+}
+
+pub fn all_in_range(points: [Point], limit: F64) -> Bool {
+  points.all(point => is_in_range(point, limit))
+}
+
+// What the claims say for `is_in_range`. It's kept apart, so that a slip in the code breaks a
+// proof.
 pub spec fn is_within(point: Point, size: F64) -> Bool {
   point.x.abs() <= size and point.y.abs() <= size
 }

@@ -1,8 +1,8 @@
 // A region of the ground.
 
-import ../geometry/figure { winding_number }
 import ../geometry/grid { Ring, double_area }
 import ../geometry/plane { Point }
+import ../geometry/polygon { is_inside }
 
 // The ground that's inside an outline but not in a hole. A polygon's last corner joins its first.
 pub type Ground {
@@ -31,6 +31,3 @@ pub fn Ground.covers(self, point: Point) -> Bool {
   @outlines.count(polygon => is_inside(polygon, point))
     > @holes.count(polygon => is_inside(polygon, point))
 }
-
-// From inside a polygon, a line to the right crosses an odd number of its edges.
-pub fn is_inside(polygon: [Point], point: Point) -> Bool { winding_number(polygon, point) % 2 != 0 }

@@ -6,7 +6,7 @@
 
 import vectors { vec2 }
 import ../geometry/plane { Point }
-import ./ground { is_inside }
+import ../geometry/polygon { is_inside }
 
 // Returns a rectangle inside each edge that has less than `thickness` of body behind it. They run
 // counterclockwise, as the outline has to. An ordinary body needs none.

@@ -6,6 +6,7 @@
 
 import ../geometry/grid { Dot, Ring, crossing, double_area, side }
 import ../geometry/plane { Point, seen_along }
+import ../geometry/polygon { counterclockwise }
 import ../geometry/segment { Segment }
 import ../geometry/union { union, union_of_parts }
 import ../motion/chain { Pose, Unit }
@@ -34,15 +35,6 @@ pub fn swept_ground(units: [Unit], steps: [Step], first: Int, last: Int, toleran
 // Each level of unions may move an edge by up to one spacing, and fill in a dent of a little more,
 // so that's well below the tolerance. It's a power of two, so that scaling by it is exact.
 fn grid_spacing(tolerance: F64) -> F64 { 1.0.ldexp(tolerance.frexp().1 - 6) }
-
-fn counterclockwise(outline: [Point]) -> List<Point> {
-  var area = 0.0
-  for index in 2..outline.size {
-    area += (outline[index - 1] - outline[0]).cross(outline[index] - outline[0])
-  }
-
-  if area < 0.0 { outline.reversed() } else { copy outline }
-}
 
 fn swept_rings(outline: [Point], poses: [Pose], spacing: F64) -> List<Ring> {
   parts = [copy outline] + padding_for(outline, least_thickness * spacing)

@@ -4,7 +4,7 @@
 // between its two ends would put it. So whoever uses the steps can join them with straight lines.
 
 import math { tau }
-import ../geometry/plane { Point, angle_between, is_within }
+import ../geometry/plane { Point, angle_between, is_in_range, is_within }
 import ../problem { Problem }
 import ./chain { Pose, Unit, are_in_range, first_fold, is_linked, place }
 import ./drag { is_straight, stride }
@@ -221,7 +221,7 @@ fn Stepper.leader_at(self, along: F64) -> Point {
   leader = @section().point_at(along)
 
   // The prover knows nothing of sines, so the proofs about poses start from this.
-  if not @section().is_whole_leg and not (leader.x.abs() <= 1e21 and leader.y.abs() <= 1e21) {
+  if not @section().is_whole_leg and not is_in_range(leader, 1e21) {
     panic("a rounded path is within its corners")
   }
 

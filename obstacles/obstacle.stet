@@ -1,9 +1,9 @@
 // What a chain may run into.
 
 import ../geometry/figure { Figure }
-import ../geometry/plane { Point }
+import ../geometry/plane { Point, all_in_range, is_in_range }
+import ../geometry/polygon { is_twisted }
 import ../motion/chain { Unit }
-import ../motion/input { is_twisted }
 import ../problem { Problem }
 
 pub type Shape =
@@ -51,7 +51,7 @@ pub fn check_obstacles(obstacles: [Obstacle], tolerance: F64) fails Problem {
   for index, obstacle in obstacles {
     match obstacle.shape {
       :post(center, radius) => {
-        if not (are_within([center], limit) and radius.abs() <= limit) {
+        if not (is_in_range(center, limit) and radius.abs() <= limit) {
           fail :obstacle_out_of_range(index)
         }
 
@@ -59,19 +59,15 @@ pub fn check_obstacles(obstacles: [Obstacle], tolerance: F64) fails Problem {
       }
       :line(points) => {
         if points.size < 2 { fail :too_few_points(index) }
-        if not are_within(points, limit) { fail :obstacle_out_of_range(index) }
+        if not all_in_range(points, limit) { fail :obstacle_out_of_range(index) }
       }
       :block(corners) => {
         if corners.size < 3 { fail :too_few_points(index) }
-        if not are_within(corners, limit) { fail :obstacle_out_of_range(index) }
+        if not all_in_range(corners, limit) { fail :obstacle_out_of_range(index) }
 
         // A twist is judged against the distance from the origin, where it would be lost on a map.
         if is_twisted(corners.map(corner => corner - corners[0])) { fail :twisted_block(index) }
       }
     }
   }
-}
-
-fn are_within(points: [Point], limit: F64) -> Bool {
-  points.all(point => point.x.abs() <= limit and point.y.abs() <= limit)
 }

@@ -1,5 +1,4 @@
 // Contacts whose answers are known.
-import math { pi }
 import tow {
   Encounter, Obstacle, Point, Problem, Unit, arc, block, follow, line, point, post, rectangle,
 }

@@ -2,7 +2,6 @@
 // in outlines.tests.
 import math { pi }
 import tow { Options, Point, Unit, follow, point, rectangle }
-import ./model { toward }
 
 const road: List<Point> = [point(0.0, 0.0), point(20.0, 0.0), point(20.0, 20.0)]
 const cart = Unit { axle_distance: 2.0 }
