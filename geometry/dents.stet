@@ -4,11 +4,9 @@
 // that's rounded to it. Bumps are left as they are, since cutting ground away could break a thin
 // strip.
 
+import ./error_budget { deepest_dent }
 import ./grid { Dot, Ring, side }
 import ./segment { Segment }
-
-// In grid spacings. Dots that were rounded from one line lie in a band that's up to 1.42 wide.
-const deepest_dent = 1.5
 
 // A corner that stays so far, and a bound on how deep the dents are in the edge that leads to it.
 data Corner { dot: Dot, depth: F64 }

@@ -4,6 +4,7 @@
 // passes over. A convex hull of the two poses would be simpler, but it fills in concave outlines,
 // and claims a wedge of ground on the inside of each turn.
 
+import ../geometry/error_budget { grid_spacing, least_thickness, widest_crack }
 import ../geometry/grid { Dot, Ring, crossing, double_area, side }
 import ../geometry/plane { Point, seen_along }
 import ../geometry/polygon { counterclockwise }
@@ -13,12 +14,6 @@ import ../motion/chain { Pose, Unit }
 import ../motion/stepper { Step }
 import ./ground { Ground, ground_of }
 import ./padding { padding_for }
-
-// In grid spacings, so it's at most half the tolerance.
-const widest_crack = 16.0
-
-// In grid spacings, so it's at most an eighth of the tolerance.
-const least_thickness = 4.0
 
 const moves_per_group = 4
 
@@ -31,10 +26,6 @@ pub fn swept_ground(units: [Unit], steps: [Step], first: Int, last: Int, toleran
 
   ground_of(rings, spacing)
 }
-
-// Each level of unions may move an edge by up to one spacing, and fill in a dent of a little more,
-// so that's well below the tolerance. It's a power of two, so that scaling by it is exact.
-fn grid_spacing(tolerance: F64) -> F64 { 1.0.ldexp(tolerance.frexp().1 - 6) }
 
 fn swept_rings(outline: [Point], poses: [Pose], spacing: F64) -> List<Ring> {
   parts = [copy outline] + padding_for(outline, least_thickness * spacing)
