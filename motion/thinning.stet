@@ -44,6 +44,7 @@ fn corners_that_stay(legs: [Segment], leeway: F64, float_error: F64) -> List<Int
   ends = ends_of_longest_legs(legs, leeway, float_error)
   var kept = copy ends
   for at in 1..ends.size - 1 {
+    // Ends only move back, and one at a time, so those still to come are as they were.
     invariant kept.size == ends.size and thins(kept, legs, leeway, legs.size)
     invariant kept[at - 1] <= ends[at - 1]
     invariant every later in at..ends.size { kept[later] == ends[later] }
