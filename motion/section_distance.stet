@@ -15,14 +15,14 @@ pub fn Section.bounds(self) -> Bounds {
 }
 
 // Each `part` below is the chord between two points of the section, and stands for all of the
-// section between them.
+// section between them. A stray measures several times a step, so the first two are inlined.
 
-pub fn Section.distance_to(self, part: Segment, point: Point) -> F64 {
+pub inline fn Section.distance_to(self, part: Segment, point: Point) -> F64 {
   if not @is_arc() { return part.distance_to(point) }
   (point - @nearest_to(part, point)).length()
 }
 
-pub fn Section.nearest_to(self, part: Segment, point: Point) -> Point {
+pub inline fn Section.nearest_to(self, part: Segment, point: Point) -> Point {
   // `outward` is from the center to the point, times the curvature.
   (offset, left) = (point - @chord.start, @direction.perpendicular())
   outward = offset * @curvature() - left
